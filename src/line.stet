@@ -25,3 +25,22 @@ pub fn Filter.matches(self, line: Line) -> Bool {
   if @max_cents is some(most) and line.cents > most { return false }
   true
 }
+
+// An edit by hand. A field that's none stays as it is.
+pub data Revision {
+  payee: Str? = none,
+  territory: Str? = none,
+  period: YearMonth? = none,
+  cents: Cents? = none,
+  note: Str? = none,
+}
+
+pub fn Line.revised(self, revision: Revision) -> Line {
+  Line {
+    payee: revision.payee else @payee,
+    territory: revision.territory else @territory,
+    period: revision.period else @period,
+    cents: revision.cents else @cents,
+    note: revision.note else @note,
+  }
+}

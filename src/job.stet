@@ -1,0 +1,144 @@
+// What a job means for one row: what readers see, what gets stored, and how to take it back.
+//
+// Nothing here depends on where a row is or where the cursor is. Each row carries the number of the
+// last job that dealt with it, so it can move anywhere and be visited any number of times.
+import ./line { Cents, Line, Revision }
+import ./rule { Rule }
+
+pub type LineId = Int where it >= 1
+pub type JobNumber = Int where it >= 1
+
+// The number of the last job that dealt with a row, or 0.
+pub type Stamp = Int where it >= 0
+
+// How to take back what the stamped job did to a row's amount.
+pub type Undo = not_needed | reverse | restore(Cents)
+
+// A line as it's stored. Its amount may be out of date, so read it through `Job.view`.
+pub data Row { id: LineId, line: Line, stamp: Stamp = 0, undo: Undo = :not_needed }
+
+pub table Phase | is_active: Bool {
+  applying      | true
+  canceling     | true
+  finished      | false
+  canceled      | false
+}
+
+pub data Job { number: JobNumber, rule: Rule, phase: Phase = :applying }
+
+// Returns true if the job has yet to rewrite this row, or to restore it.
+pub fn Job.is_pending(self, row: Row) -> Bool {
+  match @phase {
+    :applying => row.stamp != @number and @rule.filter.matches(row.line)
+    :canceling => row.stamp == @number and row.undo is not :not_needed
+    :finished | :canceled => false
+  }
+}
+
+// Returns the amount that the row would have if this job had never started.
+pub fn Job.original_cents(self, row: Row) -> Cents? {
+  if row.stamp != @number { return row.line.cents }
+  match row.undo {
+    :not_needed => row.line.cents
+    :reverse => @rule.change.unapply(row.line.cents)
+    :restore(cents) => cents
+  }
+}
+
+// Returns the amount that readers see. It's none only if the rule takes it out of range, and such a
+// job isn't allowed to start.
+pub fn Job.visible_cents(self, row: Row) -> Cents? {
+  claim if @phase is :canceling { result == @original_cents(row) }
+  claim if not @is_pending(row) { result == row.line.cents }
+
+  if not @is_pending(row) { return row.line.cents }
+  if @phase is :applying { @rule.change.apply(row.line.cents) } else { @original_cents(row) }
+}
+
+pub fn Job.view(self, row: Row) -> Line {
+  from row
+  claim @visible_cents(row) == result.cents
+  claim result == Line { ..row.line, cents: result.cents }
+
+  cents = @visible_cents(row) else panic("every new amount was checked when the job started")
+  Line { ..row.line, cents }
+}
+
+// Returns the row with what readers already see stored in it.
+pub fn Job.settle(self, row: Row) -> Row {
+  from row
+  claim not @is_pending(result)
+  claim if not @is_pending(row) { result == row }
+  claim result.id == row.id and result.line == @view(row)
+  claim @visible_cents(result) == @visible_cents(row)
+  claim @original_cents(result) == @original_cents(row)
+
+  // An old amount is saved only if the arithmetic doesn't give it back.
+  claim if @is_pending(row) and result.undo is :restore(_) {
+    @rule.change.unapply(result.line.cents) != row.line.cents
+  }
+
+  if not @is_pending(row) { return row }
+  line = @view(row)
+  if @phase is :canceling { return Row { id: row.id, line } }
+
+  is_reversible = @rule.change.unapply(line.cents) == row.line.cents
+  undo: Undo = if is_reversible { :reverse } else { :restore(row.line.cents) }
+  Row { id: row.id, line, stamp: @number, undo }
+}
+
+// Returns the row for a line that's written after the job started, which the job must leave alone.
+pub fn Job.exempt(self, id: LineId, line: Line) -> Row {
+  from line
+  claim result.id == id and result.line == line and not @is_pending(result)
+  claim @visible_cents(result) == line.cents and @original_cents(result) == line.cents
+
+  Row { id, line, stamp: if @phase.is_active { @number } else { 0 } }
+}
+
+// Returns the row after an edit by hand. An edit can't bring a row under the rule or take it out,
+// and a cancel still restores its amount, unless the edit gave it a new one.
+pub fn Job.revise(self, row: Row, revision: Revision) -> Row {
+  from row, revision
+  claim not @is_pending(result)
+  claim result.id == row.id and result.line == @view(row).revised(revision)
+  claim if @phase.is_active {
+    @original_cents(result)
+      == if revision.cents is none { @original_cents(row) } else { revision.cents }
+  }
+
+  settled = @settle(row)
+  line = settled.line.revised(revision)
+  keeps_undo = @phase is :applying and settled.stamp == @number and revision.cents is none
+  if keeps_undo { Row { ..settled, line } } else { @exempt(row.id, line) }
+}
+
+// However often the cursor comes across a row, the rule changes it once if it qualifies, and
+// otherwise not at all. A cancel after any number of those visits gives back the exact line.
+pub fn is_changed_once_and_restored(job: Job, row: Row, visits: Size) -> ProofOnly<Bool> {
+  require job.phase is :applying, row.stamp < job.number
+  claim result
+
+  var stored = row
+  for _ in 0..visits {
+    invariant stored == row or stored == job.settle(row)
+
+    stored = job.settle(stored)
+  }
+
+  finished = Job { ..job, phase: :finished }
+  canceling = Job { ..job, phase: :canceling }
+  canceled = Job { ..job, phase: :canceled }
+  during = job.view(stored)
+  after = finished.view(job.settle(stored))
+  restored = canceled.view(canceling.settle(stored))
+
+  spec qualifies = job.rule.filter.matches(row.line)
+  spec expected = if qualifies { job.rule.change.exact(row.line.cents) } else { row.line.cents }
+  proof_only(
+    during.cents == expected
+      and after == during
+      and canceling.visible_cents(stored) == row.line.cents
+      and restored == row.line
+  )
+}
