@@ -1,0 +1,107 @@
+// A file of numbered pages, each with a checksum. Changes stay in memory until the store commits.
+import bytes { Bytes }
+import crc
+import io
+
+pub const page_size = 8192
+
+// A page on disk is a checksum of four bytes, a length of two, its contents and then zeros.
+const header_size = 6
+pub const capacity = page_size - header_size
+
+pub type Damaged { pub reason: Text }
+
+// What the journal keeps for a file: its size, and the pages that the latest commit changed. Those
+// may be old or torn in the file itself.
+pub data Snapshot { page_count: Size = 0, pages: Map<Size, List<u8>> = Map() }
+
+pub Snapshot is Bytes
+
+pub type PageFile {
+  file: io.File,
+  name: Text,
+  committed: Snapshot,
+  changed: Map<Size, List<u8>> = Map(),
+  pub readonly page_count: Size,
+}
+
+pub fn PageFile.new(take file: io.File, name: Str, take committed: Snapshot) -> PageFile {
+  PageFile { file, name, page_count: committed.page_count, committed }
+}
+
+pub fn PageFile.damaged(self, number: Size, problem: Str) -> Damaged {
+  Damaged { reason: "page {number} of {@name} {problem}" }
+}
+
+// The checksum covers the page's address, so a page that's written to the wrong place is noticed.
+fn PageFile.checksum(self, number: Size, block: [u8]) -> u32 {
+  address = crc.crc32c(crc.crc32c(0, @name), u64(number).le_bytes())
+  crc.crc32c(address, block[4..])
+}
+
+pub fn PageFile.read(self, number: Size) -> List<u8> {
+  if number >= @page_count { fail @damaged(number, "doesn't exist") }
+  if @changed.get(number) is some(contents) { return contents }
+  if @committed.pages.get(number) is some(contents) { return contents }
+
+  block = @file.read_exact(number * page_size, page_size) else fail @damaged(number, "is cut off")
+  size = Int(block.load_le16(4))
+  if block.load_le32(0) != @checksum(number, block) or size > capacity {
+    fail @damaged(number, "fails its checksum")
+  }
+
+  copy block[header_size..header_size + size]
+}
+
+pub fn PageFile.add_page(edit self) -> Size {
+  number = @page_count
+  @changed[number] = []
+  @page_count += 1
+  number
+}
+
+pub fn PageFile.write(edit self, number: Size, take contents: List<u8>) {
+  require number < @page_count
+
+  @changed[number] = contents
+}
+
+pub fn PageFile.change(edit self, number: Size, change: fn(edit List<u8>)) {
+  if not @changed.has(number) { @changed[number] = @read(number) }
+  edit contents = @changed.get(number) else panic("the page was just loaded")
+  change(edit contents)
+}
+
+fn PageFile.write_to_disk(self, number: Size, contents: [u8]) {
+  require contents.size <= capacity
+
+  var block = [u8(0); page_size]
+  block.store_le16(4, u16(contents.size))
+  block[header_size..header_size + contents.size].copy_from(contents)
+  block.store_le32(0, @checksum(number, block))
+  @file.write_at(number * page_size, block)
+}
+
+// Nothing refers to a page past the committed end, so it can go straight to the file. That lets a
+// change add any number of pages, with a small journal and little memory.
+pub fn PageFile.flush_new_pages(edit self) {
+  first_new = @committed.page_count
+  for number, contents in @changed {
+    if number >= first_new { @write_to_disk(number, contents) }
+  }
+
+  @changed.retain((number, _) => number < first_new)
+}
+
+// Makes the file ready for its journal entry to be replaced, and returns the new entry. A crash in
+// here does no harm, since the only committed pages that it writes are still in the old journal.
+pub fn PageFile.prepare_commit(edit self) -> Snapshot {
+  for number, contents in @committed.pages { @write_to_disk(number, contents) }
+  @flush_new_pages()
+
+  // An import that was abandoned may have left pages past the end.
+  if @file.size() > @page_count * page_size { @file.resize(@page_count * page_size) }
+  if not @committed.pages.is_empty() or @page_count > @committed.page_count { @file.sync() }
+
+  Snapshot { page_count: @page_count, pages: @changed }
+}

@@ -1,0 +1,97 @@
+// A folder with two page files and a journal, which changes atomically and durably.
+//
+// The journal holds the caller's header and the pages of the latest commit, and saving it is the
+// commit. Readers take those pages from the journal, and the next writer copies them into the page
+// files. So there's no separate recovery after a crash, and a reader never writes.
+import bytes { Bytes }
+import crc
+import io
+import ./page_file { Damaged, PageFile, Snapshot }
+
+const lines_name = "lines.pages"
+const index_name = "index.pages"
+
+pub type Access = read | write
+pub type FolderProblem = no_table | already_used
+
+data Journal { header: List<u8>, lines: Snapshot, index: Snapshot }
+
+Journal is Bytes { is_saved = true }
+
+// A store is locked for as long as it's open.
+pub type Store {
+  folder: Path,
+  pub readonly header: List<u8>,
+  pub lines: PageFile,
+  pub index: PageFile,
+}
+
+fn save_journal(folder: Path, journal: Journal) {
+  var contents = bytes.encode(journal)
+  contents.put_le32(crc.crc32c(0, contents))
+  io.save("{folder}/journal", contents)
+}
+
+fn read_journal(folder: Path) -> Journal {
+  contents = io.read("{folder}/journal") catch io.Error { reason: :missing, .. } {
+    fail FolderProblem.no_table
+  }
+
+  end = contents.size - 4
+  if end < 0 or contents.load_le32(end) != crc.crc32c(0, contents[..end]) {
+    fail Damaged { reason: "the journal fails its checksum" }
+  }
+
+  bytes.try_decode<Journal>(contents[..end])
+    else fail Damaged { reason: "the journal can't be read" }
+}
+
+// This takes no lock and never waits, since the journal is replaced in one step.
+pub fn read_header(folder: Path) -> List<u8> { read_journal(folder).header }
+
+pub fn create(folder: Path, header: [u8]) {
+  io.make_folders(folder)
+  _lock = io.lock("{folder}/")
+  if io.exists("{folder}/journal") { fail FolderProblem.already_used }
+  for name in [lines_name, index_name] {
+    // Pages with no journal may be all that's left of someone's table.
+    if io.open_to_write("{folder}/{name}").size() > 0 { fail FolderProblem.already_used }
+  }
+
+  save_journal(folder, Journal { header, lines: Snapshot {}, index: Snapshot {} })
+}
+
+fn open_file(path: Path, access: Access) -> io.File {
+  if access is :write { io.open_to_write(path, create: false) } else { io.open(path) }
+}
+
+pub fn Store.open(folder: Path, access: Access) -> Store {
+  if not io.exists("{folder}/journal") { fail FolderProblem.no_table }
+  lines = open_file("{folder}/{lines_name}", access)
+  index = open_file("{folder}/{index_name}", access)
+
+  // Locks aren't served in order, so a job would take the file's lock back after each step before
+  // anyone else saw it free. Whoever is waiting holds the folder's lock, which makes the job queue.
+  turn = io.lock("{folder}/", shared: access is :read)
+  lines.lock(shared: access is :read)
+  _ = take turn
+
+  Journal { header, lines: saved_lines, index: saved_index } = take read_journal(folder)
+  Store {
+    folder,
+    header,
+    lines: PageFile.new(lines, lines_name, saved_lines),
+    index: PageFile.new(index, index_name, saved_index),
+  }
+}
+
+// Saves the header and every changed page, all or nothing, and closes the store.
+pub fn Store.commit(take self, header: [u8]) {
+  // The last writer may have died before its journal's name was durable. If its pages were copied
+  // now, a power cut could leave them under the journal before it.
+  io.sync(@folder)
+
+  lines = @lines.prepare_commit()
+  index = @index.prepare_commit()
+  save_journal(@folder, Journal { header, lines, index })
+}
