@@ -1,0 +1,96 @@
+// Rows in pages: where each one is, where there's room, and moving those that outgrow their page.
+import bytes { Bytes }
+import ./job { LineId, Row }
+import ./page
+import ./page_file { capacity }
+import ./store { Store }
+
+// The index has four bytes for each id, in order: its page's number plus 1, or 0 if it was removed.
+const entry_size = 4
+const entries_per_page = capacity / entry_size
+
+// Free space is recorded in these units, rounded down, so that each page takes one byte.
+const room_unit = 32
+
+// A page stops taking rows when it's nine tenths full, so that most growth needs no move.
+const growth_reserve = capacity / 10
+
+pub data Layout { last_id: Size = 0, room: List<u8> = [] }
+
+pub Layout is Bytes
+
+pub type Rows {
+  pub store: Store,
+  pub readonly layout: Layout,
+
+  // The search for room never goes back within one commit, so many rows cost one pass in all.
+  search_from: Size = 0,
+}
+
+pub fn Rows.new(take store: Store, take layout: Layout) -> Rows { Rows { store, layout } }
+
+fn room_beside(used: Size) -> u8 { u8((capacity - used) / room_unit) }
+
+fn index_position(id: LineId) -> (Size, Size) {
+  ((id - 1) / entries_per_page, (id - 1) % entries_per_page * entry_size)
+}
+
+fn index_entry(entries: [u8], at: Size) -> Size? { Size.of(Int(entries.load_le32(at)) - 1) }
+
+// Returns the number of the page that has this line, or none if there's no such line.
+pub fn Rows.locate(self, id: LineId) -> Size? {
+  if id > @layout.last_id { return none }
+  (number, at) = index_position(id)
+  index_entry(@store.index.read(number), at)
+}
+
+fn Rows.set_location(edit self, id: LineId, location: Size?) {
+  (number, at) = index_position(id)
+  if number == @store.index.page_count { _ = @store.index.add_page() }
+  @store.index.change(number, (edit entries) => {
+    if at == entries.size { entries.put_le32(0) }
+    entries.store_le32(at, if location is some(found) { u32(found + 1) } else { 0 })
+  })
+}
+
+pub fn Rows.read_page(self, number: Size) -> List<u8> { @store.lines.read(number) }
+
+pub fn Rows.decode_page(self, number: Size, contents: [u8]) -> List<Row> {
+  from contents
+
+  page.decode(contents) else fail @store.lines.damaged(number, "has a malformed row")
+}
+
+// Finds a line among the rows of the page that the index gave for it.
+pub fn Rows.position_in(self, number: Size, rows: [Row], id: LineId) -> Size {
+  rows.find_where(row => row.id == id) else fail @store.lines.damaged(number, "lacks line {id}")
+}
+
+fn Rows.page_with_room(edit self, size: Size) -> Size {
+  while @search_from < @layout.room.size {
+    if Int(@layout.room[@search_from]) * room_unit >= size + growth_reserve { return @search_from }
+    @search_from += 1
+  }
+
+  @layout.room.push(room_beside(0))
+  @store.lines.add_page()
+}
+
+// Adds a row to the first page with room, and points the index at it.
+pub fn Rows.place(edit self, row: Row) {
+  var encoded = List<u8>(), used = 0
+  page.put_row(edit encoded, row)
+  number = @page_with_room(encoded.size)
+  @store.lines.change(number, (edit contents) => {
+    contents.extend(encoded)
+    used = contents.size
+  })
+
+  @layout.room[number] = room_beside(used)
+  @set_location(row.id, number)
+}
+
+pub fn Rows.new_id(edit self) -> LineId {
+  @layout.last_id += 1
+  @layout.last_id
+}
