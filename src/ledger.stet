@@ -1,18 +1,20 @@
 // The table of statement lines, as accountants see it.
 import bytes { Bytes }
 import ./job { LineId, Row }
-import ./line { Line }
+import ./line { Filter, Line }
 import ./page
 import ./page_file { Damaged }
 import ./rows { Layout, Rows }
 import ./store { Access, Store }
+
+const lines_per_flush = 4096
 
 pub type Refusal = no_such_line(LineId) | too_much_text
 
 pub fn Refusal.message(self) -> Text {
   match self {
     :no_such_line(id) => "there's no line {id}"
-    :too_much_text => "a line can have at most {page.max_text_bytes} bytes of text"
+    :too_much_text => page.too_much_text
   }
 }
 
@@ -47,6 +49,20 @@ pub fn Ledger.add(edit self, line: Line) -> LineId {
   id = @rows.new_id()
   @rows.place(Row { id, line })
   id
+}
+
+// Like `add`, for any number of lines in one commit. It writes new pages out as it goes.
+pub fn Ledger.append(edit self, line: Line) {
+  @rows.skip_to_last_page()
+  id = @add(line)
+  if id % lines_per_flush == 0 {
+    @rows.store.lines.flush_new_pages()
+    @rows.store.index.flush_new_pages()
+  }
+}
+
+pub fn Ledger.each_line<E>(self, filter: Filter, visit: fn(LineId, Line) fails E) {
+  @rows.each_by_id(row => if filter.matches(row.line) { visit(row.id, row.line) })
 }
 
 pub fn Ledger.with_line(self, id: LineId, visit: fn(Line)) {

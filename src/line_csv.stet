@@ -1,8 +1,11 @@
 // Statement lines as CSV.
 import csv
+import io
+import time { YearMonth }
 import ./job { LineId }
 import ./line { Line }
-import ./money
+import ./money { Money }
+import ./page
 
 pub const header = "id,payee,territory,period,amount,note\n"
 
@@ -18,4 +21,78 @@ pub fn row_text(id: LineId, line: Line) -> Text {
   ]
   csv.add_exact_row(edit text, cells, ',', :lf)
   text
+}
+
+pub type BadInput { pub line_number: Int, pub reason: Text }
+
+type Columns { payee: Size, territory: Size, period: Size, amount: Size, note: Size? }
+
+fn required_column(names: [Text], name: Str) -> Size {
+  names.find_where(each => each == name)
+    else fail BadInput { line_number: 1, reason: "there's no column named {name}" }
+}
+
+// An id column is allowed, so that a listing can be imported, but its lines get new ids.
+fn Columns.of(names: [Text]) -> Columns {
+  for name in names {
+    if name is not "id" | "payee" | "territory" | "period" | "amount" | "note" {
+      fail BadInput { line_number: 1, reason: "unknown column \"{name}\"" }
+    }
+  }
+
+  Columns {
+    payee: required_column(names, "payee"),
+    territory: required_column(names, "territory"),
+    period: required_column(names, "period"),
+    amount: required_column(names, "amount"),
+    note: names.find_where(name => name == "note"),
+  }
+}
+
+fn Columns.read_line(self, cells: [Text], line_number: Int) -> Line {
+  from cells
+
+  period = YearMonth.parse(cells[@period])
+    else fail BadInput { line_number, reason: "the period must be a month, such as 2026-11" }
+  amount = Money.read(cells[@amount])
+    else fail BadInput { line_number, reason: "the amount {Money.misfit}" }
+  note: Str = if @note is some(at) { cells[at] } else { "" }
+  line = Line {
+    payee: cells[@payee],
+    territory: cells[@territory],
+    period,
+    cents: amount.cents,
+    note,
+  }
+
+  if not page.fits_in_page(line) { fail BadInput { line_number, reason: page.too_much_text } }
+  line
+}
+
+// Reads CSV that starts with a header, a row at a time, and stops at the first mistake.
+pub fn each_line<E>(take input: io.Reader, visit: fn(Line) fails E) {
+  var reader = csv.named_line_reader(','), columns: Columns? = none
+  loop {
+    text = input.read_until('\n', reader.max_row_bytes)
+    outcome = if text is some(found) {
+      reader.add_line(concat([found, "\n"]))
+    } else {
+      reader.end()
+    }
+
+    if outcome is :invalid(kind) {
+      fail BadInput { line_number: reader.error_line(), reason: "{kind.message()}" }
+    }
+
+    if columns is none and not reader.names.is_empty() { columns = Columns.of(reader.names) }
+    if outcome is :row and columns is some(known) {
+      visit(known.read_line(reader.row, reader.line))
+    }
+
+    if text is none { break }
+  }
+
+  if columns is none {
+    fail BadInput { line_number: 1, reason: "there's no header" }
+  }
 }

@@ -4,8 +4,8 @@ import io
 import system
 import ./job { LineId }
 import ./ledger { Ledger, Refusal }
-import ./line { Line }
-import ./line_csv
+import ./line { Filter, Line }
+import ./line_csv { BadInput }
 import ./options { Command, Options }
 import ./page_file { Damaged }
 import ./store { FolderProblem }
@@ -26,11 +26,33 @@ fn show(folder: Path, id: LineId) {
   io.with_stdout(print => print("{line_csv.header}{text}"))
 }
 
+fn load(folder: Path, file: Path?) {
+  input = io.reader_or_stdin(file)
+  var lines = Ledger.open(folder, :write), count = 0
+  line_csv.each_line(input, line => {
+    lines.append(line)
+    count += 1
+  })
+
+  lines.commit()
+  Console.print("loaded {count.with_noun("line", "lines")}")
+}
+
+fn list(folder: Path, filter: Filter) {
+  lines = Ledger.open(folder, :read)
+  io.with_stdout(print => {
+    print(line_csv.header)
+    lines.each_line(filter, (id, line) => print(line_csv.row_text(id, line)))
+  })
+}
+
 fn perform(folder: Path, command: Command) {
   match command {
     :init => ledger.create(folder)
+    :load(file) => load(folder, file.path())
     :add(new) => add(folder, new.line())
     :show(id) => show(folder, id)
+    :list(selection) => list(folder, selection.filter())
   }
 }
 
@@ -43,6 +65,7 @@ fn main() -> u8 {
   perform(folder.path(), command) catch failure {
     return match failure {
       Refusal(refusal) => complain(exit_refused, refusal.message())
+      BadInput(bad) => complain(exit_refused, "line {bad.line_number} of the input: {bad.reason}")
       FolderProblem(:no_table) => complain(exit_refused, "there's no table in {folder.text()}")
       FolderProblem(:already_used) => complain(exit_refused, "{folder.text()} already has a table")
       Damaged(damage) => complain(exit_storage_failed, "the table is damaged: {damage.reason}")

@@ -1,5 +1,5 @@
 // These tests run the real main on a simulated machine.
-import server/scenarios { CommandResult, check_all_or_nothing, run_command }
+import server/scenarios { CommandResult, check_all_or_nothing, run_command, write_file }
 
 const add_ada = "add --payee Ada --territory US --period 2026-11 --amount 12.50"
 
@@ -20,6 +20,39 @@ fn with_empty_table(scene: fn()) {
     _ = ok("init")
     scene()
   })
+}
+
+const sample = """
+  payee,territory,period,amount,note
+  Ada,US,2026-10,10.01,
+  Ada,DE,2026-11,0.05,
+  Bo,US,2026-11,-2.50,refund
+  Cy,US,2026-12,100.00,
+
+  """
+
+fn load_text(text: Str) {
+  write_file("in.csv", text)
+  _ = ok("load in.csv")
+}
+
+fn with_sample(scene: fn()) {
+  with_empty_table(() => {
+    load_text(sample)
+    scene()
+  })
+}
+
+// Returns CSV for lines that take about a tenth of a page each.
+fn wide_lines(count: Size) -> Text {
+  var text = "payee,territory,period,amount,note\n"
+  for number in 1..=count { text += "Ada,US,2026-11,{number}.01,{"x".repeat(750)}\n" }
+  text
+}
+
+// Returns one column of the listing, with spaces between its cells.
+fn listed(column: Size, options: Str = "") -> Text {
+  ok("list {options}").lines()[1..].map(row => row.split(',').get(column) else "?").join(" ")
 }
 
 test "a line that's added can be shown" with scenarios {
@@ -55,5 +88,64 @@ test "whatever fails, a line is added whole or not at all" with scenarios {
   with_empty_table(() => {
     for _ in 0..2 { _ = ok(add_ada) }
     check_all_or_nothing("db {add_ada}", reads: ["db show 2", "db show 3", "db show 4"])
+  })
+}
+
+test "a listing can be filtered" with scenarios {
+  with_sample(() => {
+    expect listed(0) == "1 2 3 4"
+    expect listed(0, "--payee Ada") == "1 2"
+    expect listed(0, "--territory US --from 2026-11") == "3 4"
+    expect listed(0, "--to 2026-11 --min 0") == "1 2"
+    expect listed(0, "--max -2.50") == "3"
+  })
+}
+
+test "CSV keeps its quotes and line breaks, and a listing loads again" with scenarios {
+  with_empty_table(() => {
+    load_text(
+      "\u{feff}note,amount,period,territory,payee\r\n\"a\r\n\"\"b\"\"\",1,2026-01,US,\"Bo, Jr\""
+    )
+    row = ",\"Bo, Jr\",US,2026-01,1.00,\"a\r\n\"\"b\"\"\"\n"
+    expect run_command("db load -", input: ok("list")).stdout == "loaded 1 line\n"
+    expect ok("list") == "{line_csv.header}1{row}2{row}"
+  })
+}
+
+table BadCsv     | text: Str               | message: Str {
+  empty          | ""                      | "line 1 of the input: there's no header"
+  missing_column | "payee,period,amount\n" | "line 1 of the input: there's no column named territory"
+  unknown_column | "payee,notes\n"         | "line 1 of the input: unknown column \"notes\""
+}
+
+test "a file with a mistake in it loads nothing" with scenarios {
+  with_empty_table(() => {
+    for bad in BadCsv.all {
+      write_file("in.csv", bad.text)
+      expect_refusal("load in.csv", bad.message)
+    }
+
+    long = "A,US,2026-01,1,{"x".repeat(8000)}"
+    for row in [
+      "A,US,2026-13,1,",
+      "A,US,2026-01,0.001,",
+      "A,US",
+      "A,US,2026-01,1,\"open",
+      long[..],
+    ] {
+      write_file("in.csv", "{sample}{row}\n")
+      outcome = run_command("db load in.csv")
+      expect outcome.exit_code == 1 and outcome.stderr.starts_with("rerate: line 6 of the input: ")
+    }
+
+    expect ok("list") == line_csv.header
+  })
+}
+
+test "whatever fails, a file is loaded whole or not at all" with scenarios {
+  with_sample(() => {
+    _ = ok(add_ada)
+    write_file("in.csv", wide_lines(12))
+    check_all_or_nothing("db load in.csv", reads: ["db list"])
   })
 }

@@ -2,7 +2,7 @@
 import cli
 import time { YearMonth }
 import ./job { LineId }
-import ./line { Line }
+import ./line { Filter, Line }
 import ./money { Money }
 
 // Keeps royalty statement lines in FOLDER, and re-rates them in resumable steps.
@@ -11,9 +11,11 @@ pub data Options { folder: cli.File, command: Command }
 pub Options is cli.Cli { folder as "FOLDER", command as "COMMAND" }
 
 pub type Command =
-  | init              // create an empty table
-  | add(NewLine)      // add a line
-  | show(id: LineId)  // print a line
+  | init                        // create an empty table
+  | load(file: cli.FileOrDash)  // add all the lines of a CSV file, or none
+  | add(NewLine)                // add a line
+  | show(id: LineId)            // print a line
+  | list(Selection)             // print lines as CSV
 
 pub data NewLine {
   payee: Text,
@@ -25,4 +27,24 @@ pub data NewLine {
 
 pub fn NewLine.line(self) -> Line {
   Line { payee: @payee, territory: @territory, period: @period, cents: @amount.cents, note: @note }
+}
+
+pub data Selection {
+  payee: Text?,      // only this payee's lines
+  territory: Text?,  // only this territory's
+  from: YearMonth?,  // only this period and later ones
+  to: YearMonth?,    // only this period and earlier ones
+  min: Money?,       // only amounts of at least this
+  max: Money?,       // only amounts of at most this
+}
+
+pub fn Selection.filter(self) -> Filter {
+  Filter {
+    payee: @payee,
+    territory: @territory,
+    first_period: @from,
+    last_period: @to,
+    min_cents: @min?.cents,
+    max_cents: @max?.cents,
+  }
 }

@@ -9,6 +9,7 @@ import ./line { Line }
 
 // A row has to fit in one page, whatever a job adds to it.
 pub const max_text_bytes = 8000
+pub const too_much_text: Text = "a line can have at most {max_text_bytes} bytes of text"
 
 pub fn fits_in_page(line: Line) -> Bool {
   line.payee.size + line.territory.size + line.note.size <= max_text_bytes

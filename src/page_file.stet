@@ -82,6 +82,13 @@ fn PageFile.write_to_disk(self, number: Size, contents: [u8]) {
   @file.write_at(number * page_size, block)
 }
 
+// A writer starts with this. Writing over what a failed commit left isn't enough, since space that
+// a file gained before a failed sync can stay lost until it's cut off.
+pub fn PageFile.cut_uncommitted_pages(self) {
+  end = @committed.page_count * page_size
+  if @file.size() > end { @file.resize(end) }
+}
+
 // Nothing refers to a page past the committed end, so it can go straight to the file. That lets a
 // change add any number of pages, with a small journal and little memory.
 pub fn PageFile.flush_new_pages(edit self) {
@@ -98,9 +105,6 @@ pub fn PageFile.flush_new_pages(edit self) {
 pub fn PageFile.prepare_commit(edit self) -> Snapshot {
   for number, contents in @committed.pages { @write_to_disk(number, contents) }
   @flush_new_pages()
-
-  // An import that was abandoned may have left pages past the end.
-  if @file.size() > @page_count * page_size { @file.resize(@page_count * page_size) }
   if not @committed.pages.is_empty() or @page_count > @committed.page_count { @file.sync() }
 
   Snapshot { page_count: @page_count, pages: @changed }

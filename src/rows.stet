@@ -8,6 +8,7 @@ import ./store { Store }
 // The index has four bytes for each id, in order: its page's number plus 1, or 0 if it was removed.
 const entry_size = 4
 const entries_per_page = capacity / entry_size
+const ids_per_batch = 8 * entries_per_page
 
 // Free space is recorded in these units, rounded down, so that each page takes one byte.
 const room_unit = 32
@@ -93,4 +94,47 @@ pub fn Rows.place(edit self, row: Row) {
 pub fn Rows.new_id(edit self) -> LineId {
   @layout.last_id += 1
   @layout.last_id
+}
+
+// Makes later rows go at the end. Filling gaps all over the file would make for a large journal.
+pub fn Rows.skip_to_last_page(edit self) { @search_from = max(@layout.room.size - 1, 0) }
+
+// Visits every row, in the order that they're stored.
+pub fn Rows.each<E>(self, visit: fn(Row) fails E) {
+  for number in 0..@store.lines.page_count {
+    contents = @read_page(number)
+    for row in @decode_page(number, contents) { visit(row) }
+  }
+}
+
+// Returns the pages that hold the lines from `first` to `last`, in order.
+fn Rows.pages_holding(self, first: LineId, last: LineId) -> List<Size> {
+  var numbers = Set<Size>()
+  for index_page in index_position(first).0..=index_position(last).0 {
+    entries = @store.index.read(index_page)
+    for at in 0..entries.size by entry_size {
+      if index_entry(entries, at) is some(number) { numbers.add(number) }
+    }
+  }
+
+  numbers.keys().sorted()
+}
+
+// Visits every row in the order of their ids, wherever they've moved. It sorts a batch of ids at a
+// time, so that memory stays small and no page is read once for each of its rows.
+pub fn Rows.each_by_id<E>(self, visit: fn(Row) fails E) {
+  for first in 1..=@layout.last_id by ids_per_batch {
+    last = min(first + ids_per_batch - 1, @layout.last_id)
+    var gathered = List<u8>()
+    for number in @pages_holding(first, last) {
+      contents = @read_page(number)
+      for row in @decode_page(number, contents) {
+        if first <= row.id <= last { page.put_row(edit gathered, row) }
+      }
+    }
+
+    var batch = page.decode(gathered) else panic("these rows were just encoded")
+    batch.sort_by_int(row => row.id)
+    for row in batch { visit(row) }
+  }
 }

@@ -77,12 +77,19 @@ pub fn Store.open(folder: Path, access: Access) -> Store {
   _ = take turn
 
   Journal { header, lines: saved_lines, index: saved_index } = take read_journal(folder)
-  Store {
+  store = Store {
     folder,
     header,
     lines: PageFile.new(lines, lines_name, saved_lines),
     index: PageFile.new(index, index_name, saved_index),
   }
+
+  if access is :write {
+    store.lines.cut_uncommitted_pages()
+    store.index.cut_uncommitted_pages()
+  }
+
+  store
 }
 
 // Saves the header and every changed page, all or nothing, and closes the store.
