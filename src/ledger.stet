@@ -65,6 +65,11 @@ pub fn Ledger.each_line<E>(self, filter: Filter, visit: fn(LineId, Line) fails E
   @rows.each_by_id(row => if filter.matches(row.line) { visit(row.id, row.line) })
 }
 
+// This is quicker than `each_line`, and its order means nothing.
+pub fn Ledger.scan(self, filter: Filter, visit: fn(Line)) {
+  @rows.each(row => if filter.matches(row.line) { visit(row.line) })
+}
+
 pub fn Ledger.with_line(self, id: LineId, visit: fn(Line)) {
   number = @rows.locate(id) else fail Refusal.no_such_line(id)
   contents = @rows.read_page(number)

@@ -9,6 +9,7 @@ import ./line_csv { BadInput }
 import ./options { Command, Options }
 import ./page_file { Damaged }
 import ./store { FolderProblem }
+import ./totals { GroupBy, Totals }
 
 const exit_refused = 1
 const exit_storage_failed = 3
@@ -46,6 +47,12 @@ fn list(folder: Path, filter: Filter) {
   })
 }
 
+fn total(folder: Path, filter: Filter, by: GroupBy?) {
+  var sums = Totals.new(by)
+  Ledger.open(folder, :read).scan(filter, line => sums.add(line))
+  io.with_stdout(print => print(sums.report()))
+}
+
 fn perform(folder: Path, command: Command) {
   match command {
     :init => ledger.create(folder)
@@ -53,6 +60,7 @@ fn perform(folder: Path, command: Command) {
     :add(new) => add(folder, new.line())
     :show(id) => show(folder, id)
     :list(selection) => list(folder, selection.filter())
+    :total(selection, grouping) => total(folder, selection.filter(), grouping.by)
   }
 }
 

@@ -149,3 +149,21 @@ test "whatever fails, a file is loaded whole or not at all" with scenarios {
     check_all_or_nothing("db load in.csv", reads: ["db list"])
   })
 }
+
+test "totals can be filtered and grouped" with scenarios {
+  with_sample(() => {
+    expect ok("total") == "lines,amount\n4,107.56\n"
+    expect ok("total --payee Nobody") == "lines,amount\n0,0.00\n"
+    expect ok("total --by territory") == "territory,lines,amount\nDE,1,0.05\nUS,3,107.51\n"
+    expect ok("total --by payee --to 2026-11") == "payee,lines,amount\nAda,2,10.06\nBo,1,-2.50\n"
+    expect ok("total --by period --min 1")
+      == "period,lines,amount\n2026-10,1,10.01\n2026-12,1,100.00\n"
+  })
+}
+
+test "a total can be larger than any amount" with scenarios {
+  with_empty_table(() => {
+    for _ in 0..2 { _ = ok("{add_ada} --amount 92233720368547758.07") }
+    expect ok("total") == "lines,amount\n2,184467440737095516.14\n"
+  })
+}

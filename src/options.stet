@@ -4,6 +4,7 @@ import time { YearMonth }
 import ./job { LineId }
 import ./line { Filter, Line }
 import ./money { Money }
+import ./totals { GroupBy }
 
 // Keeps royalty statement lines in FOLDER, and re-rates them in resumable steps.
 pub data Options { folder: cli.File, command: Command }
@@ -16,6 +17,7 @@ pub type Command =
   | add(NewLine)                // add a line
   | show(id: LineId)            // print a line
   | list(Selection)             // print lines as CSV
+  | total(Selection, Grouping)  // count lines and add up their amounts
 
 pub data NewLine {
   payee: Text,
@@ -48,3 +50,9 @@ pub fn Selection.filter(self) -> Filter {
     max_cents: @max?.cents,
   }
 }
+
+pub data Grouping {
+  by: GroupBy?,  // print a total for each of these
+}
+
+pub Grouping is cli.Cli { by as "--by" }
