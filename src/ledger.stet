@@ -1,7 +1,7 @@
 // The table of statement lines, as accountants see it.
 import bytes { Bytes }
 import ./job { LineId, Row }
-import ./line { Filter, Line }
+import ./line { Filter, Line, Revision }
 import ./page
 import ./page_file { Damaged }
 import ./rows { Layout, Rows }
@@ -59,6 +59,28 @@ pub fn Ledger.append(edit self, line: Line) {
     @rows.store.lines.flush_new_pages()
     @rows.store.index.flush_new_pages()
   }
+}
+
+pub fn Ledger.revise(edit self, id: LineId, revision: Revision) {
+  number = @rows.locate(id) else fail Refusal.no_such_line(id)
+  contents = @rows.read_page(number)
+  var stored = @rows.decode_page(number, contents)
+  row = stored.remove(@rows.position_in(number, stored, id))
+  revised = Row { id, line: row.line.revised(revision) }
+  if not page.fits_in_page(revised.line) { fail Refusal.too_much_text }
+
+  // It goes last, so that it's the only row that can move.
+  stored.push(revised)
+  @rows.rewrite(number, stored)
+}
+
+pub fn Ledger.remove(edit self, id: LineId) {
+  number = @rows.locate(id) else fail Refusal.no_such_line(id)
+  contents = @rows.read_page(number)
+  var stored = @rows.decode_page(number, contents)
+  _ = stored.remove(@rows.position_in(number, stored, id))
+  @rows.rewrite(number, stored)
+  @rows.forget(id)
 }
 
 pub fn Ledger.each_line<E>(self, filter: Filter, visit: fn(LineId, Line) fails E) {

@@ -4,7 +4,7 @@ import io
 import system
 import ./job { LineId }
 import ./ledger { Ledger, Refusal }
-import ./line { Filter, Line }
+import ./line { Filter, Line, Revision }
 import ./line_csv { BadInput }
 import ./options { Command, Options }
 import ./page_file { Damaged }
@@ -19,6 +19,18 @@ fn add(folder: Path, line: Line) {
   id = lines.add(line)
   lines.commit()
   Console.print("added line {id}")
+}
+
+fn amend(folder: Path, id: LineId, revision: Revision) {
+  var lines = Ledger.open(folder, :write)
+  lines.revise(id, revision)
+  lines.commit()
+}
+
+fn remove(folder: Path, id: LineId) {
+  var lines = Ledger.open(folder, :write)
+  lines.remove(id)
+  lines.commit()
 }
 
 fn show(folder: Path, id: LineId) {
@@ -58,6 +70,8 @@ fn perform(folder: Path, command: Command) {
     :init => ledger.create(folder)
     :load(file) => load(folder, file.path())
     :add(new) => add(folder, new.line())
+    :amend(id, amendment) => amend(folder, id, amendment.revision())
+    :remove(id) => remove(folder, id)
     :show(id) => show(folder, id)
     :list(selection) => list(folder, selection.filter())
     :total(selection, grouping) => total(folder, selection.filter(), grouping.by)

@@ -167,3 +167,30 @@ test "a total can be larger than any amount" with scenarios {
     expect ok("total") == "lines,amount\n2,184467440737095516.14\n"
   })
 }
+
+test "lines can be amended and removed" with scenarios {
+  with_sample(() => {
+    _ = ok("amend 3 --amount 7 --note ''")
+    _ = ok("amend 1 --payee Di --territory JP --period 2027-01")
+    _ = ok("remove 4")
+    expect ok("list")
+      == "{line_csv.header}1,Di,JP,2027-01,10.01,\n2,Ada,DE,2026-11,0.05,\n3,Bo,US,2026-11,7.00,\n"
+
+    for command in ["show 4", "amend 4 --note x", "remove 4"] {
+      expect_refusal(command, "there's no line 4")
+    }
+
+    expect_refusal(
+      "amend 1 --note {"x".repeat(8000)}",
+      "a line can have at most 8000 bytes of text",
+    )
+    expect ok(add_ada) == "added line 5\n"
+  })
+}
+
+test "whatever fails, a line that moves is in exactly one place" with scenarios {
+  with_empty_table(() => {
+    load_text(wide_lines(12))
+    check_all_or_nothing("db amend 1 --note {"y".repeat(3000)}", reads: ["db list", "db total"])
+  })
+}

@@ -2,7 +2,7 @@
 import cli
 import time { YearMonth }
 import ./job { LineId }
-import ./line { Filter, Line }
+import ./line { Filter, Line, Revision }
 import ./money { Money }
 import ./totals { GroupBy }
 
@@ -12,12 +12,14 @@ pub data Options { folder: cli.File, command: Command }
 pub Options is cli.Cli { folder as "FOLDER", command as "COMMAND" }
 
 pub type Command =
-  | init                        // create an empty table
-  | load(file: cli.FileOrDash)  // add all the lines of a CSV file, or none
-  | add(NewLine)                // add a line
-  | show(id: LineId)            // print a line
-  | list(Selection)             // print lines as CSV
-  | total(Selection, Grouping)  // count lines and add up their amounts
+  | init                          // create an empty table
+  | load(file: cli.FileOrDash)    // add all the lines of a CSV file, or none
+  | add(NewLine)                  // add a line
+  | amend(id: LineId, Amendment)  // change some fields of a line
+  | remove(id: LineId)            // remove a line
+  | show(id: LineId)              // print a line
+  | list(Selection)               // print lines as CSV
+  | total(Selection, Grouping)    // count lines and add up their amounts
 
 pub data NewLine {
   payee: Text,
@@ -29,6 +31,24 @@ pub data NewLine {
 
 pub fn NewLine.line(self) -> Line {
   Line { payee: @payee, territory: @territory, period: @period, cents: @amount.cents, note: @note }
+}
+
+pub data Amendment {
+  payee: Text?,
+  territory: Text?,
+  period: YearMonth?,
+  amount: Money?,
+  note: Text?,
+}
+
+pub fn Amendment.revision(self) -> Revision {
+  Revision {
+    payee: @payee,
+    territory: @territory,
+    period: @period,
+    cents: @amount?.cents,
+    note: @note,
+  }
 }
 
 pub data Selection {

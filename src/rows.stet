@@ -68,8 +68,10 @@ pub fn Rows.position_in(self, number: Size, rows: [Row], id: LineId) -> Size {
 }
 
 fn Rows.page_with_room(edit self, size: Size) -> Size {
+  // Even the largest row can have an empty page.
+  needed = min((size + growth_reserve).ceil_div(room_unit), Int(room_beside(0)))
   while @search_from < @layout.room.size {
-    if Int(@layout.room[@search_from]) * room_unit >= size + growth_reserve { return @search_from }
+    if @layout.room[@search_from] >= needed { return @search_from }
     @search_from += 1
   }
 
@@ -90,6 +92,17 @@ pub fn Rows.place(edit self, row: Row) {
   @layout.room[number] = room_beside(used)
   @set_location(row.id, number)
 }
+
+// Replaces a page's rows. Those at the end of the list that no longer fit move to other pages.
+pub fn Rows.rewrite(edit self, number: Size, rows: [Row]) {
+  (contents, count) = page.pack(rows, capacity)
+  @layout.room[number] = room_beside(contents.size)
+  @store.lines.write(number, contents)
+  for row in rows[count..] { @place(row) }
+}
+
+// Call this for a line that's been left out of its page. Its id is never used again.
+pub fn Rows.forget(edit self, id: LineId) { @set_location(id, none) }
 
 pub fn Rows.new_id(edit self) -> LineId {
   @layout.last_id += 1
