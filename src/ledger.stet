@@ -1,29 +1,40 @@
 // The table of statement lines, as accountants see it.
 import bytes { Bytes }
-import ./job { LineId, Row }
+import ./job { Job, JobNumber, LineId, Row }
 import ./line { Filter, Line, Revision }
 import ./page
 import ./page_file { Damaged }
 import ./rows { Layout, Rows }
+import ./rule { Rule }
 import ./store { Access, Store }
+import ./sweep { Scope, Sweep }
 
 const lines_per_flush = 4096
 
-pub type Refusal = no_such_line(LineId) | too_much_text
+pub type Refusal =
+  | no_such_line(LineId)
+  | too_much_text
+  | job_is_active(JobNumber)
+  | nothing_qualifies
+  | out_of_range(LineId)
 
 pub fn Refusal.message(self) -> Text {
   match self {
     :no_such_line(id) => "there's no line {id}"
     :too_much_text => page.too_much_text
+    :job_is_active(number) => "job {number} isn't over, so run it to its end first"
+    :nothing_qualifies => "no line qualifies"
+    :out_of_range(id) => "the new amount of line {id} would be too large"
   }
 }
 
-data Header { layout: Layout }
+// `sweep` is the latest job, which may be over.
+data Header { layout: Layout, sweep: Sweep? = none }
 
 Header is Bytes { is_saved = true }
 
 // Changes to a Ledger take effect when it's committed. After a failure, drop it.
-pub type Ledger { rows: Rows }
+pub type Ledger { rows: Rows, pub readonly sweep: Sweep? }
 
 fn decode_header(saved: [u8]) -> Header {
   bytes.try_decode<Header>(saved) else fail Damaged { reason: "the table's header can't be read" }
@@ -33,21 +44,31 @@ pub fn create(folder: Path) {
   store.create(folder, bytes.encode(Header { layout: Layout {} }))
 }
 
+// This doesn't wait for a step or an edit that's under way.
+pub fn latest_sweep(folder: Path) -> Sweep? { decode_header(store.read_header(folder)).sweep }
+
 pub fn Ledger.open(folder: Path, access: Access) -> Ledger {
   opened = Store.open(folder, access)
   header = decode_header(opened.header)
-  Ledger { rows: Rows.new(opened, header.layout) }
+  Ledger { rows: Rows.new(opened, header.layout), sweep: header.sweep }
 }
 
 pub fn Ledger.commit(take self) {
-  header = bytes.encode(Header { layout: @rows.layout })
+  header = bytes.encode(Header { layout: @rows.layout, sweep: @sweep })
   (take @rows.store).commit(header)
+}
+
+// Every read goes through this, so nobody sees an amount that a job has yet to bring up to date.
+fn Ledger.view(self, row: Row) -> Line {
+  from row
+
+  if @sweep is some(latest) { latest.job.view(row) } else { row.line }
 }
 
 pub fn Ledger.add(edit self, line: Line) -> LineId {
   if not page.fits_in_page(line) { fail Refusal.too_much_text }
   id = @rows.new_id()
-  @rows.place(Row { id, line })
+  @rows.place(if @sweep is some(latest) { latest.job.exempt(id, line) } else { Row { id, line } })
   id
 }
 
@@ -66,10 +87,17 @@ pub fn Ledger.revise(edit self, id: LineId, revision: Revision) {
   contents = @rows.read_page(number)
   var stored = @rows.decode_page(number, contents)
   row = stored.remove(@rows.position_in(number, stored, id))
-  revised = Row { id, line: row.line.revised(revision) }
+  revised = if edit @sweep is some(latest) {
+    settled = latest.settle(row)
+    latest.job.revise(settled, revision)
+  } else {
+    Row { id, line: row.line.revised(revision) }
+  }
+
   if not page.fits_in_page(revised.line) { fail Refusal.too_much_text }
 
-  // It goes last, so that it's the only row that can move.
+  // It goes last, so that it's the only row that can move. The others may be pending, and one
+  // that moved behind the cursor would be missed.
   stored.push(revised)
   @rows.rewrite(number, stored)
 }
@@ -78,23 +106,56 @@ pub fn Ledger.remove(edit self, id: LineId) {
   number = @rows.locate(id) else fail Refusal.no_such_line(id)
   contents = @rows.read_page(number)
   var stored = @rows.decode_page(number, contents)
-  _ = stored.remove(@rows.position_in(number, stored, id))
+  row = stored.remove(@rows.position_in(number, stored, id))
+  if edit @sweep is some(latest) { _ = latest.settle(row) }
   @rows.rewrite(number, stored)
   @rows.forget(id)
 }
 
 pub fn Ledger.each_line<E>(self, filter: Filter, visit: fn(LineId, Line) fails E) {
-  @rows.each_by_id(row => if filter.matches(row.line) { visit(row.id, row.line) })
+  @rows.each_by_id(row => {
+    line = @view(row)
+    if filter.matches(line) { visit(row.id, line) }
+  })
 }
 
 // This is quicker than `each_line`, and its order means nothing.
 pub fn Ledger.scan(self, filter: Filter, visit: fn(Line)) {
-  @rows.each(row => if filter.matches(row.line) { visit(row.line) })
+  @rows.each(row => {
+    line = @view(row)
+    if filter.matches(line) { visit(line) }
+  })
 }
 
 pub fn Ledger.with_line(self, id: LineId, visit: fn(Line)) {
   number = @rows.locate(id) else fail Refusal.no_such_line(id)
   contents = @rows.read_page(number)
   stored = @rows.decode_page(number, contents)
-  visit(stored[@rows.position_in(number, stored, id)].line)
+  visit(@view(stored[@rows.position_in(number, stored, id)]))
+}
+
+// Reads the whole table, since a change that has appeared can't fail halfway on a large amount.
+fn Ledger.scope_of(self, rule: Rule) -> Scope {
+  var scope = Scope {}
+  @rows.each(row => if rule.filter.matches(row.line) {
+    scope.lines += 1
+    scope.cents_before += row.line.cents
+    scope.cents_after += (rule.change.apply(row.line.cents) else fail Refusal.out_of_range(row.id))
+  })
+
+  scope
+}
+
+// Records the rule, and changes no page. From this commit on, readers see the whole change.
+pub fn Ledger.start(edit self, rule: Rule) -> Sweep {
+  last_number = @sweep?.job.number else 0
+  if @sweep is some(latest) and latest.job.phase.is_active {
+    fail Refusal.job_is_active(latest.job.number)
+  }
+
+  scope = @scope_of(rule)
+  if scope.lines == 0 { fail Refusal.nothing_qualifies }
+  started = Sweep { job: Job { number: last_number + 1, rule }, scope, end: @rows.page_count() }
+  @sweep = started
+  started
 }

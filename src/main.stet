@@ -8,6 +8,8 @@ import ./line { Filter, Line, Revision }
 import ./line_csv { BadInput }
 import ./options { Command, Options }
 import ./page_file { Damaged }
+import ./report
+import ./rule { Rule }
 import ./store { FolderProblem }
 import ./totals { GroupBy, Totals }
 
@@ -65,6 +67,25 @@ fn total(folder: Path, filter: Filter, by: GroupBy?) {
   io.with_stdout(print => print(sums.report()))
 }
 
+fn start(folder: Path, rule: Rule) {
+  var lines = Ledger.open(folder, :write)
+  started = lines.start(rule)
+  lines.commit()
+  Console.print(report.rule_line(started))
+  Console.print(report.scope_line(started))
+}
+
+fn status(folder: Path) {
+  latest = ledger.latest_sweep(folder) else {
+    Console.print("no job has been started")
+    return
+  }
+
+  Console.print(report.rule_line(latest))
+  Console.print(report.scope_line(latest))
+  Console.print(report.progress_line(latest))
+}
+
 fn perform(folder: Path, command: Command) {
   match command {
     :init => ledger.create(folder)
@@ -75,6 +96,9 @@ fn perform(folder: Path, command: Command) {
     :show(id) => show(folder, id)
     :list(selection) => list(folder, selection.filter())
     :total(selection, grouping) => total(folder, selection.filter(), grouping.by)
+    :start(selection, how) =>
+      start(folder, Rule { filter: selection.filter(), change: how.change() })
+    :status => status(folder)
   }
 }
 

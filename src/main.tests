@@ -1,5 +1,7 @@
 // These tests run the real main on a simulated machine.
-import server/scenarios { CommandResult, check_all_or_nothing, run_command, write_file }
+import server/scenarios {
+  CommandResult, check_all_or_nothing, read_file_bytes, run_command, write_file,
+}
 
 const add_ada = "add --payee Ada --territory US --period 2026-11 --amount 12.50"
 
@@ -193,4 +195,54 @@ test "whatever fails, a line that moves is in exactly one place" with scenarios 
     load_text(wide_lines(12))
     check_all_or_nothing("db amend 1 --note {"y".repeat(3000)}", reads: ["db list", "db total"])
   })
+}
+
+test "a rule shows in every read as soon as it's recorded" with scenarios {
+  with_sample(() => {
+    expect ok("status") == "no job has been started\n"
+    pages = read_file_bytes("db/lines.pages")
+    started = "job 1: scale by 1.05 where territory is US\nit takes 3 lines from 107.51 to 112.88\n"
+    expect ok("start --territory US --scale 1.05") == started
+    expect read_file_bytes("db/lines.pages") == pages
+
+    expect listed(4) == "10.51 0.05 -2.63 105.00"
+    expect listed(0, "--min 101") == "4"
+    expect ok("show 4") == "{line_csv.header}4,Cy,US,2026-12,105.00,\n"
+    expect ok("total") == "lines,amount\n4,112.93\n"
+    expect ok("status")
+      == "{started}applying: 0 of 1 page, 0 lines rewritten, 0 old amounts saved\n"
+    expect_refusal("start --add 1", "job 1 isn't over, so run it to its end first")
+  })
+}
+
+test "edits during a job come after its change" with scenarios {
+  with_sample(() => {
+    _ = ok("start --territory US --add 1")
+    for command in [
+      "amend 1 --territory DE",
+      "amend 2 --territory US",
+      "amend 3 --amount 3",
+      add_ada,
+    ] {
+      _ = ok(command)
+    }
+
+    expect listed(4) == "11.01 0.05 3.00 101.00 12.50"
+  })
+}
+
+test "a rule that can't be carried out doesn't start" with scenarios {
+  with_sample(() => {
+    expect_refusal("start --payee Nobody --add 1", "no line qualifies")
+    expect_refusal("start --add 92233720368547700", "the new amount of line 4 would be too large")
+    for options in ["", "--add 1 --set 1", "--scale 0", "--scale 1.0000000001", "--add 0.001"] {
+      expect run_command("db start {options}").exit_code == 2
+    }
+
+    expect ok("status") == "no job has been started\n"
+  })
+}
+
+test "whatever fails, a job starts whole or not at all" with scenarios {
+  with_sample(() => check_all_or_nothing("db start --add 1", reads: ["db list", "db status"]))
 }

@@ -4,6 +4,7 @@ import time { YearMonth }
 import ./job { LineId }
 import ./line { Filter, Line, Revision }
 import ./money { Money }
+import ./rule { Change }
 import ./totals { GroupBy }
 
 // Keeps royalty statement lines in FOLDER, and re-rates them in resumable steps.
@@ -20,6 +21,8 @@ pub type Command =
   | show(id: LineId)              // print a line
   | list(Selection)               // print lines as CSV
   | total(Selection, Grouping)    // count lines and add up their amounts
+  | start(Selection, Arithmetic)  // record a rule, which takes effect at once
+  | status                        // print the latest job and its progress
 
 pub data NewLine {
   payee: Text,
@@ -76,3 +79,19 @@ pub data Grouping {
 }
 
 pub Grouping is cli.Cli { by as "--by" }
+
+pub type Multiplier = Decimal(9) where it > 0, "must be more than 0"
+
+pub data Arithmetic {
+  add: Money?,         // add this to each amount
+  scale: Multiplier?,  // multiply each amount by this, such as 1.05
+  set: Money?,         // replace each amount with this
+}
+  where Int(add is not none) + Int(scale is not none) + Int(set is not none) == 1,
+    "give exactly one of --add, --scale and --set"
+
+pub fn Arithmetic.change(self) -> Change {
+  if @add is some(extra) { return :add(extra.cents) }
+  if @scale is some(factor) { return :scale(factor.units) }
+  :set((@set else panic("one of the three is given")).cents)
+}

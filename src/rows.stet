@@ -54,6 +54,8 @@ fn Rows.set_location(edit self, id: LineId, location: Size?) {
   })
 }
 
+pub fn Rows.page_count(self) -> Size { @store.lines.page_count }
+
 pub fn Rows.read_page(self, number: Size) -> List<u8> { @store.lines.read(number) }
 
 pub fn Rows.decode_page(self, number: Size, contents: [u8]) -> List<Row> {
@@ -114,7 +116,7 @@ pub fn Rows.skip_to_last_page(edit self) { @search_from = max(@layout.room.size 
 
 // Visits every row, in the order that they're stored.
 pub fn Rows.each<E>(self, visit: fn(Row) fails E) {
-  for number in 0..@store.lines.page_count {
+  for number in 0..@page_count() {
     contents = @read_page(number)
     for row in @decode_page(number, contents) { visit(row) }
   }

@@ -3,6 +3,7 @@ import ./line { Cents, Filter }
 
 // A factor is counted in billionths, so this is a factor of 1.
 pub const unit_factor = 1_000_000_000
+pub const factor_places = 9
 
 pub type Factor = Int where it >= 1
 pub type Change = add(Cents) | scale(Factor) | set(Cents)
