@@ -11,9 +11,14 @@ import ./sweep { Scope, Sweep }
 
 const lines_per_flush = 4096
 
+// Rows that move change other pages too, so a step ends early if it has changed this many for each
+// page that it was to sweep. That keeps the journal small however scattered the rows are.
+const changed_pages_per_swept = 4
+
 pub type Refusal =
   | no_such_line(LineId)
   | too_much_text
+  | no_job
   | job_is_active(JobNumber)
   | nothing_qualifies
   | out_of_range(LineId)
@@ -22,6 +27,7 @@ pub fn Refusal.message(self) -> Text {
   match self {
     :no_such_line(id) => "there's no line {id}"
     :too_much_text => page.too_much_text
+    :no_job => "no job has been started"
     :job_is_active(number) => "job {number} isn't over, so run it to its end first"
     :nothing_qualifies => "no line qualifies"
     :out_of_range(id) => "the new amount of line {id} would be too large"
@@ -158,4 +164,26 @@ pub fn Ledger.start(edit self, rule: Rule) -> Sweep {
   started = Sweep { job: Job { number: last_number + 1, rule }, scope, end: @rows.page_count() }
   @sweep = started
   started
+}
+
+// Settles up to `max_pages` pages at the cursor. Those pages, the rows that moved out of them and
+// the cursor are then committed together. Returns false if there was nothing to do.
+pub fn Ledger.step(edit self, max_pages: Int) -> Bool {
+  require max_pages >= 1
+
+  edit active = @sweep else return false
+  if not active.job.phase.is_active { return false }
+  for _ in 0..min(max_pages, active.end - active.cursor) {
+    contents = @rows.read_page(active.cursor)
+    stored = @rows.decode_page(active.cursor, contents)
+    if stored.any(row => active.job.is_pending(row)) {
+      settled = active.settle_page(stored)
+      @rows.rewrite(active.cursor, settled)
+    }
+
+    active.advance()
+    if @rows.store.changed_page_count() / changed_pages_per_swept >= max_pages { break }
+  }
+
+  true
 }

@@ -61,3 +61,49 @@ test "lines stay in order across index pages and batches" {
   resize_note(16_368, 4000)
   expect amounts() == List.filled_by(17_000, at => at + 1)
 }
+
+fn start_job(rule: Rule) {
+  change((edit ledger) => { _ = ledger.start(rule) })
+}
+
+fn step_once() {
+  change((edit ledger) => { _ = ledger.step(1) })
+}
+
+fn latest() -> Sweep { latest_sweep("db") else panic("a job was started") }
+
+fn run_to_end() {
+  while latest().job.phase.is_active { step_once() }
+}
+
+test "a row that moves ahead of the cursor isn't changed twice" {
+  create_with(7, 2300)
+  start_job(Rule { filter: Filter {}, change: :add(100) })
+  step_once()
+  resize_note(1, 4000)
+  expect latest().cursor == 1 and page_of(1) == 2 and latest().end == 3
+  run_to_end()
+  expect amounts() == [101, 102, 103, 104, 105, 106, 107]
+}
+
+test "a row that moves behind the cursor isn't missed" {
+  create_with(6, 2300)
+  for id in [1, 2] { change((edit ledger) => ledger.remove(id)) }
+  start_job(Rule { filter: Filter {}, change: :add(100) })
+  step_once()
+  resize_note(6, 4000)
+  expect latest().cursor == 1 and page_of(6) == 0
+  run_to_end()
+  expect amounts() == [103, 104, 105, 106]
+}
+
+test "rows that the job itself makes too large move ahead of it, and are changed once" {
+  create_with(600, 0)
+  expect page_of(400) == 0
+  start_job(Rule { filter: Filter { min_cents: 1 }, change: :add(1 << 50) })
+  step_once()
+  expect page_of(400) == 1 and latest().end == 2
+  run_to_end()
+  expect amounts() == List.filled_by(600, at => at + 1 + (1 << 50))
+  expect latest().rewritten == 600 and latest().saved == 0
+}

@@ -2,19 +2,22 @@
 import cli
 import io
 import system
+import tasks
 import ./job { LineId }
 import ./ledger { Ledger, Refusal }
 import ./line { Filter, Line, Revision }
 import ./line_csv { BadInput }
-import ./options { Command, Options }
+import ./options { Command, Options, Pace, Watching }
 import ./page_file { Damaged }
 import ./report
 import ./rule { Rule }
 import ./store { FolderProblem }
+import ./sweep { Sweep }
 import ./totals { GroupBy, Totals }
 
 const exit_refused = 1
 const exit_storage_failed = 3
+const watch_interval = 500ms
 
 fn add(folder: Path, line: Line) {
   var lines = Ledger.open(folder, :write)
@@ -75,15 +78,47 @@ fn start(folder: Path, rule: Rule) {
   Console.print(report.scope_line(started))
 }
 
-fn status(folder: Path) {
+// The table is unlocked between steps, so that others can read and edit it.
+fn run(folder: Path, pace: Pace) {
+  var steps = 0
+  loop {
+    var lines = Ledger.open(folder, :write)
+    has_stepped = lines.step(pace.pages)
+    latest = lines.sweep else fail Refusal.no_job
+    if has_stepped { lines.commit() }
+    steps += 1
+    if not latest.job.phase.is_active or steps == pace.steps {
+      Console.print(report.progress_line(latest))
+      return
+    }
+  }
+}
+
+// Prints each change in a job's progress, until it's over.
+fn watch(folder: Path, first: Sweep) {
+  var shown = first
+  while shown.job.phase.is_active and tasks.sleep(watch_interval) is :woke {
+    latest = ledger.latest_sweep(folder) else fail Refusal.no_job
+    if latest.job.number != first.job.number {
+      Console.print("job {first.job.number} is over, and job {latest.job.number} has started")
+      return
+    }
+
+    if latest != shown { Console.print(report.progress_line(latest)) }
+    shown = latest
+  }
+}
+
+fn status(folder: Path, watching: Watching) {
   latest = ledger.latest_sweep(folder) else {
-    Console.print("no job has been started")
+    Console.print(Refusal.no_job.message())
     return
   }
 
   Console.print(report.rule_line(latest))
   Console.print(report.scope_line(latest))
   Console.print(report.progress_line(latest))
+  if watching.watch { watch(folder, latest) }
 }
 
 fn perform(folder: Path, command: Command) {
@@ -98,7 +133,8 @@ fn perform(folder: Path, command: Command) {
     :total(selection, grouping) => total(folder, selection.filter(), grouping.by)
     :start(selection, how) =>
       start(folder, Rule { filter: selection.filter(), change: how.change() })
-    :status => status(folder)
+    :run(pace) => run(folder, pace)
+    :status(watching) => status(folder, watching)
   }
 }
 

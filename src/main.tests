@@ -1,6 +1,7 @@
 // These tests run the real main on a simulated machine.
 import server/scenarios {
-  CommandResult, check_all_or_nothing, read_file_bytes, run_command, write_file,
+  CommandResult, check_all_or_nothing, read_file_bytes, run_command, start_command, wait,
+  write_file,
 }
 
 const add_ada = "add --payee Ada --territory US --period 2026-11 --amount 12.50"
@@ -245,4 +246,44 @@ test "a rule that can't be carried out doesn't start" with scenarios {
 
 test "whatever fails, a job starts whole or not at all" with scenarios {
   with_sample(() => check_all_or_nothing("db start --add 1", reads: ["db list", "db status"]))
+}
+
+test "a job resumes step by step, and nothing that's read changes meanwhile" with scenarios {
+  with_empty_table(() => {
+    expect_refusal("run", "no job has been started")
+    load_text(wide_lines(27))
+    _ = ok("start --scale 0.5")
+    (listing, total) = (ok("list"), ok("total"))
+    expect total == "lines,amount\n27,189.27\n"
+
+    for progress in [
+      "applying: 1 of 3 pages, 9 lines rewritten, 9 old amounts saved",
+      "applying: 2 of 3 pages, 18 lines rewritten, 18 old amounts saved",
+      "finished: 27 lines rewritten, 27 old amounts saved",
+      "finished: 27 lines rewritten, 27 old amounts saved",
+    ] {
+      expect ok("run --steps 1 --pages 1") == "{progress}\n"
+      expect ok("list") == listing and ok("total") == total
+    }
+
+    _ = ok("start --scale 2")
+    expect ok("run") == "finished: 27 lines rewritten, 0 old amounts saved\n"
+    expect ok("total") == "lines,amount\n27,378.54\n"
+  })
+}
+
+test "progress can be watched until the job is over" with scenarios {
+  with_empty_table(() => {
+    load_text(wide_lines(18))
+    _ = ok("start --add 1")
+    watcher = start_command("db status --watch")
+    for _ in 0..2 {
+      wait(2s)
+      _ = ok("run --steps 1 --pages 1")
+    }
+
+    expect watcher.wait_for_exit(2s) == 0
+    expect watcher.stdout().lines()[2..].map(line => line.cut(',').0).join("; ")
+      == "applying: 0 of 2 pages; applying: 1 of 2 pages; finished: 18 lines rewritten"
+  })
 }

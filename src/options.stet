@@ -22,7 +22,8 @@ pub type Command =
   | list(Selection)               // print lines as CSV
   | total(Selection, Grouping)    // count lines and add up their amounts
   | start(Selection, Arithmetic)  // record a rule, which takes effect at once
-  | status                        // print the latest job and its progress
+  | run(Pace)                     // work through the job, from wherever it stopped
+  | status(Watching)              // print the latest job and its progress
 
 pub data NewLine {
   payee: Text,
@@ -94,4 +95,15 @@ pub fn Arithmetic.change(self) -> Change {
   if @add is some(extra) { return :add(extra.cents) }
   if @scale is some(factor) { return :scale(factor.units) }
   :set((@set else panic("one of the three is given")).cents)
+}
+
+pub type Count = Int where it >= 1, "must be at least 1"
+
+pub data Pace {
+  steps: Count?,       // stop after this many steps
+  pages: Count = 128,  // how many pages of 8 KB a step covers
+}
+
+pub data Watching {
+  watch: Bool,  // keep printing progress until the job is over
 }

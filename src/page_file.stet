@@ -53,6 +53,8 @@ pub fn PageFile.read(self, number: Size) -> List<u8> {
   copy block[header_size..header_size + size]
 }
 
+pub fn PageFile.changed_count(self) -> Size { @changed.size }
+
 pub fn PageFile.add_page(edit self) -> Size {
   number = @page_count
   @changed[number] = []

@@ -85,6 +85,9 @@ pub fn Store.open(folder: Path, access: Access) -> Store {
   }
 
   if access is :write {
+    // The last writer may have died before its journal's name was durable. If this one built on it,
+    // a power cut could leave that journal's pages under the journal before it.
+    io.sync(folder)
     store.lines.cut_uncommitted_pages()
     store.index.cut_uncommitted_pages()
   }
@@ -92,12 +95,10 @@ pub fn Store.open(folder: Path, access: Access) -> Store {
   store
 }
 
+pub fn Store.changed_page_count(self) -> Size { @lines.changed_count() + @index.changed_count() }
+
 // Saves the header and every changed page, all or nothing, and closes the store.
 pub fn Store.commit(take self, header: [u8]) {
-  // The last writer may have died before its journal's name was durable. If its pages were copied
-  // now, a power cut could leave them under the journal before it.
-  io.sync(@folder)
-
   lines = @lines.prepare_commit()
   index = @index.prepare_commit()
   save_journal(@folder, Journal { header, lines, index })

@@ -1,6 +1,7 @@
 // A job's pass over the pages: its durable cursor, and counts of what it has done.
 import bytes { Bytes }
 import ./job { Job, Row }
+import ./page_file { Damaged }
 
 // The lines that qualified when the job started, and their total before and after the change.
 pub data Scope { lines: Size = 0, cents_before: i128 = 0, cents_after: i128 = 0 }
@@ -29,4 +30,31 @@ pub fn Sweep.settle(edit self, row: Row) -> Row {
   if @job.phase is :canceling { @restored += 1 } else { @rewritten += 1 }
   if settled.undo is :restore(_) { @saved += 1 }
   settled
+}
+
+// Returns the rows of the page at the cursor as they should be stored, in the same order.
+pub fn Sweep.settle_page(edit self, rows: [Row]) -> List<Row> {
+  from rows
+  claim @job == old @job and result.size == rows.size
+  claim every at in 0..rows.size { result[at] == @job.settle(rows[at]) }
+
+  // What's stored adds up to what readers were already seeing, to the cent.
+  claim result.sum(row => row.line.cents) == rows.sum(row => @job.visible_cents(row) else 0)
+
+  var settled = List<Row>()
+  for row in rows { settled.push(@settle(row)) }
+  settled
+}
+
+// Moves the cursor past a page that has been settled. After the last one, the job is over.
+pub fn Sweep.advance(edit self) {
+  require @cursor < @end
+
+  @cursor += 1
+  if @cursor < @end { return }
+  if @rewritten != @scope.lines {
+    fail Damaged { reason: "{@scope.lines} lines qualified, but the job found {@rewritten}" }
+  }
+
+  @job.phase = :finished
 }
