@@ -20,6 +20,7 @@ pub type Refusal =
   | too_much_text
   | no_job
   | job_is_active(JobNumber)
+  | job_has_finished(JobNumber)
   | nothing_qualifies
   | out_of_range(LineId)
 
@@ -29,6 +30,7 @@ pub fn Refusal.message(self) -> Text {
     :too_much_text => page.too_much_text
     :no_job => "no job has been started"
     :job_is_active(number) => "job {number} isn't over, so run it to its end first"
+    :job_has_finished(number) => "job {number} has finished, so it's too late to cancel it"
     :nothing_qualifies => "no line qualifies"
     :out_of_range(id) => "the new amount of line {id} would be too large"
   }
@@ -186,4 +188,16 @@ pub fn Ledger.step(edit self, max_pages: Int) -> Bool {
   }
 
   true
+}
+
+// Changes no page. From this commit on, readers see the original amounts, and steps restore them.
+pub fn Ledger.cancel(edit self) -> Sweep {
+  edit latest = @sweep else fail Refusal.no_job
+  match latest.job.phase {
+    :applying => latest.cancel(@rows.page_count())
+    :canceling | :canceled => {}
+    :finished => fail Refusal.job_has_finished(latest.job.number)
+  }
+
+  latest
 }

@@ -107,3 +107,14 @@ test "rows that the job itself makes too large move ahead of it, and are changed
   expect amounts() == List.filled_by(600, at => at + 1 + (1 << 50))
   expect latest().rewritten == 600 and latest().saved == 0
 }
+
+test "a cancel finds a changed row that has moved to a new page" {
+  create_with(6, 2300)
+  start_job(Rule { filter: Filter {}, change: :set(0) })
+  step_once()
+  resize_note(1, 4000)
+  expect page_of(1) == 2
+  change((edit ledger) => { _ = ledger.cancel() })
+  run_to_end()
+  expect amounts() == [1, 2, 3, 4, 5, 6]
+}

@@ -94,6 +94,13 @@ fn run(folder: Path, pace: Pace) {
   }
 }
 
+fn cancel(folder: Path) {
+  var lines = Ledger.open(folder, :write)
+  latest = lines.cancel()
+  lines.commit()
+  Console.print(report.progress_line(latest))
+}
+
 // Prints each change in a job's progress, until it's over.
 fn watch(folder: Path, first: Sweep) {
   var shown = first
@@ -134,6 +141,7 @@ fn perform(folder: Path, command: Command) {
     :start(selection, how) =>
       start(folder, Rule { filter: selection.filter(), change: how.change() })
     :run(pace) => run(folder, pace)
+    :cancel => cancel(folder)
     :status(watching) => status(folder, watching)
   }
 }

@@ -287,3 +287,39 @@ test "progress can be watched until the job is over" with scenarios {
       == "applying: 0 of 2 pages; applying: 1 of 2 pages; finished: 18 lines rewritten"
   })
 }
+
+test "a cancel restores every amount at once, and stays so while the pages are restored"
+    with scenarios {
+  with_empty_table(() => {
+    load_text(wide_lines(27))
+    original = ok("list")
+    _ = ok("start {each("--scale 0.333", "--scale 1.07", "--add -5", "--set 1")}")
+    _ = ok("run --steps 2 --pages 1")
+    expect ok("list") != original
+
+    for _ in 0..2 {
+      expect ok("cancel") == "canceling: 0 of 3 pages, 18 lines rewritten, 0 restored\n"
+    }
+
+    expect_refusal("start --add 1", "job 1 isn't over, so run it to its end first")
+    for _ in 0..3 {
+      expect ok("list") == original
+      _ = ok("run --steps 1 --pages 1")
+    }
+
+    expect ok("status").ends_with("canceled: 18 lines rewritten, 18 restored\n")
+    expect ok("list") == original
+  })
+}
+
+test "a job can be canceled from its start until it has finished" with scenarios {
+  with_sample(() => {
+    expect_refusal("cancel", "no job has been started")
+    _ = ok("start --add 1")
+    expect ok("cancel") == "canceled: 0 lines rewritten, 0 restored\n"
+    _ = ok("start --add 2")
+    _ = ok("run")
+    expect_refusal("cancel", "job 2 has finished, so it's too late to cancel it")
+    expect listed(4) == "12.01 2.05 -0.50 102.00"
+  })
+}

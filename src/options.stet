@@ -23,6 +23,7 @@ pub type Command =
   | total(Selection, Grouping)    // count lines and add up their amounts
   | start(Selection, Arithmetic)  // record a rule, which takes effect at once
   | run(Pace)                     // work through the job, from wherever it stopped
+  | cancel                        // take the job back at once; run then restores the pages
   | status(Watching)              // print the latest job and its progress
 
 pub data NewLine {

@@ -48,13 +48,23 @@ pub fn Sweep.settle_page(edit self, rows: [Row]) -> List<Row> {
 
 // Moves the cursor past a page that has been settled. After the last one, the job is over.
 pub fn Sweep.advance(edit self) {
-  require @cursor < @end
+  require @job.phase.is_active, @cursor < @end
 
   @cursor += 1
   if @cursor < @end { return }
-  if @rewritten != @scope.lines {
+  if @job.phase is :applying and @rewritten != @scope.lines {
     fail Damaged { reason: "{@scope.lines} lines qualified, but the job found {@rewritten}" }
   }
 
-  @job.phase = :finished
+  @job.phase = if @job.phase is :applying { :finished } else { :canceled }
+}
+
+// Turns the job around. A row that it has changed may have moved to any page, so it covers them
+// all.
+pub fn Sweep.cancel(edit self, page_count: Size) {
+  require @job.phase is :applying
+
+  @job.phase = if @rewritten == 0 { :canceled } else { :canceling }
+  @cursor = 0
+  @end = page_count
 }
