@@ -201,3 +201,20 @@ pub fn Ledger.cancel(edit self) -> Sweep {
 
   latest
 }
+
+// Checks the whole table, and that the job has left nothing behind. Returns the number of lines.
+pub fn Ledger.verify(self) -> Size {
+  var pending = 0
+  count = @rows.verify((number, row) => {
+    if @sweep is some(latest) and latest.job.is_pending(row) {
+      if not (latest.cursor <= number < latest.end) {
+        fail Damaged { reason: "line {row.id} is where the job won't reach it" }
+      }
+
+      pending += 1
+    }
+  })
+
+  if @sweep is some(latest) and latest.job.phase is :applying { latest.check_count(pending) }
+  count
+}

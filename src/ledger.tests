@@ -118,3 +118,30 @@ test "a cancel finds a changed row that has moved to a new page" {
   run_to_end()
   expect amounts() == [1, 2, 3, 4, 5, 6]
 }
+
+fn expect_damage(ledger: Ledger, reason: Str) {
+  _ = ledger.verify() catch Damaged(damage) {
+    expect damage.reason == reason
+    return
+  }
+
+  expect false
+}
+
+test "a check finds a line that's stored twice, or not at all" {
+  create_with(3, 2300)
+  var doubled = Ledger.open("db", :read), emptied = Ledger.open("db", :read)
+  doubled.rows.place(Row { id: 1, line: line_of(1, "") })
+  expect_damage(doubled, "page 0 of lines.pages has a stray copy of line 1")
+  emptied.rows.rewrite(0, [])
+  expect_damage(emptied, "line 1 is missing from its page")
+}
+
+test "a job that has skipped a page is noticed, and doesn't finish" {
+  create_with(6, 2300)
+  start_job(Rule { filter: Filter {}, change: :add(100) })
+  var ledger = Ledger.open("db", :write)
+  if edit ledger.sweep is some(active) { active.cursor = 1 }
+  expect_damage(ledger, "line 1 is where the job won't reach it")
+  expect ledger.step(1) fails Damaged { .. }
+}

@@ -128,6 +128,11 @@ fn status(folder: Path, watching: Watching) {
   if watching.watch { watch(folder, latest) }
 }
 
+fn check(folder: Path) {
+  count = Ledger.open(folder, :read).verify()
+  Console.print("ok: {count.with_noun("line", "lines")}")
+}
+
 fn perform(folder: Path, command: Command) {
   match command {
     :init => ledger.create(folder)
@@ -143,6 +148,7 @@ fn perform(folder: Path, command: Command) {
     :run(pace) => run(folder, pace)
     :cancel => cancel(folder)
     :status(watching) => status(folder, watching)
+    :check => check(folder)
   }
 }
 

@@ -323,3 +323,19 @@ test "a job can be canceled from its start until it has finished" with scenarios
     expect listed(4) == "12.01 2.05 -0.50 102.00"
   })
 }
+
+test "a damaged page is reported, and no job goes past it" with scenarios {
+  with_empty_table(() => {
+    load_text(wide_lines(27))
+    _ = ok("start --add 1")
+    expect ok("check") == "ok: 27 lines\n"
+
+    var pages = read_file_bytes("db/lines.pages") else panic("the table has this file")
+    pages[page_file.page_size + 100] ^= 1
+    write_file("db/lines.pages", pages)
+    stderr = "rerate: the table is damaged: page 1 of lines.pages fails its checksum\n"
+    for command in ["check", "total", "show 10", "run"] {
+      expect run_command("db {command}") == CommandResult { exit_code: 3, stderr }
+    }
+  })
+}

@@ -25,6 +25,7 @@ pub type Command =
   | run(Pace)                     // work through the job, from wherever it stopped
   | cancel                        // take the job back at once; run then restores the pages
   | status(Watching)              // print the latest job and its progress
+  | check                         // read the whole table, and report any damage
 
 pub data NewLine {
   payee: Text,

@@ -2,7 +2,7 @@
 import bytes { Bytes }
 import ./job { LineId, Row }
 import ./page
-import ./page_file { capacity }
+import ./page_file { Damaged, capacity }
 import ./store { Store }
 
 // The index has four bytes for each id, in order: its page's number plus 1, or 0 if it was removed.
@@ -152,4 +152,38 @@ pub fn Rows.each_by_id<E>(self, visit: fn(Row) fails E) {
     batch.sort_by_int(row => row.id)
     for row in batch { visit(row) }
   }
+}
+
+// Reads every page, and fails unless each line is stored once, in the page that the index gives for
+// it. `inspect` gets each row with its page's number. Returns the number of lines.
+pub fn Rows.verify<E>(self, inspect: fn(Size, Row) fails E) -> Size {
+  // As in the index, but each entry is cleared when its row is found.
+  var unseen = List<u8>(), count = 0
+  for number in 0..@store.index.page_count { unseen.append(@store.index.read(number)) }
+  if unseen.size != @layout.last_id * entry_size or @layout.room.size != @page_count() {
+    fail Damaged { reason: "the header doesn't match the sizes of the files" }
+  }
+
+  for number in 0..@page_count() {
+    contents = @read_page(number)
+    if @layout.room[number] != room_beside(contents.size) {
+      fail @store.lines.damaged(number, "doesn't have the free space that's recorded for it")
+    }
+
+    for row in @decode_page(number, contents) {
+      if row.id > @layout.last_id or index_entry(unseen, (row.id - 1) * entry_size) != number {
+        fail @store.lines.damaged(number, "has a stray copy of line {row.id}")
+      }
+
+      unseen.store_le32((row.id - 1) * entry_size, 0)
+      inspect(number, row)
+      count += 1
+    }
+  }
+
+  if unseen.find_where(byte => byte != 0) is some(at) {
+    fail Damaged { reason: "line {at / entry_size + 1} is missing from its page" }
+  }
+
+  count
 }

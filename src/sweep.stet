@@ -46,16 +46,21 @@ pub fn Sweep.settle_page(edit self, rows: [Row]) -> List<Row> {
   settled
 }
 
+// Fails unless every line that qualified has been rewritten once, or is one of those still pending.
+pub fn Sweep.check_count(self, pending: Size) {
+  found = @rewritten + pending
+  if found != @scope.lines {
+    fail Damaged { reason: "{@scope.lines} lines qualified, but the job found {found}" }
+  }
+}
+
 // Moves the cursor past a page that has been settled. After the last one, the job is over.
 pub fn Sweep.advance(edit self) {
   require @job.phase.is_active, @cursor < @end
 
   @cursor += 1
   if @cursor < @end { return }
-  if @job.phase is :applying and @rewritten != @scope.lines {
-    fail Damaged { reason: "{@scope.lines} lines qualified, but the job found {@rewritten}" }
-  }
-
+  if @job.phase is :applying { @check_count(pending: 0) }
   @job.phase = if @job.phase is :applying { :finished } else { :canceled }
 }
 
