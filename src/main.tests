@@ -1,7 +1,8 @@
 // These tests run the real main on a simulated machine.
+import tasks
 import server/scenarios {
-  CommandResult, check_all_or_nothing, read_file_bytes, run_command, start_command, wait,
-  write_file,
+  CommandResult, check_all_or_nothing, check_concurrent, power_loss, read_file_bytes, run_command,
+  start_command, wait, write_file,
 }
 
 const add_ada = "add --payee Ada --territory US --period 2026-11 --amount 12.50"
@@ -337,5 +338,87 @@ test "a damaged page is reported, and no job goes past it" with scenarios {
     for command in ["check", "total", "show 10", "run"] {
       expect run_command("db {command}") == CommandResult { exit_code: 3, stderr }
     }
+  })
+}
+
+// The job has done the first of three pages. Halving changes each amount again if it's repeated,
+// and can't be reversed for these odd amounts. Amendments have filled the second page to within
+// a few bytes, so saving its old amounts pushes a row out. The scene gets the original listing.
+fn with_job_under_way(scene: fn(Str)) {
+  with_empty_table(() => {
+    load_text(wide_lines(20))
+    _ = ok("amend 10 --note {"y".repeat(2020)}")
+    original = ok("list")
+    _ = ok("start --scale 0.5")
+    _ = ok("run --steps 1 --pages 1")
+    scene(original)
+  })
+}
+
+test "whatever fails while a job runs, each line is changed once" with scenarios {
+  set_time_limit(120s)
+  with_job_under_way(_ => {
+    (listing, total) = (ok("list"), ok("total"))
+    _ = simulate(() => run_command("db run --pages 1"))
+    expect ok("list") == listing and ok("total") == total and ok("check") == "ok: 20 lines\n"
+
+    expect ok("run") == "finished: 20 lines rewritten, 20 old amounts saved\n"
+    power_loss()
+    expect ok("status").contains("finished")
+    expect ok("list") == listing and ok("total") == total and ok("check") == "ok: 20 lines\n"
+  })
+}
+
+test "whatever fails while a cancel runs, every amount is restored" with scenarios {
+  set_time_limit(120s)
+  with_job_under_way(original => {
+    _ = ok("run --steps 1 --pages 1")
+    _ = ok("cancel")
+    _ = simulate(() => run_command("db run --pages 1"))
+    expect ok("list") == original and ok("check") == "ok: 20 lines\n"
+
+    expect ok("run") == "canceled: 18 lines rewritten, 18 restored\n"
+    power_loss()
+    expect ok("list") == original and ok("check") == "ok: 20 lines\n"
+  })
+}
+
+// A few of the commands that may meet a job that's under way.
+table Rival | command: Str {
+  step      | "db run --steps 1 --pages 1"
+  cancel    | "db cancel"
+  move      | "db amend 1 --note {"z".repeat(3000)}"
+  remove    | "db remove 19"
+  total     | "db total"
+  status    | "db status"
+}
+
+const state_reads: List<Text> = ["db list", "db status", "db check"]
+
+test "whatever fails, a command that meets a job happens whole or not at all" with scenarios {
+  set_time_limit(120s)
+  rival = each(Rival.step, Rival.cancel, Rival.move, Rival.remove)
+  with_job_under_way(_ => check_all_or_nothing(rival.command, reads: state_reads))
+}
+
+test "two commands at once act as if one ran after the other" (first: Rival, second: Rival)
+    with scenarios {
+  set_time_limit(120s)
+  with_job_under_way(_ => check_concurrent(first.command, second.command, reads: state_reads))
+}
+
+test "two workers, an editor and a reader can all be at work together" with scenarios {
+  with_job_under_way(_ => {
+    total = ok("total")
+    commands: List<Text> = [
+      "run --pages 1",
+      "run --pages 1",
+      "amend 2 --note {"z".repeat(3000)}",
+      "total",
+    ]
+    outputs = simulate(only: [], () => tasks.map_index(4, at => ok(commands[at])))
+    finished = "finished: 20 lines rewritten, 20 old amounts saved\n"
+    expect outputs[0] == finished and outputs[1] == finished and outputs[3] == total
+    expect ok("total") == total and ok("check") == "ok: 20 lines\n"
   })
 }
