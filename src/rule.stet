@@ -51,7 +51,7 @@ pub proof fn adding_can_be_reversed(extra: Cents, cents: Cents) {
 }
 
 pub proof fn raising_can_be_reversed(factor: Factor, cents: Cents) {
-  require factor >= unit_factor, -Int.max_value() < cents < Int.max_value()
+  require factor >= unit_factor
 
   claim if Change.scale(factor).apply(cents) is some(changed) {
     Change.scale(factor).unapply(changed) == cents
