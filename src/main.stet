@@ -11,7 +11,7 @@ import ./options { Command, Options, Pace, Watching }
 import ./page_file { Damaged }
 import ./report
 import ./rule { Rule }
-import ./store { FolderProblem }
+import ./store { FolderProblem, Unconfirmed }
 import ./sweep { Sweep }
 import ./totals { GroupBy, Totals }
 
@@ -165,6 +165,10 @@ fn main() -> u8 {
       FolderProblem(:no_table) => complain(exit_refused, "there's no table in {folder.text()}")
       FolderProblem(:already_used) => complain(exit_refused, "{folder.text()} already has a table")
       Damaged(damage) => complain(exit_storage_failed, "the table is damaged: {damage.reason}")
+      Unconfirmed(commit) => complain(
+        exit_storage_failed,
+        "{commit.cause.unquoted()}; the change may have been saved, so look before you repeat it",
+      )
       io.Error(error) => complain(exit_storage_failed, error.unquoted())
     }
   }

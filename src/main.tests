@@ -422,3 +422,15 @@ test "two workers, an editor and a reader can all be at work together" with scen
     expect ok("total") == total and ok("check") == "ok: 20 lines\n"
   })
 }
+
+test "a load that fails has changed nothing, unless it says that it may have" with scenarios {
+  with_sample(() => {
+    before = ok("total")
+    outcome = simulate(only: [:error], () => run_command("db load in.csv"))
+    if outcome.exit_code == 0 {
+      expect ok("total") == "lines,amount\n8,215.12\n"
+    } else if not outcome.stderr.contains("may have been saved") {
+      expect ok("total") == before
+    }
+  })
+}

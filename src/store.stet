@@ -14,6 +14,9 @@ const index_name = "index.pages"
 pub type Access = read | write
 pub type FolderProblem = no_table | already_used
 
+// Saving the journal failed, perhaps after it had taken the old one's place.
+pub type Unconfirmed { pub cause: io.Error }
+
 data Journal { header: List<u8>, lines: Snapshot, index: Snapshot }
 
 Journal is Bytes { is_saved = true }
@@ -101,5 +104,5 @@ pub fn Store.changed_page_count(self) -> Size { @lines.changed_count() + @index.
 pub fn Store.commit(take self, header: [u8]) {
   lines = @lines.prepare_commit()
   index = @index.prepare_commit()
-  save_journal(@folder, Journal { header, lines, index })
+  save_journal(@folder, Journal { header, lines, index }) catch cause { fail Unconfirmed { cause } }
 }
