@@ -434,3 +434,10 @@ test "a load that fails has changed nothing, unless it says that it may have" wi
     }
   })
 }
+
+test "the help says what each option takes" with scenarios {
+  with_empty_table(() => {
+    help = ok("start --help")
+    expect help.contains("--from MONTH") and help.contains("--scale FACTOR")
+  })
+}

@@ -35,6 +35,8 @@ pub data NewLine {
   note: Text = "",
 }
 
+pub NewLine is cli.Cli { period as "--period MONTH", amount as "--amount AMOUNT" }
+
 pub fn NewLine.line(self) -> Line {
   Line { payee: @payee, territory: @territory, period: @period, cents: @amount.cents, note: @note }
 }
@@ -46,6 +48,8 @@ pub data Amendment {
   amount: Money?,
   note: Text?,
 }
+
+pub Amendment is cli.Cli { period as "--period MONTH", amount as "--amount AMOUNT" }
 
 pub fn Amendment.revision(self) -> Revision {
   Revision {
@@ -64,6 +68,13 @@ pub data Selection {
   to: YearMonth?,    // only this period and earlier ones
   min: Money?,       // only amounts of at least this
   max: Money?,       // only amounts of at most this
+}
+
+pub Selection is cli.Cli {
+  from as "--from MONTH"
+  to as "--to MONTH"
+  min as "--min AMOUNT"
+  max as "--max AMOUNT"
 }
 
 pub fn Selection.filter(self) -> Filter {
@@ -92,6 +103,10 @@ pub data Arithmetic {
 }
   where Int(add is not none) + Int(scale is not none) + Int(set is not none) == 1,
     "give exactly one of --add, --scale and --set"
+
+pub Arithmetic is cli.Cli {
+  add as "--add AMOUNT", scale as "--scale FACTOR", set as "--set AMOUNT"
+}
 
 pub fn Arithmetic.change(self) -> Change {
   if @add is some(extra) { return :add(extra.cents) }
