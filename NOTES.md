@@ -22,3 +22,24 @@
    or a power cut doesn't undo it. A job loses at most the step that it was in.
 6. No line is lost or counted twice when it grows or moves, or when people work at the same time.
 7. A damaged file is reported, and never read as money.
+
+## Other rules that a user would notice
+- There's one job at a time, and a canceled one has to be run to its end before the next starts.
+- `start` and `cancel` only record the decision. `run` does the work, and one that's under way
+  follows a cancel. Running or canceling again does no harm.
+- A rule that matches no line is refused, since that's usually a typo.
+- An amount has at most two decimals and fits in 64 bits of cents. A factor is more than 0 and has
+  at most nine decimals. Anything else is refused, and never rounded.
+- A line's payee, territory and note can have 8,000 bytes in all, so that it fits in a page.
+- Payees and territories match exactly, including their case. A filter on a read sees the amounts
+  after the change.
+- Ids count from 1 and are never reused. `load` ignores an `id` column, refuses an unknown one, and
+  reads standard input for `-`. It adds at the end of the table, while `add` and moves fill gaps.
+- CSV output is exact, so a cell that starts with `=` isn't escaped for spreadsheets.
+- Readers and writers wait for each other, apart from `status`. So a `list` whose output isn't being
+  read holds up the job, and piping it into a command that changes the same table can wait forever.
+- A line that's amended or removed before the job reaches it counts as rewritten.
+- A saved amount stays in its row after the job has finished, until the row is next amended or
+  re-rated. The files never shrink.
+- Back up the folder's three files together, while nothing is changing them. A checksum can't tell
+  that a whole page is from an older copy.
