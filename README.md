@@ -57,10 +57,11 @@ start a job, and 1.3 s to run a job that changes them all, in 10 MB of memory or
   `--add` and for a `--scale` of 1 or more.
 - Scaling never turns a payment into a debt, and a refund still cancels the line that it refunds.
 
-**Only tested:** which lines a filter matches, that the cursor reaches every row, moving rows, the
-formats of pages and CSV, the totals that are printed, and all that concerns files and locks. The
-tests compare the engine with a plain model, and simulate kills, power cuts, disk faults and
-commands that run at once. A script kills the real program as it re-rates two million lines.
+**Only tested:** which lines a filter matches, that every command goes through that code, that the
+cursor reaches every row, moving rows, the formats of pages and CSV, the totals that are printed,
+and all that concerns files and locks. The tests compare the engine with a plain model, and simulate
+kills, power cuts, disk faults and commands that run at once. A script kills the real program as it
+re-rates two million lines.
 
 **Checked at run time:** the checksum of each page and of the journal, that no new amount is too
 large (before a job starts), and that a job has rewritten as many lines as qualified (before it
