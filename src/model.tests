@@ -6,10 +6,28 @@ import time { YearMonth }
 import ./ledger { Ledger }
 import ./line { Filter, Line, Revision }
 import ./rule { Change, Rule }
+import ./sweep { Scope }
+import ./totals { GroupBy, Totals }
 
 with Fs, Disk, FileInfo, FileControl = FakeDisk.new()
 
 type Territory = us | de
+
+// These are in the order of their bytes, and are easy to mistake for each other.
+table Payee | text: Str {
+  prefix    | "Ad"
+  plain     | "Ada"
+  lower     | "ada"
+}
+
+// These are in order of time, which isn't the order of their months.
+table Period | year: time.Year | month: time.Month | text: Str {
+  december   | 2025            | 12                | "2025-12"
+  january    | 2026            | 1                 | "2026-01"
+  november   | 2026            | 11                | "2026-11"
+}
+
+fn Period.year_month(self) -> YearMonth { YearMonth { year: @year, month: @month } }
 
 table NoteSize | bytes: Size {
   empty        | 0
@@ -29,18 +47,66 @@ table Arithmetic | change: Change {
   flatten        | :set(1)
 }
 
+data Draft { payee: Payee, territory: Territory, period: Period, cents: i16, note: NoteSize }
+
+type Drafts = List<Draft> where it.size <= 12
+
+data Choice {
+  payee: Payee? = none,
+  territory: Territory? = none,
+  from: Period? = none,
+  to: Period? = none,
+  least: i16? = none,
+  most: i16? = none,
+}
+
+fn Choice.filter(self) -> Filter {
+  Filter {
+    payee: @payee?.text,
+    territory: @territory?.name,
+    first_period: @from?.year_month(),
+    last_period: @to?.year_month(),
+    min_cents: @least.map(cents => Int(cents)),
+    max_cents: @most.map(cents => Int(cents)),
+  }
+}
+
 // A `pick` chooses among the lines that exist.
 type Action =
-  | add(territory: Territory, cents: i16, note: NoteSize)
+  | add(Draft)
+  | load(Drafts)
   | set_note(pick: u8, note: NoteSize)
+  | set_payee(pick: u8, payee: Payee)
   | set_territory(pick: u8, territory: Territory)
+  | set_period(pick: u8, period: Period)
   | set_cents(pick: u8, cents: i16)
   | remove(pick: u8)
-  | start(arithmetic: Arithmetic, territory: Territory?, min_cents: i16?)
+  | start(arithmetic: Arithmetic, choice: Choice)
   | step
   | cancel
+  | query(Choice)
 
-data Entry { id: Int, territory: Text, cents: Int, note_size: Size }
+// A period is kept as text, which sorts in order of time.
+data Entry { id: Int, payee: Text, territory: Text, period: Text, cents: Int, note_size: Size }
+
+fn Entry.of(id: Int, line: Line) -> Entry {
+  Entry {
+    id,
+    payee: line.payee,
+    territory: line.territory,
+    period: "{line.period}",
+    cents: line.cents,
+    note_size: line.note.size,
+  }
+}
+
+fn Choice.includes(self, entry: Entry) -> Bool {
+  (@payee?.text else entry.payee) == entry.payee
+    and (@territory?.name else entry.territory) == entry.territory
+    and (@from?.text else "0000") <= entry.period[..] <= (@to?.text else "9999")
+    and (if @least is some(least) { least <= entry.cents } else { true })
+    and (if @most is some(most) { entry.cents <= most } else { true })
+}
 
 type Model { now: List<Entry> = [], without_job: List<Entry> = [], last_id: Int = 0 }
 
@@ -67,26 +133,86 @@ fn Model.amend(edit self, pick: u8, amend: fn(edit Entry)) -> Int? {
   @now[at].id
 }
 
+// Adds a line to both tables, and passes it to `store`.
+fn Model.add(edit self, draft: Draft, store: fn(Line)) {
+  note = "x".repeat(draft.note.bytes)
+  line = Line {
+    payee: draft.payee.text,
+    territory: draft.territory.name,
+    period: draft.period.year_month(),
+    cents: draft.cents,
+    note,
+  }
+
+  @last_id += 1
+  @now.push(Entry.of(@last_id, line))
+  @without_job.push(Entry.of(@last_id, line))
+  store(line)
+}
+
+fn total_cells(entries: [Entry]) -> Text {
+  cents = entries.sum(entry => entry.cents)
+  sign = if cents < 0 { "-" } else { "" }
+  "{entries.size},{sign}{cents.abs() / 100}.{(cents.abs() % 100).zero_pad(2)}"
+}
+
+fn Entry.group(self, by: GroupBy) -> Text {
+  match by {
+    :payee => @payee
+    :territory => @territory
+    :period => @period
+  }
+}
+
+fn expected_report(entries: [Entry], grouping: GroupBy?) -> Text {
+  by = grouping else return "lines,amount\n{total_cells(entries)}\n"
+  var text = "{by.name},lines,amount\n"
+  for name in Set.of(entries.map(entry => entry.group(by))).keys().sorted() {
+    text += "{name},{total_cells(entries.filter(entry => entry.group(by) == name))}\n"
+  }
+
+  text
+}
+
+// Compares the listing and the printed totals of the lines that are chosen.
+fn compare_reads(choice: Choice, model: Model, engine: Ledger, groupings: [GroupBy?]) {
+  expected = model.now.filter(entry => choice.includes(entry))
+  var entries = List<Entry>()
+  engine.each_line(choice.filter(), (id, line) => entries.push(Entry.of(id, line)))
+  expect entries == expected
+
+  for by in groupings {
+    var sums = Totals.new(by)
+    engine.scan(choice.filter(), line => sums.add(line))
+    expect sums.report() == expected_report(expected, by)
+  }
+}
+
 fn perform(action: Action, edit model: Model, edit engine: Ledger) {
   phase = engine.sweep?.job.phase
   match action {
-    :add(territory, cents, size) => {
-      model.last_id += 1
-      entry = Entry { id: model.last_id, territory: territory.name, cents, note_size: size.bytes }
-      model.now.push(entry)
-      model.without_job.push(entry)
-      (note, period) = ("x".repeat(size.bytes), YearMonth { year: 2026, month: 1 })
-      id = engine.add(Line { payee: "Ada", territory: territory.name, period, cents, note })
-      expect id == entry.id
+    :add(draft) => {
+      var id = 0
+      model.add(draft, line => { id = engine.add(line) })
+      expect id == model.last_id
     }
+    :load(drafts) => for draft in drafts { model.add(draft, line => engine.append(line)) }
     :set_note(pick, size) => {
       id = model.amend(pick, (edit entry) => { entry.note_size = size.bytes }) else return
       note = "x".repeat(size.bytes)
       engine.revise(id, Revision { note })
     }
+    :set_payee(pick, payee) => {
+      id = model.amend(pick, (edit entry) => { entry.payee = payee.text }) else return
+      engine.revise(id, Revision { payee: payee.text })
+    }
     :set_territory(pick, territory) => {
       id = model.amend(pick, (edit entry) => { entry.territory = territory.name }) else return
       engine.revise(id, Revision { territory: territory.name })
+    }
+    :set_period(pick, period) => {
+      id = model.amend(pick, (edit entry) => { entry.period = period.text }) else return
+      engine.revise(id, Revision { period: period.year_month() })
     }
     :set_cents(pick, cents) => {
       id = model.amend(pick, (edit entry) => { entry.cents = cents }) else return
@@ -98,27 +224,27 @@ fn perform(action: Action, edit model: Model, edit engine: Ledger) {
       model.without_job.retain(entry => entry.id != id)
       engine.remove(id)
     }
-    :start(arithmetic, territory, least) => {
-      filter = Filter { territory: territory?.name, min_cents: least.map(cents => Int(cents)) }
-      rule = Rule { filter, change: arithmetic.change }
+    :start(arithmetic, choice) => {
+      rule = Rule { filter: choice.filter(), change: arithmetic.change }
       if phase is some(:applying | :canceling) {
         expect engine.start(rule) fails :job_is_active(_)
         return
       }
 
-      var count = 0
+      var scope = Scope {}
       model.without_job = model.now
       for edit entry in model.now {
-        if territory is some(only) and entry.territory != only.name { continue }
-        if least is some(cents) and entry.cents < cents { continue }
+        if not choice.includes(entry) { continue }
+        scope.lines += 1
+        scope.cents_before += entry.cents
         entry.cents = changed(arithmetic, entry.cents)
-        count += 1
+        scope.cents_after += entry.cents
       }
 
-      if count == 0 {
+      if scope.lines == 0 {
         expect engine.start(rule) fails :nothing_qualifies
       } else {
-        expect engine.start(rule).scope.lines == count
+        expect engine.start(rule).scope == scope
       }
     }
     :step => _ = engine.step(1)
@@ -131,6 +257,7 @@ fn perform(action: Action, edit model: Model, edit engine: Ledger) {
         _ = engine.cancel()
       }
     }
+    :query(choice) => compare_reads(choice, model, engine, [none, :payee, :territory, :period])
   }
 }
 
@@ -141,19 +268,7 @@ fn perform_and_compare(action: Action, edit model: Model) {
   writer.commit()
 
   reader = Ledger.open("db", :read)
-  var entries = List<Entry>(), total = 0
-  reader.each_line(Filter {}, (id, line) => {
-    entries.push(Entry {
-      id,
-      territory: line.territory,
-      cents: line.cents,
-      note_size: line.note.size,
-    })
-  })
-
-  reader.scan(Filter {}, line => { total += line.cents })
-  expect entries == model.now
-  expect total == model.now.sum(entry => entry.cents)
+  compare_reads(Choice {}, model, reader, [none])
   expect reader.verify() == model.now.size
 }
 
@@ -163,7 +278,15 @@ fn compare_with_model(actions: [Action]) {
   var model = Model {}, engine = Ledger.open("db", :write)
   for number in 0..30 {
     note: NoteSize = if number % 10 == 9 { :long } else { :medium }
-    perform(:add(Territory.all[number % 2], i16(number * 37 - 200), note), edit model, edit engine)
+    draft = Draft {
+      payee: Payee.all[number % 3],
+      territory: Territory.all[number % 2],
+      period: Period.all[number / 3 % 3],
+      cents: i16(number * 37 - 200),
+      note,
+    }
+
+    perform(:add(draft), edit model, edit engine)
   }
 
   engine.commit()
@@ -177,25 +300,48 @@ test "any actions during a job agree with the model" (
   arithmetic: Arithmetic,
   actions: List<Action>,
 ) {
-  opening: List<Action> = [:start(arithmetic, :us, none), :step]
+  opening: List<Action> = [:start(arithmetic, Choice { territory: :us }), :step]
   compare_with_model(opening + actions)
+}
+
+fn random_draft(edit rng: random.Rng) -> Draft {
+  Draft {
+    payee: Payee.all[rng.below(3)],
+    territory: Territory.all[rng.below(2)],
+    period: Period.all[rng.below(3)],
+    cents: i16(rng.below(2000) - 500),
+    note: NoteSize.all[rng.below(5)],
+  }
+}
+
+// Each condition is given one time in four, so that most choices include some lines.
+fn random_choice(edit rng: random.Rng) -> Choice {
+  (low, high) = (random_draft(edit rng), random_draft(edit rng))
+  var choice = Choice {}
+  if rng.below(4) == 0 { choice.payee = low.payee }
+  if rng.below(4) == 0 { choice.territory = low.territory }
+  if rng.below(4) == 0 { choice.from = low.period }
+  if rng.below(4) == 0 { choice.to = high.period }
+  if rng.below(4) == 0 { choice.least = low.cents }
+  if rng.below(4) == 0 { choice.most = high.cents }
+  choice
 }
 
 fn random_action(edit rng: random.Rng) -> Action {
   pick = u8(rng.below(256))
-  cents = i16(rng.below(2000) - 500)
-  territory = Territory.all[rng.below(2)]
-  note = NoteSize.all[rng.below(5)]
-  arithmetic = Arithmetic.all[rng.below(7)]
-  match rng.below(30) {
-    0..=1 => :add(territory, cents, note)
-    2..=8 => :set_note(pick, note)
-    9..=10 => :set_territory(pick, territory)
-    11..=12 => :set_cents(pick, cents)
-    13..=14 => :remove(pick)
-    15 => :start(arithmetic, territory, none)
-    16 => :start(arithmetic, none, cents)
-    17 => :cancel
+  draft = random_draft(edit rng)
+  match rng.below(39) {
+    0..=1 => :add(draft)
+    2 => :load([draft, random_draft(edit rng), random_draft(edit rng)])
+    3..=9 => :set_note(pick, draft.note)
+    10..=11 => :set_payee(pick, draft.payee)
+    12..=13 => :set_territory(pick, draft.territory)
+    14..=15 => :set_period(pick, draft.period)
+    16..=17 => :set_cents(pick, draft.cents)
+    18..=21 => :remove(pick)
+    22..=23 => :start(Arithmetic.all[rng.below(7)], random_choice(edit rng))
+    24 => :cancel
+    25..=26 => :query(random_choice(edit rng))
     else => :step
   }
 }
@@ -203,6 +349,6 @@ fn random_action(edit rng: random.Rng) -> Action {
 // Generated lists are too short to take a table through one job after another.
 test "long histories of many jobs agree with the model" {
   var rng = random.new(each(0..8)), actions = List<Action>()
-  for _ in 0..400 { actions.push(random_action(edit rng)) }
+  for _ in 0..500 { actions.push(random_action(edit rng)) }
   compare_with_model(actions)
 }
