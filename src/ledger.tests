@@ -119,6 +119,48 @@ test "a cancel finds a changed row that has moved to a new page" {
   expect amounts() == [1, 2, 3, 4, 5, 6]
 }
 
+// This is enough for a load to write pages out before it commits.
+const large_load = lines_per_flush + 100
+
+fn load_large(edit ledger: Ledger) {
+  for _ in 0..large_load { ledger.append(line_of(7, "")) }
+}
+
+// The load starts in the job's last page, whose old line is still pending.
+test "a large load during a job is left alone, whether the job finishes or is canceled" {
+  create_with(7, 2300)
+  start_job(Rule { filter: Filter {}, change: :add(100) })
+  step_once()
+  change((edit ledger) => load_large(edit ledger))
+  expect page_of(7) == 2 and page_of(8) == 2
+
+  is_canceled = each(false, true)
+  if is_canceled {
+    change((edit ledger) => { _ = ledger.cancel() })
+  }
+
+  step_once()
+  change((edit ledger) => load_large(edit ledger))
+
+  first = if is_canceled { 1 } else { 101 }
+  expected = List.filled_by(7, at => first + at) + List.filled(2 * large_load, 7)
+  expect amounts() == expected
+  run_to_end()
+  expect amounts() == expected and Ledger.open("db", :read).verify() == expected.size
+}
+
+test "a job doesn't pick up the pages that an abandoned load wrote" {
+  create_with(800, 0)
+  start_job(Rule { filter: Filter {}, change: :add(1 << 50) })
+  var abandoned = Ledger.open("db", :write)
+  load_large(edit abandoned)
+  _ = take abandoned
+
+  run_to_end()
+  expect Ledger.open("db", :read).rows.page_count() > latest().end
+  expect amounts() == List.filled_by(800, at => at + 1 + (1 << 50))
+}
+
 fn expect_damage(ledger: Ledger, reason: Str) {
   _ = ledger.verify() catch Damaged(damage) {
     expect damage.reason == reason

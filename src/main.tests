@@ -343,7 +343,8 @@ test "a damaged page is reported, and no job goes past it" with scenarios {
 
 // The job has done the first of three pages. Halving changes each amount again if it's repeated,
 // and can't be reversed for these odd amounts. Amendments have filled the second page to within
-// a few bytes, so saving its old amounts pushes a row out. The scene gets the original listing.
+// a few bytes, so saving its old amounts pushes a row out. The scene gets the original listing,
+// and can load more.csv, which fills the job's last page and starts another.
 fn with_job_under_way(scene: fn(Str)) {
   with_empty_table(() => {
     load_text(wide_lines(20))
@@ -351,6 +352,7 @@ fn with_job_under_way(scene: fn(Str)) {
     original = ok("list")
     _ = ok("start --scale 0.5")
     _ = ok("run --steps 1 --pages 1")
+    write_file("more.csv", wide_lines(8))
     scene(original)
   })
 }
@@ -389,6 +391,7 @@ table Rival | command: Str {
   cancel    | "db cancel"
   move      | "db amend 1 --note {"z".repeat(3000)}"
   remove    | "db remove 19"
+  load      | "db load more.csv"
   total     | "db total"
   status    | "db status"
 }
@@ -397,7 +400,7 @@ const state_reads: List<Text> = ["db list", "db status", "db check"]
 
 test "whatever fails, a command that meets a job happens whole or not at all" with scenarios {
   set_time_limit(120s)
-  rival = each(Rival.step, Rival.cancel, Rival.move, Rival.remove)
+  rival = each(Rival.step, Rival.cancel, Rival.move, Rival.remove, Rival.load)
   with_job_under_way(_ => check_all_or_nothing(rival.command, reads: state_reads))
 }
 
@@ -405,6 +408,24 @@ test "two commands at once act as if one ran after the other" (first: Rival, sec
     with scenarios {
   set_time_limit(120s)
   with_job_under_way(_ => check_concurrent(first.command, second.command, reads: state_reads))
+}
+
+test "whatever fails, a load that meets a cancel happens whole or not at all" with scenarios {
+  with_job_under_way(_ => {
+    _ = ok("cancel")
+    check_all_or_nothing(Rival.load.command, reads: state_reads)
+  })
+}
+
+test "a load beside a worker is neither re-rated nor restored" with scenarios {
+  with_job_under_way(_ => {
+    if each(false, true) { _ = ok("cancel") }
+    expected = "{listed(4)} 1.01 2.01 3.01 4.01 5.01 6.01 7.01 8.01"
+    commands: List<Text> = ["run --pages 1", "load more.csv"]
+    outputs = simulate(only: [], () => tasks.map_index(2, at => ok(commands[at])))
+    expect outputs[1] == "loaded 8 lines\n"
+    expect listed(4) == expected and ok("check") == "ok: 28 lines\n"
+  })
 }
 
 test "two workers, an editor and a reader can all be at work together" with scenarios {

@@ -1,5 +1,5 @@
 #!/usr/bin/env python3
-"""Re-rates two million lines with the built program, while killing it and moving rows under it."""
+"""Re-rates two million lines with the built program, while killing it and changing its table."""
 import os
 import random
 import subprocess
@@ -23,25 +23,37 @@ def money(cents):
     return f"{'-' if cents < 0 else ''}{abs(cents) // 100}.{abs(cents) % 100:02}"
 
 
-def listing(amounts):
+def listing(amounts, first=0):
     return "id,payee,territory,period,amount,note\n" + "".join(
         f"{at + 1},Artist {at % 9973},{territories[at]},2026-11,{money(cents)},{notes.get(at, '')}\n"
-        for at, cents in enumerate(amounts)
+        for at, cents in enumerate(amounts[first:], first)
     )
 
 
 def expect_table(amounts):
     assert rerate("list") == listing(amounts), "the listing is wrong"
-    assert rerate("check") == f"ok: {LINES:,} lines\n"
+    assert rerate("check") == f"ok: {len(amounts):,} lines\n"
 
 
 def progress():
     return rerate("status").splitlines()[-1]
 
 
+def load_more(*tables):
+    """Loads lines that the rule would match, and adds them unchanged to each list of amounts."""
+    first = len(territories)
+    added = [rng.randrange(1, 50_000) for _ in range(10_000)]
+    territories.extend(["US"] * len(added))
+    for amounts in tables:
+        amounts.extend(added)
+    with open("more.csv", "w") as file:
+        file.write(listing(tables[0], first))
+    rerate("load", "more.csv")
+
+
 def harass(amounts, phase, rounds):
     """Starts a worker and kills it, again and again. Meanwhile, moves a row and reads the total."""
-    total = f"lines,amount\n{LINES},{money(sum(amounts))}\n"
+    total = f"lines,amount\n{len(amounts)},{money(sum(amounts))}\n"
     for _ in range(rounds):
         before = progress()
 
@@ -68,24 +80,32 @@ with open("lines.csv", "w") as file:
 rerate("init")
 rerate("load", "lines.csv")
 
-cut = [
-    (-1 if cents < 0 else 1) * ((abs(cents) * 37 + 50) // 100) if territory == "US" else cents
-    for territory, cents in zip(territories, original)
-]
+
+def after_cut():
+    return [
+        (-1 if cents < 0 else 1) * ((abs(cents) * 37 + 50) // 100) if territory == "US" else cents
+        for territory, cents in zip(territories, original)
+    ]
+
 
 # The first job is canceled partway.
+cut = after_cut()
 rerate("start", "--territory", "US", "--scale", "0.37")
+load_more(cut, original)
 harass(cut, "applying", rounds=8)
 rerate("run", "--steps", "10")
 rerate("cancel")
+load_more(original)
 harass(original, "canceling", rounds=8)
 assert rerate("run").startswith("canceled")
 expect_table(original)
 
 # The second runs to its end.
+cut, qualifying = after_cut(), territories.count("US")
 rerate("start", "--territory", "US", "--scale", "0.37")
 harass(cut, "applying", rounds=12)
+load_more(cut)
 expect_table(cut)
 assert os.path.getsize("db/journal") < 1 << 20, "a step's journal should be small"
-assert rerate("run").startswith(f"finished: {territories.count('US'):,} lines rewritten")
+assert rerate("run").startswith(f"finished: {qualifying:,} lines rewritten")
 expect_table(cut)
