@@ -41,5 +41,6 @@
 - A line that's amended or removed before the job reaches it counts as rewritten.
 - A saved amount stays in its row after the job has finished, until the row is next amended or
   re-rated. The files never shrink.
-- Back up the folder's three files together, while nothing is changing them. A checksum can't tell
-  that a whole page is from an older copy.
+- Back up the folder's three files together, while nothing is changing them. A page from another
+  copy of the table is reported as damage. A table from the first release only gains that check with
+  its next change, and the first release can't open it after that.

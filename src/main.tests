@@ -331,13 +331,52 @@ test "a damaged page is reported, and no job goes past it" with scenarios {
     _ = ok("start --add 1")
     expect ok("check") == "ok: 27 lines\n"
 
-    var pages = read_file_bytes("db/lines.pages") else panic("the table has this file")
+    var pages = table_file("lines.pages")
     pages[page_file.page_size + 100] ^= 1
     write_file("db/lines.pages", pages)
     stderr = "rerate: the table is damaged: page 1 of lines.pages fails its checksum\n"
     for command in ["check", "total", "show 10", "run"] {
       expect run_command("db {command}") == CommandResult { exit_code: 3, stderr }
     }
+  })
+}
+
+fn table_file(name: Str) -> List<u8> {
+  read_file_bytes("db/{name}") else panic("the table has this file")
+}
+
+const stale_page =
+  "rerate: the table is damaged: page 0 of lines.pages isn't the version that the journal records\n"
+
+test "pages that are older than the journal aren't read as money" with scenarios {
+  with_empty_table(() => {
+    load_text(wide_lines(27))
+    older = table_file("lines.pages")
+    for command in ["start --scale 0.5", "run --pages 1"] { _ = ok(command) }
+    write_file("db/lines.pages", older)
+    for command in ["total", "show 1", "amend 1 --note x", "start --add 1", "check"] {
+      expect run_command("db {command}") == CommandResult { exit_code: 3, stderr: stale_page }
+    }
+  })
+}
+
+// The first release saved this: `wide_lines(20)`, and one page of a job that halves them.
+const first_layout = embed "first_layout/"
+
+test "a table from the first release is read, finishes its job and gains checksums" with scenarios {
+  with_empty_table(() => {
+    for (name, contents) in first_layout { write_file("db/{name}", contents) }
+    older = table_file("lines.pages")
+    expect ok("total") == "lines,amount\n20,105.20\n" and ok("check") == "ok: 20 lines\n"
+
+    if each(false, true) {
+      _ = ok("add --payee Bo --territory US --period 2026-11 --amount 0")
+    }
+
+    expect ok("run") == "finished: 20 lines rewritten, 20 old amounts saved\n"
+    expect ok("total --payee Ada") == "lines,amount\n20,105.20\n"
+    write_file("db/lines.pages", older)
+    expect run_command("db total") == CommandResult { exit_code: 3, stderr: stale_page }
   })
 }
 

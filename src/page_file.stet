@@ -13,7 +13,14 @@ pub type Damaged { pub reason: Text }
 
 // What the journal keeps for a file: its size, and the pages that the latest commit changed. Those
 // may be old or torn in the file itself.
-pub data Snapshot { page_count: Size = 0, pages: Map<Size, List<u8>> = Map() }
+pub data Snapshot {
+  page_count: Size = 0,
+  pages: Map<Size, List<u8>> = Map(),
+
+  // The checksum that each page in the file should have. An older or a newer copy of a page passes
+  // its own checksum, and only this gives it away. It's empty in a table from an earlier release.
+  checksums: List<u32> = [],
+}
 
 pub Snapshot is Bytes
 
@@ -22,11 +29,18 @@ pub type PageFile {
   name: Text,
   committed: Snapshot,
   changed: Map<Size, List<u8>> = Map(),
+  checksums: List<u32>,
   pub readonly page_count: Size,
 }
 
 pub fn PageFile.new(take file: io.File, name: Str, take committed: Snapshot) -> PageFile {
-  PageFile { file, name, page_count: committed.page_count, committed }
+  PageFile {
+    file,
+    name,
+    page_count: committed.page_count,
+    checksums: committed.checksums,
+    committed,
+  }
 }
 
 pub fn PageFile.damaged(self, number: Size, problem: Str) -> Damaged {
@@ -46,8 +60,13 @@ pub fn PageFile.read(self, number: Size) -> List<u8> {
 
   block = @file.read_exact(number * page_size, page_size) else fail @damaged(number, "is cut off")
   size = Int(block.load_le16(4))
-  if block.load_le32(0) != @checksum(number, block) or size > capacity {
+  checksum = block.load_le32(0)
+  if checksum != @checksum(number, block) or size > capacity {
     fail @damaged(number, "fails its checksum")
+  }
+
+  if @checksums.get(number) is some(recorded) and checksum != recorded {
+    fail @damaged(number, "isn't the version that the journal records")
   }
 
   copy block[header_size..header_size + size]
@@ -58,6 +77,7 @@ pub fn PageFile.changed_count(self) -> Size { @changed.size }
 pub fn PageFile.add_page(edit self) -> Size {
   number = @page_count
   @changed[number] = []
+  @checksums.push(0)
   @page_count += 1
   number
 }
@@ -74,14 +94,25 @@ pub fn PageFile.change(edit self, number: Size, change: fn(edit List<u8>)) {
   change(edit contents)
 }
 
-fn PageFile.write_to_disk(self, number: Size, contents: [u8]) {
+// Returns the page's checksum.
+fn PageFile.write_to_disk(self, number: Size, contents: [u8]) -> u32 {
   require contents.size <= capacity
 
   var block = [u8(0); page_size]
   block.store_le16(4, u16(contents.size))
   block[header_size..header_size + contents.size].copy_from(contents)
-  block.store_le32(0, @checksum(number, block))
+  checksum = @checksum(number, block)
+  block.store_le32(0, checksum)
   @file.write_at(number * page_size, block)
+  checksum
+}
+
+// A writer gives a table from an earlier release the checksums that its pages have now.
+pub fn PageFile.record_missing_checksums(edit self) {
+  for number in @checksums.size..@page_count {
+    start = @file.read_exact(number * page_size, 4) else fail @damaged(number, "is cut off")
+    @checksums.push(start.load_le32(0))
+  }
 }
 
 // A writer starts with this. Writing over what a failed commit left isn't enough, since space that
@@ -96,7 +127,7 @@ pub fn PageFile.cut_uncommitted_pages(self) {
 pub fn PageFile.flush_new_pages(edit self) {
   first_new = @committed.page_count
   for number, contents in @changed {
-    if number >= first_new { @write_to_disk(number, contents) }
+    if number >= first_new { @checksums[number] = @write_to_disk(number, contents) }
   }
 
   @changed.retain((number, _) => number < first_new)
@@ -105,9 +136,9 @@ pub fn PageFile.flush_new_pages(edit self) {
 // Makes the file ready for its journal entry to be replaced, and returns the new entry. A crash in
 // here does no harm, since the only committed pages that it writes are still in the old journal.
 pub fn PageFile.prepare_commit(edit self) -> Snapshot {
-  for number, contents in @committed.pages { @write_to_disk(number, contents) }
+  for number, contents in @committed.pages { @checksums[number] = @write_to_disk(number, contents) }
   @flush_new_pages()
   if not @committed.pages.is_empty() or @page_count > @committed.page_count { @file.sync() }
 
-  Snapshot { page_count: @page_count, pages: @changed }
+  Snapshot { page_count: @page_count, pages: @changed, checksums: @checksums }
 }

@@ -80,7 +80,7 @@ pub fn Store.open(folder: Path, access: Access) -> Store {
   _ = take turn
 
   Journal { header, lines: saved_lines, index: saved_index } = take read_journal(folder)
-  store = Store {
+  var store = Store {
     folder,
     header,
     lines: PageFile.new(lines, lines_name, saved_lines),
@@ -91,6 +91,8 @@ pub fn Store.open(folder: Path, access: Access) -> Store {
     // The last writer may have died before its journal's name was durable. If this one built on it,
     // a power cut could leave that journal's pages under the journal before it.
     io.sync(folder)
+    store.lines.record_missing_checksums()
+    store.index.record_missing_checksums()
     store.lines.cut_uncommitted_pages()
     store.index.cut_uncommitted_pages()
   }

@@ -71,6 +71,20 @@ test "a changed byte is noticed in a page and in the journal" {
   expect whole_commit() fails Damaged { .. }
 }
 
+test "a page from an older copy is noticed, though its own checksum is right" {
+  create("db", [0])
+  commit_number(1)
+  name = each("db/lines.pages", "db/index.pages")
+  older = copy Fs.files[name][..page_size]
+
+  // The third commit leaves no page in the journal, so reads go to the files.
+  commit_number(2)
+  Store.open("db", :write).commit([2])
+  expect whole_commit() == 2
+  Fs.files[name][..page_size].copy_from(older)
+  expect whole_commit() fails Damaged { .. }
+}
+
 test "a table is never created over another, even one that has lost its journal" {
   expect Store.open("db", :read) fails FolderProblem.no_table
   create("db", [0])
