@@ -41,6 +41,8 @@
 - A line that's amended or removed before the job reaches it counts as rewritten.
 - A saved amount stays in its row after the job has finished, until the row is next amended or
   re-rated. The files never shrink.
-- Back up the folder's three files together, while nothing is changing them. A page from another
-  copy of the table is reported as damage. A table from the first release only gains that check with
-  its next change, and the first release can't open it after that.
+- Back up and restore the folder's three files together, while nothing is changing them. Every command
+  refuses a journal that's older than the pages, and a page from another copy is reported when it's
+  read. After a crash and until the next change, an old journal may only be noticed by such a page.
+- A table from the first release gains those two checks with its next change, and the first release
+  can't open it after that.

@@ -360,6 +360,55 @@ test "pages that are older than the journal aren't read as money" with scenarios
   })
 }
 
+// Returns the journal from before a job, which has since rewritten 20 pages and moved many rows.
+fn journal_from_before_a_job() -> List<u8> {
+  load_text("payee,territory,period,amount\n" + "Ada,US,2026-11,900.01\n".repeat(20_000))
+  older = table_file("journal")
+  for command in ["start --scale 0.5", "run --steps 5 --pages 4"] { _ = ok(command) }
+  older
+}
+
+test "every command refuses an old journal, and the right one can still be put back"
+    with scenarios {
+  with_empty_table(() => {
+    older = journal_from_before_a_job()
+    current = table_file("journal")
+    write_file("db/journal", older)
+    stderr = "rerate: the table is damaged: the journal is older than the pages\n"
+    reads: List<Text> = ["total", "list", "show 19000", "status", "check"]
+    changes: List<Text> = ["start --add 1", "run", "cancel", add_ada, "load in.csv", "remove 19000"]
+    for command in reads + changes {
+      expect run_command("db {command}") == CommandResult { exit_code: 3, stderr }
+    }
+
+    write_file("db/journal", current)
+    expect ok("total") == "lines,amount\n20000,9000200.00\n" and ok("check") == "ok: 20,000 lines\n"
+  })
+}
+
+test "an old journal gives no mix of amounts even if a crash has lost the mark" with scenarios {
+  with_empty_table(() => {
+    write_file("db/journal", journal_from_before_a_job())
+    index = table_file("index.pages")
+    write_file("db/index.pages", index[..index.size - index.size % page_file.page_size])
+    for command in ["total", "show 1", "start --add 1", "check"] {
+      outcome = run_command("db {command}")
+      expect outcome.exit_code == 3 and outcome.stdout == ""
+      expect outcome.stderr.ends_with("isn't the version that the journal records\n")
+    }
+  })
+}
+
+test "a backup of the three files can be put back over a newer table" with scenarios {
+  with_sample(() => {
+    names: List<Text> = ["journal", "lines.pages", "index.pages"]
+    (backup, listing) = (names.map(name => table_file(name)), ok("list"))
+    for command in ["start --add 1", "run", add_ada] { _ = ok(command) }
+    for at, name in names { write_file("db/{name}", backup[at]) }
+    expect ok("list") == listing and ok(add_ada) == "added line 5\n"
+  })
+}
+
 // The first release saved this: `wide_lines(20)`, and one page of a job that halves them.
 const first_layout = embed "first_layout/"
 

@@ -25,7 +25,7 @@ pub data Snapshot {
 pub Snapshot is Bytes
 
 pub type PageFile {
-  file: io.File,
+  pub readonly file: io.File,
   name: Text,
   committed: Snapshot,
   changed: Map<Size, List<u8>> = Map(),

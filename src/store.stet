@@ -6,6 +6,7 @@
 import bytes { Bytes }
 import crc
 import io
+import ./commit_mark
 import ./page_file { Damaged, PageFile, Snapshot }
 
 const lines_name = "lines.pages"
@@ -17,13 +18,14 @@ pub type FolderProblem = no_table | already_used
 // Saving the journal failed, perhaps after it had taken the old one's place.
 pub type Unconfirmed { pub cause: io.Error }
 
-data Journal { header: List<u8>, lines: Snapshot, index: Snapshot }
+data Journal { header: List<u8>, lines: Snapshot, index: Snapshot, commits: Size = 0 }
 
 Journal is Bytes { is_saved = true }
 
 // A store is locked for as long as it's open.
 pub type Store {
   folder: Path,
+  commits: Size,
   pub readonly header: List<u8>,
   pub lines: PageFile,
   pub index: PageFile,
@@ -35,7 +37,10 @@ fn save_journal(folder: Path, journal: Journal) {
   io.save("{folder}/journal", contents)
 }
 
-fn read_journal(folder: Path) -> Journal {
+fn read_journal(folder: Path, index: io.File) -> Journal {
+  // This is read first, so that a commit in between can't make the journal look old.
+  marked = commit_mark.read(index)
+
   contents = io.read("{folder}/journal") catch io.Error { reason: :missing, .. } {
     fail FolderProblem.no_table
   }
@@ -45,12 +50,20 @@ fn read_journal(folder: Path) -> Journal {
     fail Damaged { reason: "the journal fails its checksum" }
   }
 
-  bytes.try_decode<Journal>(contents[..end])
+  journal = bytes.try_decode<Journal>(contents[..end])
     else fail Damaged { reason: "the journal can't be read" }
+  if marked is some(commits) and journal.commits < commits {
+    fail Damaged { reason: "the journal is older than the pages" }
+  }
+
+  journal
 }
 
 // This takes no lock and never waits, since the journal is replaced in one step.
-pub fn read_header(folder: Path) -> List<u8> { read_journal(folder).header }
+pub fn read_header(folder: Path) -> List<u8> {
+  if not io.exists("{folder}/journal") { fail FolderProblem.no_table }
+  read_journal(folder, io.open("{folder}/{index_name}")).header
+}
 
 pub fn create(folder: Path, header: [u8]) {
   io.make_folders(folder)
@@ -79,9 +92,11 @@ pub fn Store.open(folder: Path, access: Access) -> Store {
   lines.lock(shared: access is :read)
   _ = take turn
 
-  Journal { header, lines: saved_lines, index: saved_index } = take read_journal(folder)
+  Journal { header, lines: saved_lines, index: saved_index, commits } =
+    take read_journal(folder, index)
   var store = Store {
     folder,
+    commits,
     header,
     lines: PageFile.new(lines, lines_name, saved_lines),
     index: PageFile.new(index, index_name, saved_index),
@@ -95,10 +110,15 @@ pub fn Store.open(folder: Path, access: Access) -> Store {
     store.index.record_missing_checksums()
     store.lines.cut_uncommitted_pages()
     store.index.cut_uncommitted_pages()
+
+    // That cut off the mark too, and this writer may never commit.
+    store.write_mark()
   }
 
   store
 }
+
+fn Store.write_mark(self) { commit_mark.write(@index.file, @index.page_count, @commits) }
 
 pub fn Store.changed_page_count(self) -> Size { @lines.changed_count() + @index.changed_count() }
 
@@ -106,5 +126,8 @@ pub fn Store.changed_page_count(self) -> Size { @lines.changed_count() + @index.
 pub fn Store.commit(take self, header: [u8]) {
   lines = @lines.prepare_commit()
   index = @index.prepare_commit()
-  save_journal(@folder, Journal { header, lines, index }) catch cause { fail Unconfirmed { cause } }
+  @commits += 1
+  journal = Journal { header, lines, index, commits: @commits }
+  save_journal(@folder, journal) catch cause { fail Unconfirmed { cause } }
+  @write_mark()
 }

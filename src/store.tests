@@ -66,8 +66,33 @@ test "a changed byte is noticed in a page and in the journal" {
   create("db", [0])
   commit_number(1)
   name = each("db/lines.pages", "db/index.pages", "db/journal")
-  at = each(0, 4, 6, Fs.files[name].size - 1)
+  at = each(0, 4, 6, min(Fs.files[name].size, page_size) - 1)
   Fs.files[name][at] ^= 1
+  expect whole_commit() fails Damaged { .. }
+}
+
+test "a mark that's torn or missing isn't damage" {
+  create("db", [0])
+  commit_number(1)
+  at = page_size + each(0..12)
+  if each(false, true) {
+    Fs.files["db/index.pages"][at] ^= 2
+  } else {
+    Fs.files["db/index.pages"].truncate(at)
+  }
+
+  expect whole_commit() == 1
+  commit_number(2)
+  expect whole_commit() == 2
+}
+
+test "a journal that's even one commit old is noticed, also after a writer that gave up" {
+  create("db", [0])
+  commit_number(1)
+  older = copy Fs.files["db/journal"]
+  commit_number(2)
+  if each(false, true) { _ = Store.open("db", :write) }
+  Fs.files["db/journal"] = older
   expect whole_commit() fails Damaged { .. }
 }
 
