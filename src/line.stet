@@ -16,7 +16,18 @@ pub data Filter {
   max_cents: Cents? = none,
 }
 
+spec fn months_since_year_zero(period: YearMonth) -> Int { period.year * 12 + period.month - 1 }
+
 pub fn Filter.matches(self, line: Line) -> Bool {
+  spec month = months_since_year_zero(line.period)
+  claim result
+    == ((@payee is none or @payee == line.payee)
+      and (@territory is none or @territory == line.territory)
+      and (if @first_period is some(first) { months_since_year_zero(first) <= month })
+      and (if @last_period is some(last) { month <= months_since_year_zero(last) })
+      and (if @min_cents is some(least) { least <= line.cents })
+      and (if @max_cents is some(most) { line.cents <= most }))
+
   if @payee is some(payee) and line.payee != payee { return false }
   if @territory is some(territory) and line.territory != territory { return false }
   if @first_period is some(first) and line.period < first { return false }
@@ -24,6 +35,30 @@ pub fn Filter.matches(self, line: Line) -> Bool {
   if @min_cents is some(least) and line.cents < least { return false }
   if @max_cents is some(most) and line.cents > most { return false }
   true
+}
+
+// Re-rating up to one month and then from the next neither skips a line nor takes it twice.
+pub proof fn adjacent_periods_share_no_line(
+  filter: Filter,
+  line: Line,
+  last: YearMonth,
+  next: YearMonth,
+) {
+  require filter.first_period is none, filter.last_period is none
+  require months_since_year_zero(next) == months_since_year_zero(last) + 1
+
+  spec is_earlier = Filter { ..filter, last_period: last }.matches(line)
+  spec is_later = Filter { ..filter, first_period: next }.matches(line)
+  claim Int(is_earlier) + Int(is_later) == Int(filter.matches(line))
+}
+
+// A rule for one payee never touches another's money, and a note never decides anything.
+pub proof fn only_the_named_payee_matches(filter: Filter, line: Line, note: Str) {
+  claim if filter.payee is some(payee) and payee.bytes != line.payee.bytes {
+    not filter.matches(line)
+  }
+
+  claim filter.matches(Line { ..line, note }) == filter.matches(line)
 }
 
 // An edit by hand. A field that's none stays as it is.
@@ -36,6 +71,22 @@ pub data Revision {
 }
 
 pub fn Line.revised(self, revision: Revision) -> Line {
+  claim if revision.payee is none { result.payee == @payee } else { revision.payee == result.payee }
+  claim if revision.territory is none {
+    result.territory == @territory
+  } else {
+    revision.territory == result.territory
+  }
+
+  claim if revision.period is none {
+    result.period == @period
+  } else {
+    revision.period == result.period
+  }
+
+  claim if revision.cents is none { result.cents == @cents } else { revision.cents == result.cents }
+  claim if revision.note is none { result.note == @note } else { revision.note == result.note }
+
   Line {
     payee: revision.payee else @payee,
     territory: revision.territory else @territory,
@@ -43,4 +94,9 @@ pub fn Line.revised(self, revision: Revision) -> Line {
     cents: revision.cents else @cents,
     note: revision.note else @note,
   }
+}
+
+// An amendment that's repeated, as after a commit that wasn't confirmed, does no more than one.
+pub proof fn revising_twice_is_harmless(line: Line, revision: Revision) {
+  claim line.revised(revision).revised(revision) == line.revised(revision)
 }
