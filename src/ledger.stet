@@ -63,7 +63,7 @@ pub fn Ledger.open(folder: Path, access: Access) -> Ledger {
 
 pub fn Ledger.commit(take self) {
   header = bytes.encode(Header { layout: @rows.layout, sweep: @sweep })
-  (take @rows.store).commit(header)
+  (take @rows).commit(header)
 }
 
 // Every read goes through this, so nobody sees an amount that a job has yet to bring up to date.
@@ -84,10 +84,7 @@ pub fn Ledger.add(edit self, line: Line) -> LineId {
 pub fn Ledger.append(edit self, line: Line) {
   @rows.skip_to_last_page()
   id = @add(line)
-  if id % lines_per_flush == 0 {
-    @rows.store.lines.flush_new_pages()
-    @rows.store.index.flush_new_pages()
-  }
+  if id % lines_per_flush == 0 { @rows.flush_new_pages() }
 }
 
 pub fn Ledger.revise(edit self, id: LineId, revision: Revision) {
@@ -184,7 +181,7 @@ pub fn Ledger.step(edit self, max_pages: Int) -> Bool {
     }
 
     active.advance()
-    if @rows.store.changed_page_count() / changed_pages_per_swept >= max_pages { break }
+    if @rows.changed_page_count() / changed_pages_per_swept >= max_pages { break }
   }
 
   true

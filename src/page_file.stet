@@ -9,6 +9,8 @@ pub const page_size = 8192
 const header_size = 6
 pub const capacity = page_size - header_size
 
+pub type Contents = List<u8> where it.size <= capacity
+
 pub type Damaged { pub reason: Text }
 
 // What the journal keeps for a file: its size, and the pages that the latest commit changed. Those
@@ -31,7 +33,12 @@ pub type PageFile {
   changed: Map<Size, List<u8>> = Map(),
   checksums: List<u32>,
   pub readonly page_count: Size,
+
+  // What each page should read as. `new` can't know that, so it starts them blank. But no code can
+  // depend on this field, and claims are proved for every value of it, including the true one.
+  pub readonly written: ProofOnly<List<List<u8>>>,
 }
+  claim @written.size == @page_count
 
 pub fn PageFile.new(take file: io.File, name: Str, take committed: Snapshot) -> PageFile {
   PageFile {
@@ -39,6 +46,7 @@ pub fn PageFile.new(take file: io.File, name: Str, take committed: Snapshot) -> 
     name,
     page_count: committed.page_count,
     checksums: committed.checksums,
+    written: proof_only(range_list(0, committed.page_count).map(_ => List<u8>())),
     committed,
   }
 }
@@ -53,7 +61,7 @@ fn PageFile.checksum(self, number: Size, block: [u8]) -> u32 {
   crc.crc32c(address, block[4..])
 }
 
-pub fn PageFile.read(self, number: Size) -> List<u8> {
+pub fn PageFile.read(self, number: Size) -> Contents {
   if number >= @page_count { fail @damaged(number, "doesn't exist") }
   if @changed.get(number) is some(contents) { return contents }
   if @committed.pages.get(number) is some(contents) { return contents }
@@ -79,19 +87,35 @@ pub fn PageFile.add_page(edit self) -> Size {
   @changed[number] = []
   @checksums.push(0)
   @page_count += 1
+  @written = proof_only(@written + [[]])
   number
 }
 
 pub fn PageFile.write(edit self, number: Size, take contents: List<u8>) {
   require number < @page_count
 
+  @written = proof_only(@written.with_item_at(number, contents))
   @changed[number] = contents
 }
 
 pub fn PageFile.change(edit self, number: Size, change: fn(edit List<u8>)) {
+  require number < @page_count
+
   if not @changed.has(number) { @changed[number] = @read(number) }
   edit contents = @changed.get(number) else panic("the page was just loaded")
   change(edit contents)
+  @written = proof_only(@written.with_item_at(number, contents))
+}
+
+// Returns the page's new size.
+pub fn PageFile.append(edit self, number: Size, more: [u8]) -> Size {
+  require number < @page_count
+
+  if not @changed.has(number) { @changed[number] = @read(number) }
+  edit contents = @changed.get(number) else panic("the page was just loaded")
+  contents.extend(more)
+  @written = proof_only(@written.with_item_at(number, @written[number] + more))
+  contents.size
 }
 
 // Returns the page's checksum.

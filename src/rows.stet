@@ -1,8 +1,9 @@
 // Rows in pages: where each one is, where there's room, and moving those that outgrow their page.
 import bytes { Bytes }
 import ./job { LineId, Row }
-import ./page
-import ./page_file { Damaged, capacity }
+import ./page { page_bytes }
+import ./page_file { Contents, Damaged, capacity }
+import ./placement { has_gained }
 import ./store { Store }
 
 // The index has four bytes for each id, in order: its page's number plus 1, or 0 if it was removed.
@@ -21,14 +22,44 @@ pub data Layout { last_id: Size = 0, room: List<u8> = [] }
 pub Layout is Bytes
 
 pub type Rows {
-  pub store: Store,
+  store: Store,
   pub readonly layout: Layout,
 
   // The search for room never goes back within one commit, so many rows cost one pass in all.
   search_from: Size = 0,
+
+  // The rows that each page holds.
+  pub readonly pages: ProofOnly<List<List<Row>>>,
+}
+  claim @pages.size == @store.lines.page_count
+  claim every number in 0..@pages.size {
+    @store.lines.written.get(number) == page_bytes(@pages[number])
+  }
+
+// What claims about a whole table assume of the files: that a page reads as it was last written.
+pub spec fn pages_read_back() -> Bool {
+  every Rows.read_page(rows, number) returned contents {
+    rows.store.lines.written.get(number) == contents
+  }
 }
 
-pub fn Rows.new(take store: Store, take layout: Layout) -> Rows { Rows { store, layout } }
+pub fn Rows.new(take store: Store, take layout: Layout) -> Rows {
+  proved require every contents in store.lines.written { contents.is_empty() }
+
+  spec blank = range_list(0, store.lines.page_count).map(_ => List<Row>())
+  Rows { store, layout, pages: proof_only(blank) }
+}
+
+pub fn Rows.changed_page_count(self) -> Size { @store.changed_page_count() }
+
+pub fn Rows.flush_new_pages(edit self) {
+  claim @pages == old @pages
+
+  @store.lines.flush_new_pages()
+  @store.index.flush_new_pages()
+}
+
+pub fn Rows.commit(take self, header: [u8]) { (take @store).commit(header) }
 
 fn room_beside(used: Size) -> u8 { u8((capacity - used) / room_unit) }
 
@@ -56,7 +87,7 @@ fn Rows.set_location(edit self, id: LineId, location: Size?) {
 
 pub fn Rows.page_count(self) -> Size { @store.lines.page_count }
 
-pub fn Rows.read_page(self, number: Size) -> List<u8> { @store.lines.read(number) }
+pub fn Rows.read_page(self, number: Size) -> Contents { @store.lines.read(number) }
 
 pub fn Rows.decode_page(self, number: Size, contents: [u8]) -> List<Row> {
   from contents
@@ -70,6 +101,8 @@ pub fn Rows.position_in(self, number: Size, rows: [Row], id: LineId) -> Size {
 }
 
 fn Rows.page_with_room(edit self, size: Size) -> Size {
+  claim @pages == old @pages or @pages == old @pages + [[]]
+
   // Even the largest row can have an empty page.
   needed = min((size + growth_reserve).ceil_div(room_unit), Int(room_beside(0)))
   while @search_from < @layout.room.size {
@@ -78,29 +111,44 @@ fn Rows.page_with_room(edit self, size: Size) -> Size {
   }
 
   @layout.room.push(room_beside(0))
+  @pages = proof_only(@pages + [[]])
   @store.lines.add_page()
 }
 
 // Adds a row to the first page with room, and points the index at it.
 pub fn Rows.place(edit self, row: Row) {
-  var encoded = List<u8>(), used = 0
+  claim if succeeds { has_gained(@pages, old @pages, [row]) }
+
+  var encoded = List<u8>()
   page.put_row(edit encoded, row)
   number = @page_with_room(encoded.size)
-  @store.lines.change(number, (edit contents) => {
-    contents.extend(encoded)
-    used = contents.size
-  })
-
+  used = @store.lines.append(number, encoded)
+  proof placement.appending_a_row(@pages, number, row)
+  @pages = proof_only(@pages.with_item_at(number, @pages[number] + [row]))
   @layout.room[number] = room_beside(used)
   @set_location(row.id, number)
 }
 
 // Replaces a page's rows. Those at the end of the list that no longer fit move to other pages.
 pub fn Rows.rewrite(edit self, number: Size, rows: [Row]) {
+  require number < @page_count()
+  spec kept = page.pack(rows, capacity).1
+  claim if succeeds {
+    has_gained(@pages, (old @pages).with_item_at(number, rows[..kept]), rows[kept..])
+  }
+
   (contents, count) = page.pack(rows, capacity)
   @layout.room[number] = room_beside(contents.size)
   @store.lines.write(number, contents)
-  for row in rows[count..] { @place(row) }
+  @pages = proof_only(@pages.with_item_at(number, rows[..count]))
+  spec packed = @pages
+  for done, row in rows[count..] {
+    invariant has_gained(@pages, packed, rows[count..][..done])
+
+    spec earlier = @pages
+    @place(row)
+    proof placement.gains_add_up(packed, earlier, @pages, rows[count..][..done], [row])
+  }
 }
 
 // Call this for a line that's been left out of its page. Its id is never used again.
