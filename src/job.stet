@@ -64,10 +64,17 @@ pub fn Job.view(self, row: Row) -> Line {
   Line { ..row.line, cents }
 }
 
+// What's true of a row's settled form, for claims that can't suppose that `settle` returns.
+pub spec fn Job.settles_to(self, row: Row, settled: Row) -> Bool {
+  not @is_pending(settled)
+    and settled.stamp <= max(row.stamp, @number)
+    and (settled == row or @is_pending(row))
+}
+
 // Returns the row with what readers already see stored in it.
 pub fn Job.settle(self, row: Row) -> Row {
   from row
-  claim not @is_pending(result)
+  claim @settles_to(row, result) and not @is_pending(result)
   claim if not @is_pending(row) { result == row }
   claim result.id == row.id and result.line == @view(row)
   claim @visible_cents(result) == @visible_cents(row)

@@ -1,9 +1,10 @@
 // The table of statement lines, as accountants see it.
 import bytes { Bytes }
+import ./coverage { is_covered, may_hold, may_move }
 import ./job { Job, JobNumber, LineId, Row }
 import ./line { Filter, Line, Revision }
 import ./page
-import ./page_file { Damaged }
+import ./page_file { Damaged, capacity, pages_read_back }
 import ./rows { Layout, Rows }
 import ./rule { Rule }
 import ./store { Access, Store }
@@ -43,6 +44,12 @@ Header is Bytes { is_saved = true }
 
 // Changes to a Ledger take effect when it's committed. After a failure, drop it.
 pub type Ledger { rows: Rows, pub readonly sweep: Sweep? }
+  // Every row that's pending stays between the cursor and the end, and no stamp is above the job's.
+  claim every pub method {
+    if succeeds and (old self).is_sound() and pages_read_back() { @is_sound() }
+  }
+
+spec fn Ledger.is_sound(self) -> Bool { is_covered(@sweep, @rows.pages) }
 
 fn decode_header(saved: [u8]) -> Header {
   bytes.try_decode<Header>(saved) else fail Damaged { reason: "the table's header can't be read" }
@@ -91,7 +98,8 @@ pub fn Ledger.revise(edit self, id: LineId, revision: Revision) {
   number = @rows.locate(id) else fail Refusal.no_such_line(id)
   contents = @rows.read_page(number)
   var stored = @rows.decode_page(number, contents)
-  row = stored.remove(@rows.position_in(number, stored, id))
+  at = @rows.position_in(number, stored, id)
+  row = stored.remove(at)
   revised = if edit @sweep is some(latest) {
     settled = latest.settle(row)
     latest.job.revise(settled, revision)
@@ -103,17 +111,42 @@ pub fn Ledger.revise(edit self, id: LineId, revision: Revision) {
 
   // It goes last, so that it's the only row that can move. The others may be pending, and one
   // that moved behind the cursor would be missed.
+  spec others = stored
   stored.push(revised)
   @rows.rewrite(number, stored)
+  prove if (old self).is_sound() and pages_read_back() { @is_sound() } by {
+    before = old @rows.pages
+    kept = page.pack(stored, capacity).1
+    prove others == before[number].without(at) and row == before[number][at]
+    page.removing_a_row_frees_space(before[number], at)
+    prove stored[..others.size] == others
+    prove kept >= others.size
+    prove is_covered(@sweep, before)
+    prove every other in others { may_hold(@sweep, number, other) }
+    prove may_hold(old @sweep, number, row)
+    prove may_move(@sweep, revised)
+    coverage.rewriting_a_page(@sweep, @rows.pages, before, number, stored, kept)
+  }
 }
 
 pub fn Ledger.remove(edit self, id: LineId) {
   number = @rows.locate(id) else fail Refusal.no_such_line(id)
   contents = @rows.read_page(number)
   var stored = @rows.decode_page(number, contents)
-  row = stored.remove(@rows.position_in(number, stored, id))
+  at = @rows.position_in(number, stored, id)
+  row = stored.remove(at)
   if edit @sweep is some(latest) { _ = latest.settle(row) }
   @rows.rewrite(number, stored)
+  prove if (old self).is_sound() and pages_read_back() { @is_sound() } by {
+    before = old @rows.pages
+    prove stored == before[number].without(at)
+    page.removing_a_row_frees_space(before[number], at)
+    prove page.pack(stored, capacity).1 == stored.size
+    prove is_covered(@sweep, before)
+    prove every other in stored { may_hold(@sweep, number, other) }
+    coverage.rewriting_a_page(@sweep, @rows.pages, before, number, stored, stored.size)
+  }
+
   @rows.forget(id)
 }
 
@@ -165,6 +198,36 @@ pub fn Ledger.start(edit self, rule: Rule) -> Sweep {
   started
 }
 
+// Settles the page at the cursor, and moves the cursor past it.
+fn sweep_page(edit rows: Rows, edit active: Sweep) {
+  require active.job.phase.is_active, active.cursor < active.end
+  claim if succeeds and is_covered(old active, old rows.pages) and pages_read_back() {
+    is_covered(active, rows.pages)
+  }
+
+  spec was_covered = is_covered(active, rows.pages)
+  spec before = rows.pages
+  number = active.cursor
+  contents = rows.read_page(number)
+  stored = rows.decode_page(number, contents)
+  if stored.any(row => active.job.is_pending(row)) {
+    settled = active.settle_page(stored)
+    rows.rewrite(number, settled)
+    spec kept = page.pack(settled, capacity).1
+    proof if was_covered and pages_read_back() {
+      coverage.settling_a_page(active, old active, rows.pages, before, number, settled, kept)
+    }
+  }
+
+  prove if was_covered and pages_read_back() {
+    is_covered(active, rows.pages)
+      and number < rows.pages.size
+      and every row in rows.pages[number] { not active.job.is_pending(row) }
+  }
+
+  active.advance()
+}
+
 // Settles up to `max_pages` pages at the cursor. Those pages, the rows that moved out of them and
 // the cursor are then committed together. Returns false if there was nothing to do.
 pub fn Ledger.step(edit self, max_pages: Int) -> Bool {
@@ -173,14 +236,9 @@ pub fn Ledger.step(edit self, max_pages: Int) -> Bool {
   edit active = @sweep else return false
   if not active.job.phase.is_active { return false }
   for _ in 0..min(max_pages, active.end - active.cursor) {
-    contents = @rows.read_page(active.cursor)
-    stored = @rows.decode_page(active.cursor, contents)
-    if stored.any(row => active.job.is_pending(row)) {
-      settled = active.settle_page(stored)
-      @rows.rewrite(active.cursor, settled)
-    }
+    invariant if (old self).is_sound() and pages_read_back() { is_covered(active, @rows.pages) }
 
-    active.advance()
+    sweep_page(edit @rows, edit active)
     if @rows.changed_page_count() / changed_pages_per_swept >= max_pages { break }
   }
 

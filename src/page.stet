@@ -48,6 +48,15 @@ pub spec fn row_bytes(row: Row) -> List<u8> {
 
 pub spec fn page_bytes(rows: [Row]) -> List<u8> { rows.flat_map(row_bytes) }
 
+pub proof fn every_row_takes_space(rows: [Row]) {
+  claim page_bytes(rows).size >= rows.size
+
+  if rows.size > 0 {
+    every_row_takes_space(rows[1..])
+    prove rows == [rows[0]] + rows[1..]
+  }
+}
+
 inline fn put_int(edit out: List<u8>, number: Int) {
   claim out == old out + int_bytes(number)
 
@@ -185,4 +194,13 @@ pub fn pack(rows: [Row], capacity: Size) -> (List<u8>, Size) {
 pub proof fn packed_rows_read_back(rows: [Row], capacity: Size) {
   spec packed = pack(rows, capacity)
   claim decode(packed.0) == rows[..packed.1]
+}
+
+// So the rest of a page's rows always fit back in it.
+pub proof fn removing_a_row_frees_space(rows: [Row], at: Int) {
+  require 0 <= at < rows.size
+  claim page_bytes(rows.without(at)).size < page_bytes(rows).size
+
+  prove rows == rows[..at] + [rows[at]] + rows[at + 1..]
+  prove rows.without(at) == rows[..at] + rows[at + 1..]
 }

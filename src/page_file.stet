@@ -80,6 +80,11 @@ pub fn PageFile.read(self, number: Size) -> Contents {
   copy block[header_size..header_size + size]
 }
 
+// What claims about a whole table assume of its files: that a page reads as it was last written.
+pub spec fn pages_read_back() -> Bool {
+  every PageFile.read(file, number) returned contents { file.written.get(number) == contents }
+}
+
 pub fn PageFile.changed_count(self) -> Size { @changed.size }
 
 pub fn PageFile.add_page(edit self) -> Size {

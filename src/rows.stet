@@ -2,7 +2,7 @@
 import bytes { Bytes }
 import ./job { LineId, Row }
 import ./page { page_bytes }
-import ./page_file { Contents, Damaged, capacity }
+import ./page_file { Contents, Damaged, capacity, pages_read_back }
 import ./placement { has_gained }
 import ./store { Store }
 
@@ -35,13 +35,6 @@ pub type Rows {
   claim every number in 0..@pages.size {
     @store.lines.written.get(number) == page_bytes(@pages[number])
   }
-
-// What claims about a whole table assume of the files: that a page reads as it was last written.
-pub spec fn pages_read_back() -> Bool {
-  every Rows.read_page(rows, number) returned contents {
-    rows.store.lines.written.get(number) == contents
-  }
-}
 
 pub fn Rows.new(take store: Store, take layout: Layout) -> Rows {
   proved require every contents in store.lines.written { contents.is_empty() }
@@ -87,11 +80,20 @@ fn Rows.set_location(edit self, id: LineId, location: Size?) {
 
 pub fn Rows.page_count(self) -> Size { @store.lines.page_count }
 
-pub fn Rows.read_page(self, number: Size) -> Contents { @store.lines.read(number) }
+pub fn Rows.read_page(self, number: Size) -> Contents {
+  claim if succeeds { number < @pages.size }
+  claim if succeeds and pages_read_back() { result == page_bytes(@pages[number]) }
+
+  @store.lines.read(number)
+}
 
 pub fn Rows.decode_page(self, number: Size, contents: [u8]) -> List<Row> {
   from contents
+  claim if succeeds and number < @pages.size and contents == page_bytes(@pages[number]) {
+    result == @pages[number]
+  }
 
+  proof if number < @pages.size { page.every_row_takes_space(@pages[number]) }
   page.decode(contents) else fail @store.lines.damaged(number, "has a malformed row")
 }
 
@@ -134,6 +136,10 @@ pub fn Rows.rewrite(edit self, number: Size, rows: [Row]) {
   require number < @page_count()
   spec kept = page.pack(rows, capacity).1
   claim if succeeds {
+    every count in kept + 1..=rows.size { page_bytes(rows[..count]).size > capacity }
+  }
+
+  claim if succeeds {
     has_gained(@pages, (old @pages).with_item_at(number, rows[..kept]), rows[kept..])
   }
 
@@ -152,7 +158,11 @@ pub fn Rows.rewrite(edit self, number: Size, rows: [Row]) {
 }
 
 // Call this for a line that's been left out of its page. Its id is never used again.
-pub fn Rows.forget(edit self, id: LineId) { @set_location(id, none) }
+pub fn Rows.forget(edit self, id: LineId) {
+  claim @pages == old @pages
+
+  @set_location(id, none)
+}
 
 pub fn Rows.new_id(edit self) -> LineId {
   @layout.last_id += 1

@@ -20,10 +20,19 @@ pub data Sweep {
 
 pub Sweep is Bytes
 
+// Nothing but the counts has changed, and none has been forgotten.
+pub spec fn Sweep.has_only_counted_since(self, earlier: Sweep) -> Bool {
+  @job == earlier.job
+    and @cursor == earlier.cursor
+    and @end == earlier.end
+    and @rewritten >= earlier.rewritten
+}
+
 // Counts a row that's about to be stored as settled, or removed.
 pub fn Sweep.settle(edit self, row: Row) -> Row {
   from row
-  claim result == @job.settle(row) and @job == old @job
+  claim result == @job.settle(row) and @has_only_counted_since(old self)
+  claim if @job.is_pending(row) and @job.phase is :applying { @rewritten > 0 }
 
   if not @job.is_pending(row) { return row }
   settled = @job.settle(row)
@@ -35,8 +44,13 @@ pub fn Sweep.settle(edit self, row: Row) -> Row {
 // Returns the rows of the page at the cursor as they should be stored, in the same order.
 pub fn Sweep.settle_page(edit self, rows: [Row]) -> List<Row> {
   from rows
-  claim @job == old @job and result.size == rows.size
+  claim @has_only_counted_since(old self) and result.size == rows.size
+  claim every row in rows {
+    if @job.is_pending(row) and @job.phase is :applying { @rewritten > 0 }
+  }
+
   claim every at in 0..rows.size { result[at] == @job.settle(rows[at]) }
+  claim every at in 0..rows.size { @job.settles_to(rows[at], result[at]) }
 
   // What's stored adds up to what readers were already seeing, to the cent.
   claim result.sum(row => row.line.cents) == rows.sum(row => @job.visible_cents(row) else 0)

@@ -1,0 +1,86 @@
+// Why the cursor misses no row: the rule that ties every stored row to the job, and its lemmas.
+// None of this is built into the program.
+import ./job { Row }
+import ./placement { has_gained }
+import ./sweep { Sweep }
+
+// Whether this row may be stored in page `number`.
+pub spec fn may_hold(sweep: Sweep?, number: Int, row: Row) -> Bool {
+  latest = sweep else return row.stamp == 0
+  job = latest.job
+
+  // The next job won't mistake the row for one that it has dealt with.
+  has_past_stamp = row.stamp <= job.number
+  is_within_reach = not job.is_pending(row) or latest.cursor <= number < latest.end
+
+  // A cancel skips its pass if the job says that it has rewritten nothing.
+  is_counted = latest.rewritten > 0 or row.stamp != job.number or row.undo is :not_needed
+  has_past_stamp and is_within_reach and is_counted
+}
+
+pub spec fn is_covered(sweep: Sweep?, pages: [List<Row>]) -> Bool {
+  every number in 0..pages.size {
+    every row in pages[number] { may_hold(sweep, number, row) }
+  }
+}
+
+// No page is at -1, so this row needs nothing from the cursor, and can go anywhere.
+pub spec fn may_move(sweep: Sweep?, row: Row) -> Bool { may_hold(sweep, -1, row) }
+
+pub proof fn gaining_rows(sweep: Sweep?, after: [List<Row>], before: [List<Row>], added: [Row]) {
+  require has_gained(after, before, added), is_covered(sweep, before)
+  require every row in added { may_move(sweep, row) }
+  claim is_covered(sweep, after)
+}
+
+pub proof fn counting(later: Sweep, earlier: Sweep, pages: [List<Row>]) {
+  require later.has_only_counted_since(earlier), is_covered(earlier, pages)
+  claim is_covered(later, pages)
+}
+
+pub proof fn rewriting_a_page(
+  sweep: Sweep?,
+  after: [List<Row>],
+  before: [List<Row>],
+  number: Int,
+  rows: [Row],
+  kept: Int,
+) {
+  require 0 <= number < before.size, 0 <= kept <= rows.size, is_covered(sweep, before)
+  require has_gained(after, before.with_item_at(number, rows[..kept]), rows[kept..])
+  require every row in rows[..kept] { may_hold(sweep, number, row) }
+  require every row in rows[kept..] { may_move(sweep, row) }
+  claim is_covered(sweep, after)
+  claim number < after.size and every row in after[number] { rows.has(row) }
+
+  gaining_rows(sweep, after, before.with_item_at(number, rows[..kept]), rows[kept..])
+}
+
+// Rows that have been settled can go anywhere, and leave nothing pending in their page.
+pub proof fn settling_a_page(
+  later: Sweep,
+  earlier: Sweep,
+  after: [List<Row>],
+  before: [List<Row>],
+  number: Int,
+  settled: [Row],
+  kept: Int,
+) {
+  require 0 <= number < before.size, 0 <= kept <= settled.size, settled.size == before[number].size
+  require later.has_only_counted_since(earlier), is_covered(earlier, before)
+  require every at in 0..settled.size { later.job.settles_to(before[number][at], settled[at]) }
+  require every row in before[number] {
+    if later.job.is_pending(row) and later.job.phase is :applying { later.rewritten > 0 }
+  }
+
+  require has_gained(after, before.with_item_at(number, settled[..kept]), settled[kept..])
+  claim is_covered(later, after)
+  claim number < after.size and every row in after[number] { not later.job.is_pending(row) }
+
+  counting(later, earlier, before)
+  prove every at in 0..settled.size { may_move(later, settled[at]) } by {
+    prove may_hold(later, number, before[number][at])
+  }
+
+  rewriting_a_page(later, after, before, number, settled, kept)
+}
