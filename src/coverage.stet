@@ -15,7 +15,11 @@ pub spec fn may_hold(sweep: Sweep?, number: Int, row: Row) -> Bool {
 
   // A cancel skips its pass if the job says that it has rewritten nothing.
   is_counted = latest.rewritten > 0 or row.stamp != job.number or row.undo is :not_needed
-  has_past_stamp and is_within_reach and is_counted
+
+  // Neither a read nor a cancel can meet an amount that's out of range.
+  has_amounts = job.visible_cents(row) is not none
+    and (not job.phase.is_active or job.original_cents(row) is not none)
+  has_past_stamp and is_within_reach and is_counted and has_amounts
 }
 
 pub spec fn is_covered(sweep: Sweep?, pages: [List<Row>]) -> Bool {

@@ -69,6 +69,10 @@ pub spec fn Job.settles_to(self, row: Row, settled: Row) -> Bool {
   not @is_pending(settled)
     and settled.stamp <= max(row.stamp, @number)
     and (settled == row or @is_pending(row))
+    and @visible_cents(settled) == @visible_cents(row)
+    and @original_cents(settled) == @original_cents(row)
+    and settled.id == row.id
+    and settled.line == Line { ..row.line, cents: settled.line.cents }
 }
 
 // Returns the row with what readers already see stored in it.

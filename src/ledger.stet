@@ -5,6 +5,7 @@ import ./job { Job, JobNumber, LineId, Row }
 import ./line { Filter, Line, Revision }
 import ./page
 import ./page_file { Damaged, capacity, pages_read_back }
+import ./placement { all_rows }
 import ./rows { Layout, Rows }
 import ./rule { Rule }
 import ./store { Access, Store }
@@ -174,18 +175,33 @@ pub fn Ledger.with_line(self, id: LineId, visit: fn(Line)) {
 
 // Reads the whole table, since a change that has appeared can't fail halfway on a large amount.
 fn Ledger.scope_of(self, rule: Rule) -> Scope {
+  claim if succeeds and pages_read_back() { result.describes(rule, all_rows(@rows.pages)) }
+
   var scope = Scope {}
-  @rows.each(row => if rule.filter.matches(row.line) {
-    scope.lines += 1
-    scope.cents_before += row.line.cents
-    scope.cents_after += (rule.change.apply(row.line.cents) else fail Refusal.out_of_range(row.id))
-  })
+  for number in 0..@rows.page_count() {
+    invariant if pages_read_back() { scope.describes(rule, all_rows(@rows.pages[..number])) }
+
+    contents = @rows.read_page(number)
+    stored = @rows.decode_page(number, contents)
+    spec earlier = all_rows(@rows.pages[..number])
+    for at, row in stored {
+      invariant if pages_read_back() { scope.describes(rule, earlier + stored[..at]) }
+
+      if not rule.filter.matches(row.line) { continue }
+      scope.lines += 1
+      scope.cents_before += row.line.cents
+      scope.cents_after += (rule.change.apply(row.line.cents)
+        else fail Refusal.out_of_range(row.id))
+    }
+  }
 
   scope
 }
 
 // Records the rule, and changes no page. From this commit on, readers see the whole change.
 pub fn Ledger.start(edit self, rule: Rule) -> Sweep {
+  claim if succeeds and pages_read_back() { result.scope.describes(rule, all_rows(@rows.pages)) }
+
   last_number = @sweep?.job.number else 0
   if @sweep is some(latest) and latest.job.phase.is_active {
     fail Refusal.job_is_active(latest.job.number)

@@ -2,12 +2,23 @@
 import bytes { Bytes }
 import ./job { Job, Row }
 import ./page_file { Damaged }
+import ./rule { Rule }
 
 // The lines that qualified when the job started, and their total before and after the change.
 pub data Scope { lines: Size = 0, cents_before: i128 = 0, cents_after: i128 = 0 }
 
+// Whether this is the rule's scope among these rows, and none of the new amounts is out of range.
+pub spec fn Scope.describes(self, rule: Rule, rows: [Row]) -> Bool {
+  chosen = rows.filter(row => rule.filter.matches(row.line))
+  @lines == chosen.size
+    and @cents_before == chosen.sum(row => row.line.cents)
+    and @cents_after == chosen.sum(row => rule.change.exact(row.line.cents))
+    and every row in chosen { rule.change.apply(row.line.cents) is not none }
+}
+
 // Every row that's pending is in a page from `cursor` up to `end`. That holds because a row is
-// always settled before it moves, so pages that are added later can't have one either.
+// always settled before it moves, so pages that are added later can't have one either
+// (coverage.stet).
 pub data Sweep {
   job: Job,
   scope: Scope,
