@@ -3,6 +3,7 @@ import bytes { Bytes }
 import ./coverage { is_covered, may_hold, may_move }
 import ./job { Job, JobNumber, LineId, Row }
 import ./line { Filter, Line, Revision }
+import ./listing { Entry, entries_of, is_rerated, taken_back }
 import ./page
 import ./page_file { Damaged, capacity, pages_read_back }
 import ./placement { all_rows }
@@ -51,6 +52,18 @@ pub type Ledger { rows: Rows, pub readonly sweep: Sweep? }
   }
 
 spec fn Ledger.is_sound(self) -> Bool { is_covered(@sweep, @rows.pages) }
+
+// The lines that readers see, in the order that they're stored.
+spec fn Ledger.shown(self) -> List<Entry> { entries_of(@sweep?.job, all_rows(@rows.pages)) }
+
+// The lines that they'd see after a cancel.
+spec fn Ledger.originals(self) -> List<Entry> {
+  entries_of(taken_back(@sweep?.job), all_rows(@rows.pages))
+}
+
+spec fn Ledger.has_active_job(self) -> Bool {
+  @sweep is some(latest) and latest.job.phase.is_active
+}
 
 fn decode_header(saved: [u8]) -> Header {
   bytes.try_decode<Header>(saved) else fail Damaged { reason: "the table's header can't be read" }
@@ -201,6 +214,11 @@ fn Ledger.scope_of(self, rule: Rule) -> Scope {
 // Records the rule, and changes no page. From this commit on, readers see the whole change.
 pub fn Ledger.start(edit self, rule: Rule) -> Sweep {
   claim if succeeds and pages_read_back() { result.scope.describes(rule, all_rows(@rows.pages)) }
+  claim if succeeds and (old self).is_sound() and pages_read_back() {
+    is_rerated(@shown(), (old self).shown(), rule)
+      and @originals() == (old self).shown()
+      and @has_active_job()
+  }
 
   last_number = @sweep?.job.number else 0
   if @sweep is some(latest) and latest.job.phase.is_active {
@@ -211,6 +229,13 @@ pub fn Ledger.start(edit self, rule: Rule) -> Sweep {
   if scope.lines == 0 { fail Refusal.nothing_qualifies }
   started = Sweep { job: Job { number: last_number + 1, rule }, scope, end: @rows.page_count() }
   @sweep = started
+  prove if (old self).is_sound() {
+    every row in all_rows(@rows.pages) {
+      row.stamp <= last_number
+        and listing.entry_of((old @sweep)?.job, row) == Entry { id: row.id, line: row.line }
+    }
+  }
+
   started
 }
 
@@ -219,6 +244,22 @@ fn sweep_page(edit rows: Rows, edit active: Sweep) {
   require active.job.phase.is_active, active.cursor < active.end
   claim if succeeds and is_covered(old active, old rows.pages) and pages_read_back() {
     is_covered(active, rows.pages)
+      and is_permutation(
+        entries_of(active.job, all_rows(rows.pages)),
+        entries_of(old active.job, all_rows(old rows.pages)),
+      )
+      and if active.job.phase.is_active {
+        is_permutation(
+          entries_of(taken_back(active.job), all_rows(rows.pages)),
+          entries_of(taken_back(old active.job), all_rows(old rows.pages)),
+        )
+      }
+  }
+
+  claim if succeeds {
+    active.cursor == old active.cursor + 1
+      and active.end == old active.end
+      and active.job.phase.is_active == (active.cursor < active.end)
   }
 
   spec was_covered = is_covered(active, rows.pages)
@@ -232,6 +273,7 @@ fn sweep_page(edit rows: Rows, edit active: Sweep) {
     spec kept = page.pack(settled, capacity).1
     proof if was_covered and pages_read_back() {
       coverage.settling_a_page(active, old active, rows.pages, before, number, settled, kept)
+      listing.settling_a_page(active.job, rows.pages, before, number, settled, kept)
     }
   }
 
@@ -241,7 +283,9 @@ fn sweep_page(edit rows: Rows, edit active: Sweep) {
       and every row in rows.pages[number] { not active.job.is_pending(row) }
   }
 
+  spec job = active.job
   active.advance()
+  proof if was_covered and pages_read_back() { listing.agreeing_jobs(active.job, job, rows.pages) }
 }
 
 // Settles up to `max_pages` pages at the cursor. Those pages, the rows that moved out of them and
@@ -249,10 +293,37 @@ fn sweep_page(edit rows: Rows, edit active: Sweep) {
 pub fn Ledger.step(edit self, max_pages: Int) -> Bool {
   require max_pages >= 1
 
+  // Each step brings the job nearer to an end that doesn't move.
+  claim if succeeds { result == (old self).has_active_job() }
+  claim if succeeds and result and old @sweep is some(was) and was.cursor < was.end {
+    @sweep is some(now)
+      and now.end == was.end
+      and now.cursor > was.cursor
+      and @has_active_job() == (now.cursor < now.end)
+  }
+
+  // Wherever its rows move, a step changes nothing that readers see, or would see after a cancel.
+  claim if succeeds and (old self).is_sound() and pages_read_back() {
+    is_permutation(@shown(), (old self).shown())
+      and if @has_active_job() { is_permutation(@originals(), (old self).originals()) }
+  }
+
   edit active = @sweep else return false
   if not active.job.phase.is_active { return false }
-  for _ in 0..min(max_pages, active.end - active.cursor) {
-    invariant if (old self).is_sound() and pages_read_back() { is_covered(active, @rows.pages) }
+  spec first = active
+  for done in 0..min(max_pages, active.end - active.cursor) {
+    invariant active.end == first.end and active.cursor == first.cursor + done
+    invariant done == 0 or active.job.phase.is_active == (active.cursor < active.end)
+    invariant if (old self).is_sound() and pages_read_back() {
+      is_covered(active, @rows.pages)
+        and is_permutation(entries_of(active.job, all_rows(@rows.pages)), (old self).shown())
+        and if active.job.phase.is_active {
+          is_permutation(
+            entries_of(taken_back(active.job), all_rows(@rows.pages)),
+            (old self).originals(),
+          )
+        }
+    }
 
     sweep_page(edit @rows, edit active)
     if @rows.changed_page_count() / changed_pages_per_swept >= max_pages { break }
@@ -263,6 +334,11 @@ pub fn Ledger.step(edit self, max_pages: Int) -> Bool {
 
 // Changes no page. From this commit on, readers see the original amounts, and steps restore them.
 pub fn Ledger.cancel(edit self) -> Sweep {
+  claim fails == (old @sweep is none or (old @sweep)?.job.phase == :finished)
+  claim if succeeds and (old self).is_sound() {
+    @shown() == (old self).originals() and @originals() == @shown()
+  }
+
   edit latest = @sweep else fail Refusal.no_job
   match latest.job.phase {
     :applying => latest.cancel(@rows.page_count())
