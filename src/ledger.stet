@@ -3,7 +3,7 @@ import bytes { Bytes }
 import ./coverage { is_covered, may_hold, may_move }
 import ./job { Job, JobNumber, LineId, Row }
 import ./line { Filter, Line, Revision }
-import ./listing { Entry, entries_of, is_rerated, taken_back }
+import ./listing { Entry, entries_of, is_rerated, shows_removal, shows_revision, taken_back }
 import ./page
 import ./page_file { Damaged, capacity, pages_read_back }
 import ./placement { all_rows }
@@ -50,6 +50,8 @@ pub type Ledger { rows: Rows, pub readonly sweep: Sweep? }
   claim every pub method {
     if succeeds and (old self).is_sound() and pages_read_back() { @is_sound() }
   }
+  // Only starting, stepping and canceling change the job.
+  claim every pub method except [start, step, cancel] { @sweep?.job == (old @sweep)?.job }
 
 spec fn Ledger.is_sound(self) -> Bool { is_covered(@sweep, @rows.pages) }
 
@@ -63,6 +65,14 @@ spec fn Ledger.originals(self) -> List<Entry> {
 
 spec fn Ledger.has_active_job(self) -> Bool {
   @sweep is some(latest) and latest.job.phase.is_active
+}
+
+// This line has been added, as it was given, and a cancel would leave it alone.
+spec fn Ledger.has_added(self, earlier: Ledger, line: Line) -> Bool {
+  id = @rows.layout.last_id
+  id == earlier.rows.layout.last_id + 1
+    and is_permutation(@shown(), earlier.shown() + [Entry { id, line }])
+    and is_permutation(@originals(), earlier.originals() + [Entry { id, line }])
 }
 
 fn decode_header(saved: [u8]) -> Header {
@@ -95,20 +105,38 @@ fn Ledger.view(self, row: Row) -> Line {
 }
 
 pub fn Ledger.add(edit self, line: Line) -> LineId {
+  claim if succeeds {
+    @has_added(old self, line) and result == @rows.layout.last_id
+  }
+
   if not page.fits_in_page(line) { fail Refusal.too_much_text }
   id = @rows.new_id()
-  @rows.place(if @sweep is some(latest) { latest.job.exempt(id, line) } else { Row { id, line } })
+  row = if @sweep is some(latest) { latest.job.exempt(id, line) } else { Row { id, line } }
+  @rows.place(row)
+  proof listing.gaining_rows(@sweep?.job, @rows.pages, old @rows.pages, [row])
+  proof listing.gaining_rows(taken_back(@sweep?.job), @rows.pages, old @rows.pages, [row])
   id
 }
 
 // Like `add`, for any number of lines in one commit. It writes new pages out as it goes.
 pub fn Ledger.append(edit self, line: Line) {
+  claim if succeeds { @has_added(old self, line) }
+
   @rows.skip_to_last_page()
   id = @add(line)
   if id % lines_per_flush == 0 { @rows.flush_new_pages() }
 }
 
 pub fn Ledger.revise(edit self, id: LineId, revision: Revision) {
+  // One line is revised, both as readers see it and as a cancel would leave it, and no other.
+  claim if succeeds and (old self).is_sound() and pages_read_back() {
+    any row in all_rows(old @rows.pages) {
+      row.id == id
+        and shows_revision(@sweep?.job, @rows.pages, old @rows.pages, row, revision)
+        and shows_revision(taken_back(@sweep?.job), @rows.pages, old @rows.pages, row, revision)
+    }
+  }
+
   number = @rows.locate(id) else fail Refusal.no_such_line(id)
   contents = @rows.read_page(number)
   var stored = @rows.decode_page(number, contents)
@@ -141,9 +169,39 @@ pub fn Ledger.revise(edit self, id: LineId, revision: Revision) {
     prove may_move(@sweep, revised)
     coverage.rewriting_a_page(@sweep, @rows.pages, before, number, stored, kept)
   }
+
+  prove if (old self).is_sound() and pages_read_back() {
+    all_rows(old @rows.pages).has(row)
+      and shows_revision(@sweep?.job, @rows.pages, old @rows.pages, row, revision)
+      and shows_revision(taken_back(@sweep?.job), @rows.pages, old @rows.pages, row, revision)
+  } by {
+    before = old @rows.pages
+    kept = page.pack(stored, capacity).1
+    prove stored == before[number].without(at) + [revised] and row == before[number][at]
+    prove may_hold(old @sweep, number, row)
+    listing.exchanging_a_row(@sweep?.job, @rows.pages, before, number, at, [revised], kept)
+    listing.exchanging_a_row(
+      taken_back(@sweep?.job),
+      @rows.pages,
+      before,
+      number,
+      at,
+      [revised],
+      kept,
+    )
+  }
 }
 
 pub fn Ledger.remove(edit self, id: LineId) {
+  // One line is removed, and a cancel doesn't bring it back.
+  claim if succeeds and pages_read_back() {
+    any row in all_rows(old @rows.pages) {
+      row.id == id
+        and shows_removal(@sweep?.job, @rows.pages, old @rows.pages, row)
+        and shows_removal(taken_back(@sweep?.job), @rows.pages, old @rows.pages, row)
+    }
+  }
+
   number = @rows.locate(id) else fail Refusal.no_such_line(id)
   contents = @rows.read_page(number)
   var stored = @rows.decode_page(number, contents)
@@ -159,6 +217,18 @@ pub fn Ledger.remove(edit self, id: LineId) {
     prove is_covered(@sweep, before)
     prove every other in stored { may_hold(@sweep, number, other) }
     coverage.rewriting_a_page(@sweep, @rows.pages, before, number, stored, stored.size)
+  }
+
+  prove if pages_read_back() {
+    all_rows(old @rows.pages).has(row)
+      and shows_removal(@sweep?.job, @rows.pages, old @rows.pages, row)
+      and shows_removal(taken_back(@sweep?.job), @rows.pages, old @rows.pages, row)
+  } by {
+    before = old @rows.pages
+    kept = page.pack(stored, capacity).1
+    prove stored == before[number].without(at) + [] and row == before[number][at]
+    listing.exchanging_a_row(@sweep?.job, @rows.pages, before, number, at, [], kept)
+    listing.exchanging_a_row(taken_back(@sweep?.job), @rows.pages, before, number, at, [], kept)
   }
 
   @rows.forget(id)

@@ -1,6 +1,6 @@
 // What readers see of a whole table, as claims describe it. None of this is built into the program.
 import ./job { Job, LineId, Row }
-import ./line { Line }
+import ./line { Line, Revision }
 import ./placement { all_rows, has_gained }
 import ./rule { Rule }
 
@@ -53,6 +53,21 @@ pub spec fn shows_exchange(
   )
 }
 
+pub spec fn shows_removal(job: Job?, after: [List<Row>], before: [List<Row>], row: Row) -> Bool {
+  shows_exchange(job, after, before, [entry_of(job, row)], [])
+}
+
+pub spec fn shows_revision(
+  job: Job?,
+  after: [List<Row>],
+  before: [List<Row>],
+  row: Row,
+  revision: Revision,
+) -> Bool {
+  was = entry_of(job, row)
+  shows_exchange(job, after, before, [was], [Entry { ..was, line: was.line.revised(revision) }])
+}
+
 pub proof fn gaining_rows(job: Job?, after: [List<Row>], before: [List<Row>], added: [Row]) {
   require has_gained(after, before, added)
   claim shows_exchange(job, after, before, [], entries_of(job, added))
@@ -80,6 +95,58 @@ pub proof fn rewriting_a_page(
     all_rows(before) + rows,
     row => entry_of(job, row),
   )
+}
+
+// One row leaves its page, and `added` goes after the others.
+pub proof fn exchanging_a_row(
+  job: Job?,
+  after: [List<Row>],
+  before: [List<Row>],
+  number: Int,
+  at: Int,
+  added: [Row],
+  kept: Int,
+) {
+  require 0 <= number < before.size, 0 <= at < before[number].size
+
+  spec rows = before[number].without(at) + added
+
+  require 0 <= kept <= rows.size
+  require has_gained(after, before.with_item_at(number, rows[..kept]), rows[kept..])
+
+  claim shows_exchange(
+    job,
+    after,
+    before,
+    [entry_of(job, before[number][at])],
+    entries_of(job, added),
+  )
+  claim all_rows(before).has(before[number][at])
+
+  rewriting_a_page(job, after, before, number, rows, kept)
+  prove entries_of(job, rows)
+    == entries_of(job, before[number]).without(at) + entries_of(job, added)
+  leaving_out_the_rest(
+    entries_of(job, all_rows(after)),
+    entries_of(job, all_rows(before)),
+    entries_of(job, before[number]),
+    at,
+    entries_of(job, added),
+  )
+}
+
+proof fn leaving_out_the_rest(
+  after: [Entry],
+  before: [Entry],
+  page: [Entry],
+  at: Int,
+  added: [Entry],
+) {
+  require 0 <= at < page.size, is_permutation(after + page, before + (page.without(at) + added))
+  claim is_permutation(after + [page[at]], before + added)
+
+  prove page == page[..at] + [page[at]] + page[at + 1..]
+  prove page.without(at) == page[..at] + page[at + 1..]
 }
 
 pub proof fn settling_a_page(

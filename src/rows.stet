@@ -119,7 +119,9 @@ fn Rows.page_with_room(edit self, size: Size) -> Size {
 
 // Adds a row to the first page with room, and points the index at it.
 pub fn Rows.place(edit self, row: Row) {
-  claim if succeeds { has_gained(@pages, old @pages, [row]) }
+  claim if succeeds {
+    has_gained(@pages, old @pages, [row]) and @layout.last_id == old @layout.last_id
+  }
 
   var encoded = List<u8>()
   page.put_row(edit encoded, row)
