@@ -3,7 +3,9 @@ import bytes { Bytes }
 import ./coverage { is_covered, may_hold, may_move }
 import ./job { Job, JobNumber, LineId, Row }
 import ./line { Filter, Line, Revision }
-import ./listing { Entry, entries_of, is_rerated, shows_removal, shows_revision, taken_back }
+import ./listing {
+  Entry, entries_of, is_rerated, matching, shows_removal, shows_revision, taken_back,
+}
 import ./page
 import ./page_file { Damaged, capacity, pages_read_back }
 import ./placement { all_rows }
@@ -11,6 +13,7 @@ import ./rows { Layout, Rows }
 import ./rule { Rule }
 import ./store { Access, Store }
 import ./sweep { Scope, Sweep }
+import ./totals { GroupBy, Totals }
 
 const lines_per_flush = 4096
 
@@ -100,6 +103,7 @@ pub fn Ledger.commit(take self) {
 // Every read goes through this, so nobody sees an amount that a job has yet to bring up to date.
 fn Ledger.view(self, row: Row) -> Line {
   from row
+  claim result == listing.entry_of(@sweep?.job, row).line
 
   if @sweep is some(latest) { latest.job.view(row) } else { row.line }
 }
@@ -241,12 +245,37 @@ pub fn Ledger.each_line<E>(self, filter: Filter, visit: fn(LineId, Line) fails E
   })
 }
 
-// This is quicker than `each_line`, and its order means nothing.
-pub fn Ledger.scan(self, filter: Filter, visit: fn(Line)) {
-  @rows.each(row => {
-    line = @view(row)
-    if filter.matches(line) { visit(line) }
-  })
+// Adds up the lines that match, as readers see them. It's quicker than going through `each_line`.
+pub fn Ledger.total(self, filter: Filter, by: GroupBy?) -> Totals {
+  claim if succeeds and pages_read_back() {
+    result.by == by and result.added == matching(filter, @shown())
+  }
+
+  var sums = Totals.new(by)
+  for number in 0..@rows.page_count() {
+    spec earlier = all_rows(@rows.pages[..number])
+
+    invariant sums.by == by
+    invariant if pages_read_back() {
+      sums.added == matching(filter, entries_of(@sweep?.job, earlier))
+    }
+
+    contents = @rows.read_page(number)
+    stored = @rows.decode_page(number, contents)
+    for at, row in stored {
+      invariant sums.by == by
+      invariant if pages_read_back() {
+        sums.added == matching(filter, entries_of(@sweep?.job, earlier + stored[..at]))
+      }
+
+      proof listing.matching_one_more(filter, @sweep?.job, earlier + stored[..at], row)
+      prove earlier + stored[..at + 1] == earlier + stored[..at] + [row]
+      line = @view(row)
+      if filter.matches(line) { sums.add(line) }
+    }
+  }
+
+  sums
 }
 
 pub fn Ledger.with_line(self, id: LineId, visit: fn(Line)) {

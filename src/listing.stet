@@ -1,6 +1,6 @@
 // What readers see of a whole table, as claims describe it. None of this is built into the program.
 import ./job { Job, LineId, Row }
-import ./line { Line, Revision }
+import ./line { Filter, Line, Revision }
 import ./placement { all_rows, has_gained }
 import ./rule { Rule }
 
@@ -14,6 +14,10 @@ pub spec fn entry_of(job: Job?, row: Row) -> Entry {
 
 pub spec fn entries_of(job: Job?, rows: [Row]) -> List<Entry> {
   rows.map(row => entry_of(job, row))
+}
+
+pub spec fn matching(filter: Filter, entries: [Entry]) -> List<Line> {
+  entries.map(entry => entry.line).filter(line => filter.matches(line))
 }
 
 // The job as a cancel would leave it.
@@ -177,4 +181,13 @@ pub proof fn agreeing_jobs(first: Job?, second: Job?, pages: [List<Row>]) {
   }
 
   claim entries_of(first, all_rows(pages)) == entries_of(second, all_rows(pages))
+}
+
+pub proof fn matching_one_more(filter: Filter, job: Job?, rows: [Row], row: Row) {
+  spec line = entry_of(job, row).line
+  claim matching(filter, entries_of(job, rows + [row]))
+    == matching(filter, entries_of(job, rows)) + if filter.matches(line) { [line] } else { [] }
+
+  prove entries_of(job, rows + [row]).map(entry => entry.line)
+    == entries_of(job, rows).map(entry => entry.line) + [line]
 }

@@ -13,7 +13,7 @@ import ./report
 import ./rule { Rule }
 import ./store { FolderProblem, Unconfirmed }
 import ./sweep { Sweep }
-import ./totals { GroupBy, Totals }
+import ./totals { GroupBy }
 
 const exit_refused = 1
 const exit_storage_failed = 3
@@ -65,8 +65,13 @@ fn list(folder: Path, filter: Filter) {
 }
 
 fn total(folder: Path, filter: Filter, by: GroupBy?) {
-  var sums = Totals.new(by)
-  Ledger.open(folder, :read).scan(filter, line => sums.add(line))
+  claim if succeeds {
+    any Ledger.total(_, chosen, grouped) returned sums {
+      chosen == filter and grouped == by and io.printed() == sums.report()
+    }
+  }
+
+  sums = Ledger.open(folder, :read).total(filter, by)
   io.with_stdout(print => print(sums.report()))
 }
 

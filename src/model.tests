@@ -7,7 +7,7 @@ import ./ledger { Ledger }
 import ./line { Filter, Line, Revision }
 import ./rule { Change, Rule }
 import ./sweep { Scope }
-import ./totals { GroupBy, Totals }
+import ./totals { GroupBy }
 
 with Fs, Disk, FileInfo, FileControl = FakeDisk.new()
 
@@ -182,9 +182,7 @@ fn compare_reads(choice: Choice, model: Model, engine: Ledger, groupings: [Group
   expect entries == expected
 
   for by in groupings {
-    var sums = Totals.new(by)
-    engine.scan(choice.filter(), line => sums.add(line))
-    expect sums.report() == expected_report(expected, by)
+    expect engine.total(choice.filter(), by).report() == expected_report(expected, by)
   }
 }
 

@@ -12,7 +12,11 @@ pub Money is Shown, FromText {
 }
 
 // Totals are wider than amounts, so they can't overflow.
-pub fn format(cents: i128) -> Text { decimal.text(cents, 2) }
+pub fn format(cents: i128) -> Text {
+  claim result == fixed_point_text(cents, 2)
+
+  decimal.text(cents, 2)
+}
 
 expect Money.read("-0.5") == Money { cents: -50 }
 expect Money.read("0.005") is none and Money.read("60.000") is none and Money.read("") is none

@@ -174,14 +174,6 @@ pub fn Rows.new_id(edit self) -> LineId {
 // Makes later rows go at the end. Filling gaps all over the file would make for a large journal.
 pub fn Rows.skip_to_last_page(edit self) { @search_from = max(@layout.room.size - 1, 0) }
 
-// Visits every row, in the order that they're stored.
-pub fn Rows.each<E>(self, visit: fn(Row) fails E) {
-  for number in 0..@page_count() {
-    contents = @read_page(number)
-    for row in @decode_page(number, contents) { visit(row) }
-  }
-}
-
 // Returns the pages that hold the lines from `first` to `last`, in order.
 fn Rows.pages_holding(self, first: LineId, last: LineId) -> List<Size> {
   var numbers = Set<Size>()
