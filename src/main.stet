@@ -10,6 +10,7 @@ import ./line_csv { BadInput }
 import ./options { Command, Options, Pace, Watching }
 import ./page_file { Damaged }
 import ./report
+import ./rows
 import ./rule { Rule }
 import ./store { FolderProblem, Unconfirmed }
 import ./sweep { Sweep }
@@ -18,6 +19,22 @@ import ./totals { GroupBy }
 const exit_refused = 1
 const exit_storage_failed = 3
 const watch_interval = 500ms
+
+// A change that failed partway is never committed. The claims on a Ledger only cover those that
+// succeed.
+claim before Ledger.commit(_) {
+  Ledger.add never failed
+    and Ledger.append never failed
+    and Ledger.revise never failed
+    and Ledger.remove never failed
+    and Ledger.start never failed
+    and Ledger.step never failed
+    and Ledger.cancel never failed
+}
+
+// Pages are only changed by the methods that those claims cover.
+claim never uses rows.Rows.place except [Ledger.add, Ledger.revise, Ledger.remove, Ledger.step]
+claim never uses rows.Rows.rewrite except [Ledger.revise, Ledger.remove, Ledger.step]
 
 fn add(folder: Path, line: Line) {
   var lines = Ledger.open(folder, :write)
@@ -139,6 +156,12 @@ fn check(folder: Path) {
 }
 
 fn perform(folder: Path, command: Command) {
+  // A command only succeeds if its change has been committed, all in one commit.
+  claim if succeeds
+      and command is :load(_) | :add(_) | :amend(_, _) | :remove(_) | :start(_, _) | :cancel {
+    Ledger.commit returned _ and Ledger.commit.calls.size == 1
+  }
+
   match command {
     :init => ledger.create(folder)
     :load(file) => load(folder, file.path())

@@ -124,6 +124,8 @@ pub fn Store.changed_page_count(self) -> Size { @lines.changed_count() + @index.
 
 // Saves the header and every changed page, all or nothing, and closes the store.
 pub fn Store.commit(take self, header: [u8]) {
+  claim before commit_mark.write(_, _, _) { save_journal returned _ }
+
   lines = @lines.prepare_commit()
   index = @index.prepare_commit()
   @commits += 1
