@@ -56,8 +56,6 @@ pub proof fn rewriting_a_page(
   require every row in rows[kept..] { may_move(sweep, row) }
   claim is_covered(sweep, after)
   claim number < after.size and every row in after[number] { rows.has(row) }
-
-  gaining_rows(sweep, after, before.with_item_at(number, rows[..kept]), rows[kept..])
 }
 
 // Rows that have been settled can go anywhere, and leave nothing pending in their page.
@@ -80,11 +78,4 @@ pub proof fn settling_a_page(
   require has_gained(after, before.with_item_at(number, settled[..kept]), settled[kept..])
   claim is_covered(later, after)
   claim number < after.size and every row in after[number] { not later.job.is_pending(row) }
-
-  counting(later, earlier, before)
-  prove every at in 0..settled.size { may_move(later, settled[at]) } by {
-    prove may_hold(later, number, before[number][at])
-  }
-
-  rewriting_a_page(later, after, before, number, settled, kept)
 }

@@ -75,8 +75,6 @@ pub spec fn shows_revision(
 pub proof fn gaining_rows(job: Job?, after: [List<Row>], before: [List<Row>], added: [Row]) {
   require has_gained(after, before, added)
   claim shows_exchange(job, after, before, [], entries_of(job, added))
-
-  permutation_map(all_rows(after), all_rows(before) + added, row => entry_of(job, row))
 }
 
 pub proof fn rewriting_a_page(
@@ -92,7 +90,6 @@ pub proof fn rewriting_a_page(
   claim shows_exchange(job, after, before, entries_of(job, before[number]), entries_of(job, rows))
 
   placement.replacing_a_page(before, number, rows[..kept])
-  prove rows == rows[..kept] + rows[kept..]
   prove is_permutation(all_rows(after) + before[number], all_rows(before) + rows)
   permutation_map(
     all_rows(after) + before[number],
@@ -148,9 +145,6 @@ proof fn leaving_out_the_rest(
 ) {
   require 0 <= at < page.size, is_permutation(after + page, before + (page.without(at) + added))
   claim is_permutation(after + [page[at]], before + added)
-
-  prove page == page[..at] + [page[at]] + page[at + 1..]
-  prove page.without(at) == page[..at] + page[at + 1..]
 }
 
 pub proof fn settling_a_page(

@@ -51,10 +51,7 @@ pub spec fn page_bytes(rows: [Row]) -> List<u8> { rows.flat_map(row_bytes) }
 pub proof fn every_row_takes_space(rows: [Row]) {
   claim page_bytes(rows).size >= rows.size
 
-  if rows.size > 0 {
-    every_row_takes_space(rows[1..])
-    prove rows == [rows[0]] + rows[1..]
-  }
+  if rows.size > 0 { every_row_takes_space(rows[1..]) }
 }
 
 inline fn put_int(edit out: List<u8>, number: Int) {
@@ -177,8 +174,6 @@ pub fn pack(rows: [Row], capacity: Size) -> (List<u8>, Size) {
 
   var contents = List<u8>()
   for count, row in rows {
-    invariant contents == page_bytes(rows[..count])
-
     size_before = contents.size
     put_row(edit contents, row)
     if contents.size > capacity {
@@ -200,7 +195,4 @@ pub proof fn packed_rows_read_back(rows: [Row], capacity: Size) {
 pub proof fn removing_a_row_frees_space(rows: [Row], at: Int) {
   require 0 <= at < rows.size
   claim page_bytes(rows.without(at)).size < page_bytes(rows).size
-
-  prove rows == rows[..at] + [rows[at]] + rows[at + 1..]
-  prove rows.without(at) == rows[..at] + rows[at + 1..]
 }

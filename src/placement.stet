@@ -21,11 +21,7 @@ pub proof fn replacing_a_page(pages: [List<Row>], number: Int, rows: List<Row>) 
     all_rows(pages) + rows,
   )
 
-  prove pages == pages[..number] + [pages[number]] + pages[number + 1..]
   prove pages.with_item_at(number, rows) == pages[..number] + [rows] + pages[number + 1..]
-  prove all_rows(pages) == all_rows(pages[..number]) + pages[number] + all_rows(pages[number + 1..])
-  prove all_rows(pages.with_item_at(number, rows))
-    == all_rows(pages[..number]) + rows + all_rows(pages[number + 1..])
 }
 
 pub proof fn appending_a_row(pages: [List<Row>], number: Int, row: Row) {
