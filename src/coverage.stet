@@ -1,6 +1,8 @@
 // Why the cursor misses no row: the rule that ties every stored row to the job, and its lemmas.
 // None of this is built into the program.
 import ./job { Row }
+import ./page { page_bytes }
+import ./page_file { capacity }
 import ./placement { has_gained }
 import ./sweep { Sweep }
 
@@ -31,31 +33,34 @@ pub spec fn is_covered(sweep: Sweep?, pages: [List<Row>]) -> Bool {
 // No page is at -1, so this row needs nothing from the cursor, and can go anywhere.
 pub spec fn may_move(sweep: Sweep?, row: Row) -> Bool { may_hold(sweep, -1, row) }
 
-pub proof fn gaining_rows(sweep: Sweep?, after: [List<Row>], before: [List<Row>], added: [Row]) {
-  require has_gained(after, before, added), is_covered(sweep, before)
-  require every row in added { may_move(sweep, row) }
-  claim is_covered(sweep, after)
-}
-
-pub proof fn counting(later: Sweep, earlier: Sweep, pages: [List<Row>]) {
-  require later.has_only_counted_since(earlier), is_covered(earlier, pages)
-  claim is_covered(later, pages)
-}
-
-pub proof fn rewriting_a_page(
+// One row leaves its page, and `added` goes after the others. The others fitted before, so they fit
+// now, and stay where the cursor will find them.
+pub proof fn exchanging_a_row(
   sweep: Sweep?,
   after: [List<Row>],
   before: [List<Row>],
   number: Int,
-  rows: [Row],
+  at: Int,
+  added: [Row],
   kept: Int,
 ) {
-  require 0 <= number < before.size, 0 <= kept <= rows.size, is_covered(sweep, before)
+  require 0 <= number < before.size, 0 <= at < before[number].size
+
+  spec others = before[number].without(at)
+  spec rows = others + added
+
+  require 0 <= kept <= rows.size, page_bytes(before[number]).size <= capacity
+  require every count in kept + 1..=rows.size { page_bytes(rows[..count]).size > capacity }
   require has_gained(after, before.with_item_at(number, rows[..kept]), rows[kept..])
-  require every row in rows[..kept] { may_hold(sweep, number, row) }
-  require every row in rows[kept..] { may_move(sweep, row) }
+  require is_covered(sweep, before), every row in added { may_move(sweep, row) }
+
   claim is_covered(sweep, after)
-  claim number < after.size and every row in after[number] { rows.has(row) }
+
+  page.removing_a_row_frees_space(before[number], at)
+  prove rows[..others.size] == others
+  prove kept >= others.size
+  prove every row in rows[..kept] { may_hold(sweep, number, row) }
+  prove every row in rows[kept..] { may_move(sweep, row) }
 }
 
 // Rows that have been settled can go anywhere, and leave nothing pending in their page.

@@ -1,6 +1,6 @@
 // The table of statement lines, as accountants see it.
 import bytes { Bytes }
-import ./coverage { is_covered, may_hold, may_move }
+import ./coverage { is_covered, may_hold }
 import ./job { Job, JobNumber, LineId, Row }
 import ./line { Filter, Line, Revision }
 import ./listing {
@@ -157,42 +157,18 @@ pub fn Ledger.revise(edit self, id: LineId, revision: Revision) {
 
   // It goes last, so that it's the only row that can move. The others may be pending, and one
   // that moved behind the cursor would be missed.
-  spec others = stored
   stored.push(revised)
   @rows.rewrite(number, stored)
-  prove if (old self).is_sound() and pages_read_back() { @is_sound() } by {
-    before = old @rows.pages
-    kept = page.pack(stored, capacity).1
-    prove others == before[number].without(at) and row == before[number][at]
-    page.removing_a_row_frees_space(before[number], at)
-    prove stored[..others.size] == others
-    prove kept >= others.size
-    prove is_covered(@sweep, before)
-    prove every other in others { may_hold(@sweep, number, other) }
-    prove may_hold(old @sweep, number, row)
-    prove may_move(@sweep, revised)
-    coverage.rewriting_a_page(@sweep, @rows.pages, before, number, stored, kept)
-  }
 
-  prove if (old self).is_sound() and pages_read_back() {
-    all_rows(old @rows.pages).has(row)
-      and shows_revision(@sweep?.job, @rows.pages, old @rows.pages, row, revision)
-      and shows_revision(taken_back(@sweep?.job), @rows.pages, old @rows.pages, row, revision)
-  } by {
-    before = old @rows.pages
-    kept = page.pack(stored, capacity).1
+  spec (after, before, kept) = (@rows.pages, old @rows.pages, page.pack(stored, capacity).1)
+  proof if (old self).is_sound() and pages_read_back() {
     prove stored == before[number].without(at) + [revised] and row == before[number][at]
     prove may_hold(old @sweep, number, row)
-    listing.exchanging_a_row(@sweep?.job, @rows.pages, before, number, at, [revised], kept)
-    listing.exchanging_a_row(
-      taken_back(@sweep?.job),
-      @rows.pages,
-      before,
-      number,
-      at,
-      [revised],
-      kept,
-    )
+    coverage.exchanging_a_row(@sweep, after, before, number, at, [revised], kept)
+    listing.exchanging_a_row(@sweep?.job, after, before, number, at, [revised], kept)
+    listing.exchanging_a_row(taken_back(@sweep?.job), after, before, number, at, [revised], kept)
+    prove shows_revision(@sweep?.job, after, before, row, revision)
+    prove shows_revision(taken_back(@sweep?.job), after, before, row, revision)
   }
 }
 
@@ -213,29 +189,20 @@ pub fn Ledger.remove(edit self, id: LineId) {
   row = stored.remove(at)
   if edit @sweep is some(latest) { _ = latest.settle(row) }
   @rows.rewrite(number, stored)
-  prove if (old self).is_sound() and pages_read_back() { @is_sound() } by {
-    before = old @rows.pages
-    prove stored == before[number].without(at)
-    page.removing_a_row_frees_space(before[number], at)
-    prove page.pack(stored, capacity).1 == stored.size
-    prove is_covered(@sweep, before)
-    prove every other in stored { may_hold(@sweep, number, other) }
-    coverage.rewriting_a_page(@sweep, @rows.pages, before, number, stored, stored.size)
-  }
-
-  prove if pages_read_back() {
-    all_rows(old @rows.pages).has(row)
-      and shows_removal(@sweep?.job, @rows.pages, old @rows.pages, row)
-      and shows_removal(taken_back(@sweep?.job), @rows.pages, old @rows.pages, row)
-  } by {
-    before = old @rows.pages
-    kept = page.pack(stored, capacity).1
-    prove stored == before[number].without(at) + [] and row == before[number][at]
-    listing.exchanging_a_row(@sweep?.job, @rows.pages, before, number, at, [], kept)
-    listing.exchanging_a_row(taken_back(@sweep?.job), @rows.pages, before, number, at, [], kept)
-  }
-
   @rows.forget(id)
+
+  spec (after, before, kept) = (@rows.pages, old @rows.pages, page.pack(stored, capacity).1)
+  proof if (old self).is_sound() and pages_read_back() {
+    prove stored == before[number].without(at) + [] and row == before[number][at]
+    coverage.exchanging_a_row(@sweep, after, before, number, at, [], kept)
+  }
+
+  proof if pages_read_back() {
+    listing.exchanging_a_row(@sweep?.job, after, before, number, at, [], kept)
+    listing.exchanging_a_row(taken_back(@sweep?.job), after, before, number, at, [], kept)
+    prove shows_removal(@sweep?.job, after, before, row)
+    prove shows_removal(taken_back(@sweep?.job), after, before, row)
+  }
 }
 
 pub fn Ledger.each_line<E>(self, filter: Filter, visit: fn(LineId, Line) fails E) {
