@@ -56,11 +56,7 @@ pub proof fn exchanging_a_row(
 
   claim is_covered(sweep, after)
 
-  page.removing_a_row_frees_space(before[number], at)
   prove rows[..others.size] == others
-  prove kept >= others.size
-  prove every row in rows[..kept] { may_hold(sweep, number, row) }
-  prove every row in rows[kept..] { may_move(sweep, row) }
 }
 
 // Rows that have been settled can go anywhere, and leave nothing pending in their page.
