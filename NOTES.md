@@ -10,6 +10,8 @@
 - **Can a finished job be canceled?** SPEC.md only speaks of canceling partway, so it can't.
 - **How is a fraction of a cent rounded?** Each line goes to the nearest cent, and a half goes away
   from zero, so a refund still cancels the line that it refunds.
+- **Is a whole older table damage?** If all three files are put back together, we take it as a restored
+  backup, and read it. Files from different moments are damage.
 
 ## Rules that must always hold
 1. Each qualifying line is changed exactly once, and no other line is changed, even if it moves or

@@ -41,28 +41,54 @@ line, and 3 if a file is damaged or can't be read or written.
   saved, in the row itself.
 - A step covers 128 pages. They're committed together with the cursor, by replacing a small journal
   (src/store.stet). Other commands get their turn between steps.
+- The journal records each page's checksum, and the index file ends in a count of commits, so files
+  from different moments aren't read as one table (src/page_file.stet, src/commit_mark.stet).
 
 On five million lines (180 MB), one machine took about 1.2 s to load them, 0.2 s to total them or
 start a job, and 1.3 s to run a job that changes them all, in 10 MB of memory or less.
 
 ## What's proved, and what isn't
-**Proved,** for the code that decides what happens to a row:
-- However often a row is visited, the rule changes it once if the filter matches it, and otherwise
-  not at all. The new amount is exact, rounded once to the nearest cent.
-- Rewriting or restoring a row doesn't change what readers see of it, and a page's settled rows add
-  up to what readers saw before.
-- A cancel gives back the exact original line. An edit during the job doesn't spoil that, unless it
-  sets the amount, and then that amount stays.
+**Proved for a whole table** (src/ledger.stet), of any size and however its rows move:
+- Starting a job shows every qualifying line changed exactly once, and no other line changed. The
+  count and the totals that it records are right, and no new amount is too large.
+- A step changes no line that readers see, loses none and copies none. That includes the last step,
+  so the stored amounts end up as the ones that were shown. Each step brings the job nearer its end.
+- A cancel shows the exact lines from before the start, with the edits that were made since.
+- Adding, loading, amending or removing a line changes that line and no other, both now and after a
+  cancel. An amount that's typed during a job stays.
+- Through all of those, every row that the job has yet to rewrite or restore stays between the cursor
+  and the end, and no row's stamp is above the latest job's number (src/coverage.stet).
+- `total` prints the exact count and sum of the matching lines that readers see, overall or by group.
+
+Those proofs are about one change at a time, in memory, and each leaves the table as the next one
+needs it. They assume that **a page reads back as it was last written**, and that the next command
+opens the pages and the job that the last one committed. They only cover a change that succeeds, and
+it's proved that one that fails is never committed.
+
+**Proved for a row, a line or a page:**
+- A filter matches just the lines that meet all its conditions, and an amendment changes just the
+  fields that it gives.
+- A new amount is exact, rounded once to the nearest cent. Scaling never turns a payment into a debt,
+  and a refund still cancels the line that it refunds.
 - An old amount is saved only if the arithmetic doesn't give it back, which it always does for
   `--add` and for a `--scale` of 1 or more.
-- Scaling never turns a payment into a debt, and a refund still cancels the line that it refunds.
+- The rows that are packed into a page's bytes read back exactly.
 
-**Only tested:** which lines a filter matches, that every command goes through that code, that the
-cursor reaches every row, moving rows, the formats of pages and CSV, the totals that are printed,
-and all that concerns files and locks. The tests compare the engine with a plain model, and simulate
-kills, power cuts, disk faults and commands that run at once. A script kills the real program as it
+It's also proved that `load`, `add`, `amend`, `remove`, `start` and `cancel` succeed only after
+exactly one commit.
+
+**Only tested:**
+- The assumptions above, and so all that concerns files, locks, kills, power cuts and damage.
+- That a valid command is accepted, and that `run` commits its steps.
+- The index, and so that ids stay unique and that `list` and `show` find every line. They use the
+  proved code for its amount.
+- Reading options and CSV, and all that's printed apart from the output of `total`.
+
+The tests compare the engine with a plain model, and simulate kills, power cuts, disk faults and
+commands that run at once, including loads during a job. They put back old copies of the journal and
+the pages, and open a table that the first release saved. A script kills the real program as it
 re-rates two million lines.
 
-**Checked at run time:** the checksum of each page and of the journal, that no new amount is too
-large (before a job starts), and that a job has rewritten as many lines as qualified (before it
-finishes).
+**Checked at run time:** the checksum of each page and of the journal, that each page is the version
+that the journal records, that the journal isn't older than the index file's mark, that a page's rows
+fit in it, and that a job has rewritten as many lines as qualified (before it finishes).
