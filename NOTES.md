@@ -10,8 +10,8 @@
 - **Can a finished job be canceled?** SPEC.md only speaks of canceling partway, so it can't.
 - **How is a fraction of a cent rounded?** Each line goes to the nearest cent, and a half goes away
   from zero, so a refund still cancels the line that it refunds.
-- **Is a whole older table damage?** If all three files are put back together, we take it as a restored
-  backup, and read it. Files from different moments are damage.
+- **Is a whole older table damage?** If all three files are put back together, we take it as a
+  restored backup, and read it. Files from different moments are damage.
 
 ## Rules that must always hold
 1. Each qualifying line is changed exactly once, and no other line is changed, even if it moves or
@@ -43,8 +43,9 @@
 - A line that's amended or removed before the job reaches it counts as rewritten.
 - A saved amount stays in its row after the job has finished, until the row is next amended or
   re-rated. The files never shrink.
-- Back up and restore the folder's three files together, while nothing is changing them. Every command
-  refuses a journal that's older than the pages, and a page from another copy is reported when it's
-  read. After a crash and until the next change, an old journal may only be noticed by such a page.
+- Back up and restore the folder's three files together, while nothing is changing them. Every
+  command refuses a journal that's older than index.pages, and a page from another copy is reported
+  when it's read. After a crash and until the next change, an old journal may only be noticed by
+  such a page.
 - A table from the first release gains those two checks with its next change, and the first release
   can't open it after that.

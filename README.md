@@ -56,9 +56,10 @@ start a job, and 1.3 s to run a job that changes them all, in 10 MB of memory or
 - A cancel shows the exact lines from before the start, with the edits that were made since.
 - Adding, loading, amending or removing a line changes that line and no other, both now and after a
   cancel. An amount that's typed during a job stays.
-- Through all of those, every row that the job has yet to rewrite or restore stays between the cursor
-  and the end, and no row's stamp is above the latest job's number (src/coverage.stet).
-- `total` prints the exact count and sum of the matching lines that readers see, overall or by group.
+- Through all of those, every row that the job has yet to rewrite or restore stays between the
+  cursor and the end, and no row's stamp is above the latest job's number (src/coverage.stet).
+- `total` prints the exact count and sum of the matching lines that readers see, overall or by
+  group.
 
 Those proofs are about one change at a time, in memory, and each leaves the table as the next one
 needs it. They assume that **a page reads back as it was last written**, and that the next command
@@ -68,8 +69,8 @@ it's proved that one that fails is never committed.
 **Proved for a row, a line or a page:**
 - A filter matches just the lines that meet all its conditions, and an amendment changes just the
   fields that it gives.
-- A new amount is exact, rounded once to the nearest cent. Scaling never turns a payment into a debt,
-  and a refund still cancels the line that it refunds.
+- A new amount is exact, rounded once to the nearest cent. Scaling never turns a payment into a
+  debt, and a refund still cancels the line that it refunds.
 - An old amount is saved only if the arithmetic doesn't give it back, which it always does for
   `--add` and for a `--scale` of 1 or more.
 - The rows that are packed into a page's bytes read back exactly.
@@ -90,5 +91,5 @@ the pages, and open a table that the first release saved. A script kills the rea
 re-rates two million lines.
 
 **Checked at run time:** the checksum of each page and of the journal, that each page is the version
-that the journal records, that the journal isn't older than the index file's mark, that a page's rows
-fit in it, and that a job has rewritten as many lines as qualified (before it finishes).
+that the journal records, that the journal isn't older than the index file's mark, that a page's
+rows fit in it, and that a job has rewritten as many lines as qualified (before it finishes).

@@ -56,6 +56,8 @@ pub proof fn exchanging_a_row(
 
   claim is_covered(sweep, after)
 
+  // So only `added` can be past `kept`.
+  page.removing_a_row_frees_space(before[number], at)
   prove rows[..others.size] == others
 }
 
