@@ -399,6 +399,54 @@ test "an old journal gives no mix of amounts even if a crash has lost the mark" 
   })
 }
 
+// Puts these files in the table, expects the command to refuse it, and puts the right ones back.
+fn expect_mix_refused(wrong: [(Text, List<u8>)], command: Str) {
+  right = wrong.map(((name, _)) => table_file(name))
+  for (name, contents) in wrong { write_file("db/{name}", contents) }
+  outcome = run_command("db {command}")
+  expect outcome.exit_code == 3 and outcome.stderr.starts_with("rerate: the table is damaged: ")
+  for at, (name, _) in wrong { write_file("db/{name}", right[at]) }
+}
+
+test "an old journal is still refused after a long load was refused" with scenarios {
+  with_sample(() => {
+    _ = ok(add_ada)
+    older = table_file("journal")
+    load_text(wide_lines(20))
+    listing = ok("list")
+    write_file("in.csv", sample + "Ada,US,2026-11,1,\n".repeat(5000) + "a mistake\n")
+    expect run_command("db load in.csv").exit_code == 1
+
+    expect_mix_refused([("journal", older)], each("total", "cancel"))
+    expect ok("list") == listing
+  })
+}
+
+test "another table's journal doesn't cost this one its pages" with scenarios {
+  with_empty_table(() => {
+    load_text(wide_lines(20))
+    listing = ok("list")
+    for command in ["init", add_ada, add_ada] {
+      expect run_command("other {command}").exit_code == 0
+    }
+
+    theirs = read_file_bytes("other/journal") else panic("the table has a journal")
+    expect_mix_refused([("journal", theirs)], each("total", "cancel"))
+    expect ok("list") == listing
+  })
+}
+
+test "a cancel doesn't put a step's pages in an old lines.pages" with scenarios {
+  with_empty_table(() => {
+    load_text(wide_lines(27))
+    older = table_file("lines.pages")
+    for command in ["start --scale 0.5", "run --steps 2 --pages 1"] { _ = ok(command) }
+    listing = ok("list")
+    expect_mix_refused([("lines.pages", older)], "cancel")
+    expect ok("list") == listing
+  })
+}
+
 test "a backup of the three files can be put back over a newer table" with scenarios {
   with_sample(() => {
     names: List<Text> = ["journal", "lines.pages", "index.pages"]
