@@ -96,6 +96,68 @@ test "a journal that's even one commit old is noticed, also after a writer that 
   expect whole_commit() fails Damaged { .. }
 }
 
+// What a writer may do. `abandon` writes new pages out and then gives up, as a refused load does.
+type Turn = commit_nothing | rewrite | grow | refuse | abandon
+type Turns = List<Turn> where it.size <= 4
+
+fn take_turns(folder: Path, turns: [Turn], label: u8) {
+  for turn in turns {
+    var store = Store.open(folder, :write)
+    match turn {
+      :commit_nothing => store.commit([label])
+      :rewrite => {
+        store.lines.write(0, [label])
+        store.commit([label])
+      }
+      :grow => {
+        add_pages(edit store, label)
+        store.commit([label])
+      }
+      :refuse => {}
+      :abandon => {
+        add_pages(edit store, label)
+        store.lines.flush_new_pages()
+        store.index.flush_new_pages()
+      }
+    }
+  }
+}
+
+fn add_pages(edit store: Store, label: u8) {
+  store.lines.write(store.lines.add_page(), [label])
+  store.index.write(store.index.add_page(), [label])
+}
+
+const file_names: List<Text> = ["journal", "lines.pages", "index.pages"]
+
+// The other table is an older copy, a newer one, one that went its own way, or no relation.
+test "any mix of two tables' files is refused, and left as it is" (
+  is_related: Bool,
+  common: Turns,
+  ours: Turns,
+  theirs: Turns,
+) {
+  for folder in ["db", "other"] {
+    label = u8(not is_related and folder == "other")
+    create("./{folder}", [0])
+    take_turns("./{folder}", [:grow], label)
+    take_turns("./{folder}", common, label)
+  }
+
+  take_turns("db", ours, 2)
+  take_turns("other", theirs, 3)
+  if Fs.files["db/journal"] == Fs.files["other/journal"] { return }
+
+  // Two of our files with one of theirs is the same as two of theirs with one of ours.
+  name = each(file_names)
+  Fs.files["db/{name}"] = copy Fs.files["other/{name}"]
+  mixed = copy Fs.files
+  expect Store.open("db", :write) fails Damaged { .. }
+  expect Store.open("db", :read) fails Damaged { .. }
+  expect read_header("db") fails Damaged { .. }
+  expect Fs.files == mixed
+}
+
 test "a page from an older copy is noticed, though its own checksum is right" {
   create("db", [0])
   commit_number(1)
