@@ -12,6 +12,12 @@
   from zero, so a refund still cancels the line that it refunds.
 - **Is a whole older table damage?** If all three files are put back together, we take it as a
   restored backup, and read it. Files from different moments are damage.
+- **Must a wrong journal be noticed even just after a crash?** Until the next change, a crash can
+  leave the page files accepting the journal from just before the last commit. A power cut while
+  they grow can leave them with no mark, and then a wrong journal is only noticed if a page differs
+  from the one that it records. If such a journal is put in by hand, it's taken as a restored backup,
+  and the next writer drops the later lines. We leave that, since closing the first case would take
+  another sync in every step, and the second a new file format.
 
 ## Rules that must always hold
 1. Each qualifying line is changed exactly once, and no other line is changed, even if it moves or
@@ -44,8 +50,6 @@
 - A saved amount stays in its row after the job has finished, until the row is next amended or
   re-rated. The files never shrink.
 - Back up and restore the folder's three files together, while nothing is changing them. Every
-  command refuses a journal that's older than index.pages, and a page from another copy is reported
-  when it's read. After a crash and until the next change, an old journal may only be noticed by
-  such a page.
-- A table from the first release gains those two checks with its next change, and the first release
-  can't open it after that.
+  command refuses a mix of files from different copies, and leaves them as they are.
+- A table from an earlier release gains that check with its next change, and the first release can't
+  open it after that.

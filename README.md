@@ -41,8 +41,8 @@ line, and 3 if a file is damaged or can't be read or written.
   saved, in the row itself.
 - A step covers 128 pages. They're committed together with the cursor, by replacing a small journal
   (src/store.stet). Other commands get their turn between steps.
-- The journal records each page's checksum, and the index file ends in a count of commits, so files
-  from different moments aren't read as one table (src/page_file.stet, src/commit_mark.stet).
+- The journal records each page's checksum, and each page file ends in a mark that names its
+  journal, so files from different copies aren't read as one table (src/commit_mark.stet).
 
 On five million lines (180 MB), one machine took about 1.2 s to load them, 0.2 s to total them or
 start a job, and 1.3 s to run a job that changes them all, in 10 MB of memory or less.
@@ -86,10 +86,10 @@ exactly one commit.
 - Reading options and CSV, and all that's printed apart from the output of `total`.
 
 The tests compare the engine with a plain model, and simulate kills, power cuts, disk faults and
-commands that run at once, including loads during a job. They put back old copies of the journal and
-the pages, and open a table that the first release saved. A script kills the real program as it
-re-rates two million lines.
+commands that run at once, including loads during a job. They mix the files of different copies, and
+open a table that the first release saved. A script kills the real program as it re-rates two
+million lines.
 
 **Checked at run time:** the checksum of each page and of the journal, that each page is the version
-that the journal records, that the journal isn't older than the index file's mark, that a page's
-rows fit in it, and that a job has rewritten as many lines as qualified (before it finishes).
+that the journal records, that the page files' marks name the journal, that a page's rows fit in
+it, and that a job has rewritten as many lines as qualified (before it finishes).

@@ -1,29 +1,47 @@
-// A mark after a file's last page, which says how many commits the table has had.
+// A mark after a page file's last page, which names the journal that the file belongs with.
 //
-// The journal can't show that it's an old copy of itself, so this shows it from outside. A mark is
-// written only once its commit is durable, and is never synced. So a crash can leave it behind the
-// journal, torn or missing, none of which is damage, but never ahead of the journal.
+// A file can't show that it's an old copy of itself, or another table's, so this ties the three
+// together. Before a journal is replaced, both page files are synced with a mark that names the old
+// one and the new one. So a crash can leave a mark torn or missing, which isn't damage, but a whole
+// mark always names the right journal.
 import crc
 import io
 import ./page_file { page_size }
 
-// A count of eight bytes, and its checksum.
-const mark_size = 12
+// A journal's checksum tells it from any other, since it covers the count of commits too.
+pub data JournalId { commits: Size, checksum: u32 }
 
-pub fn write(file: io.File, page_count: Size, commits: Size) {
+pub type Mark =
+  | names(current: u32, next: u32)  // These differ only while a commit is under way.
+  | counts(commits: u64)            // The second release wrote this, in index.pages alone.
+
+// Eight bytes, and their checksum. Where the checksum starts tells the two kinds apart.
+pub const mark_size = 12
+const names_seed: u32 = 1
+const counts_seed: u32 = 0
+
+pub fn Mark.allows(self, journal: JournalId) -> Bool {
+  match self {
+    :names(current, next) => journal.checksum == current or journal.checksum == next
+    :counts(commits) => journal.commits >= commits
+  }
+}
+
+pub fn write(file: io.File, page_count: Size, current: JournalId, next: JournalId) {
   var mark = List<u8>()
-  mark.put_le64(u64(commits))
-  mark.put_le32(crc.crc32c(0, mark))
-
-  // The commit stands without its mark, and the next writer tries again.
-  file.write_at(page_count * page_size, mark) catch _ {}
+  mark.put_le32(current.checksum)
+  mark.put_le32(next.checksum)
+  mark.put_le32(crc.crc32c(names_seed, mark))
+  file.write_at(page_count * page_size, mark)
 }
 
 // Returns none if the file doesn't end in a whole mark.
-pub fn read(file: io.File) -> Size? {
+pub fn read(file: io.File) -> Mark? {
   size = file.size()
   if size % page_size != mark_size { return none }
   mark = try file.read_exact(size - mark_size, mark_size)
-  if mark.load_le32(8) != crc.crc32c(0, mark[..8]) { return none }
-  Size.of(mark.load_le64(0))
+  (body, checksum) = (mark[..8], mark.load_le32(8))
+  if checksum == crc.crc32c(counts_seed, body) { return :counts(mark.load_le64(0)) }
+  if checksum != crc.crc32c(names_seed, body) { return none }
+  :names(mark.load_le32(0), mark.load_le32(4))
 }

@@ -202,10 +202,10 @@ test "whatever fails, a line that moves is in exactly one place" with scenarios 
 test "a rule shows in every read as soon as it's recorded" with scenarios {
   with_sample(() => {
     expect ok("status") == "no job has been started\n"
-    pages = read_file_bytes("db/lines.pages")
+    pages = without_mark("lines.pages")
     started = "job 1: scale by 1.05 where territory is US\nit takes 3 lines from 107.51 to 112.88\n"
     expect ok("start --territory US --scale 1.05") == started
-    expect read_file_bytes("db/lines.pages") == pages
+    expect without_mark("lines.pages") == pages
 
     expect listed(4) == "10.51 0.05 -2.63 105.00"
     expect listed(0, "--min 101") == "4"
@@ -345,17 +345,27 @@ fn table_file(name: Str) -> List<u8> {
   read_file_bytes("db/{name}") else panic("the table has this file")
 }
 
+fn without_mark(name: Str) -> List<u8> {
+  contents = table_file(name)
+  copy contents[..contents.size - contents.size % page_file.page_size]
+}
+
+const wrong_copy =
+  "rerate: the table is damaged: lines.pages and the journal are from different copies\n"
+
 const stale_page =
   "rerate: the table is damaged: page 0 of lines.pages isn't the version that the journal records\n"
 
 test "pages that are older than the journal aren't read as money" with scenarios {
   with_empty_table(() => {
     load_text(wide_lines(27))
-    older = table_file("lines.pages")
+    has_mark = each(true, false)
+    older = if has_mark { table_file("lines.pages") } else { without_mark("lines.pages") }
+    stderr = if has_mark { wrong_copy } else { stale_page }
     for command in ["start --scale 0.5", "run --pages 1"] { _ = ok(command) }
     write_file("db/lines.pages", older)
     for command in ["total", "show 1", "amend 1 --note x", "start --add 1", "check"] {
-      expect run_command("db {command}") == CommandResult { exit_code: 3, stderr: stale_page }
+      expect run_command("db {command}") == CommandResult { exit_code: 3, stderr }
     }
   })
 }
@@ -374,11 +384,10 @@ test "every command refuses an old journal, and the right one can still be put b
     older = journal_from_before_a_job()
     current = table_file("journal")
     write_file("db/journal", older)
-    stderr = "rerate: the table is damaged: the journal is older than the pages\n"
     reads: List<Text> = ["total", "list", "show 19000", "status", "check"]
     changes: List<Text> = ["start --add 1", "run", "cancel", add_ada, "load in.csv", "remove 19000"]
     for command in reads + changes {
-      expect run_command("db {command}") == CommandResult { exit_code: 3, stderr }
+      expect run_command("db {command}") == CommandResult { exit_code: 3, stderr: wrong_copy }
     }
 
     write_file("db/journal", current)
@@ -386,12 +395,11 @@ test "every command refuses an old journal, and the right one can still be put b
   })
 }
 
-test "an old journal gives no mix of amounts even if a crash has lost the mark" with scenarios {
+test "an old journal gives no mix of amounts even if a crash has lost the marks" with scenarios {
   with_empty_table(() => {
     write_file("db/journal", journal_from_before_a_job())
-    index = table_file("index.pages")
-    write_file("db/index.pages", index[..index.size - index.size % page_file.page_size])
-    for command in ["total", "show 1", "start --add 1", "check"] {
+    for name in ["lines.pages", "index.pages"] { write_file("db/{name}", without_mark(name)) }
+    for command in ["total", "show 1", "start --add 1", "cancel", add_ada, "check"] {
       outcome = run_command("db {command}")
       expect outcome.exit_code == 3 and outcome.stdout == ""
       expect outcome.stderr.ends_with("isn't the version that the journal records\n")

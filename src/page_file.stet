@@ -2,6 +2,7 @@
 import bytes { Bytes }
 import crc
 import io
+import ./commit_mark { JournalId, Mark, mark_size }
 
 pub const page_size = 8192
 
@@ -27,8 +28,9 @@ pub data Snapshot {
 pub Snapshot is Bytes
 
 pub type PageFile {
-  pub readonly file: io.File,
+  file: io.File,
   name: Text,
+  journal: JournalId,
   committed: Snapshot,
   changed: Map<Size, List<u8>> = Map(),
   checksums: List<u32>,
@@ -40,10 +42,16 @@ pub type PageFile {
 }
   claim @written.size == @page_count
 
-pub fn PageFile.new(take file: io.File, name: Str, take committed: Snapshot) -> PageFile {
+pub fn PageFile.new(
+  take file: io.File,
+  name: Str,
+  journal: JournalId,
+  take committed: Snapshot,
+) -> PageFile {
   PageFile {
     file,
     name,
+    journal,
     page_count: committed.page_count,
     checksums: committed.checksums,
     written: proof_only(range_list(0, committed.page_count).map(_ => List<u8>())),
@@ -61,6 +69,12 @@ fn PageFile.checksum(self, number: Size, block: [u8]) -> u32 {
   crc.crc32c(address, block[4..])
 }
 
+fn PageFile.check_version(self, number: Size, checksum: u32) {
+  if @checksums.get(number) is some(recorded) and checksum != recorded {
+    fail @damaged(number, "isn't the version that the journal records")
+  }
+}
+
 pub fn PageFile.read(self, number: Size) -> Contents {
   if number >= @page_count { fail @damaged(number, "doesn't exist") }
   if @changed.get(number) is some(contents) { return contents }
@@ -73,10 +87,7 @@ pub fn PageFile.read(self, number: Size) -> Contents {
     fail @damaged(number, "fails its checksum")
   }
 
-  if @checksums.get(number) is some(recorded) and checksum != recorded {
-    fail @damaged(number, "isn't the version that the journal records")
-  }
-
+  @check_version(number, checksum)
   copy block[header_size..header_size + size]
 }
 
@@ -136,11 +147,14 @@ fn PageFile.write_to_disk(self, number: Size, contents: [u8]) -> u32 {
   checksum
 }
 
-// A writer gives a table from an earlier release the checksums that its pages have now.
-pub fn PageFile.record_missing_checksums(edit self) {
-  for number in @checksums.size..@page_count {
+// If no mark ties this file to the journal, a writer checks each page's version before it changes
+// anything. That also gives a table from the first release the checksums that its pages have now.
+pub fn PageFile.check_unmarked_pages(edit self) {
+  if commit_mark.read(@file) is some(:names(_, _)) and @checksums.size == @page_count { return }
+  for number in 0..@page_count {
     start = @file.read_exact(number * page_size, 4) else fail @damaged(number, "is cut off")
-    @checksums.push(start.load_le32(0))
+    if number == @checksums.size { @checksums.push(start.load_le32(0)) }
+    if not @committed.pages.has(number) { @check_version(number, start.load_le32(0)) }
   }
 }
 
@@ -148,13 +162,20 @@ pub fn PageFile.record_missing_checksums(edit self) {
 // a file gained before a failed sync can stay lost until it's cut off.
 pub fn PageFile.cut_uncommitted_pages(self) {
   end = @committed.page_count * page_size
-  if @file.size() > end { @file.resize(end) }
+  at_rest = Mark.names(@journal.checksum, @journal.checksum)
+  if @file.size() == end + mark_size and commit_mark.read(@file) == at_rest { return }
+  @file.resize(end)
+  commit_mark.write(@file, @committed.page_count, @journal, @journal)
 }
 
 // Nothing refers to a page past the committed end, so it can go straight to the file. That lets a
 // change add any number of pages, with a small journal and little memory.
 pub fn PageFile.flush_new_pages(edit self) {
   first_new = @committed.page_count
+  if @page_count == first_new { return }
+
+  // The pages will overwrite the mark, so a new one goes beyond them first.
+  commit_mark.write(@file, @page_count, @journal, @journal)
   for number, contents in @changed {
     if number >= first_new { @checksums[number] = @write_to_disk(number, contents) }
   }
@@ -162,12 +183,24 @@ pub fn PageFile.flush_new_pages(edit self) {
   @changed.retain((number, _) => number < first_new)
 }
 
-// Makes the file ready for its journal entry to be replaced, and returns the new entry. A crash in
-// here does no harm, since the only committed pages that it writes are still in the old journal.
-pub fn PageFile.prepare_commit(edit self) -> Snapshot {
+// Writes what the next journal won't hold, and returns the file's entry in it. A crash in here does
+// no harm, since the only committed pages that it writes are still in the old journal.
+pub fn PageFile.next_snapshot(edit self) -> Snapshot {
   for number, contents in @committed.pages { @checksums[number] = @write_to_disk(number, contents) }
   @flush_new_pages()
-  if not @committed.pages.is_empty() or @page_count > @committed.page_count { @file.sync() }
-
   Snapshot { page_count: @page_count, pages: @changed, checksums: @checksums }
+}
+
+// Makes the file durable, and fit for either journal.
+pub fn PageFile.prepare_commit(self, next: JournalId) {
+  claim if succeeds { io.File.sync returned _ }
+  claim before io.File.sync(_) { commit_mark.write(_, _, @journal, next) returned _ }
+
+  commit_mark.write(@file, @page_count, @journal, next)
+  @file.sync()
+}
+
+// Shuts out the old journal. The commit stands without this, and the next writer tries again.
+pub fn PageFile.finish_commit(self, next: JournalId) {
+  commit_mark.write(@file, @page_count, next, next) catch _ {}
 }

@@ -6,7 +6,7 @@
 import bytes { Bytes }
 import crc
 import io
-import ./commit_mark
+import ./commit_mark { JournalId }
 import ./page_file { Damaged, PageFile, Snapshot }
 
 const lines_name = "lines.pages"
@@ -31,16 +31,17 @@ pub type Store {
   pub index: PageFile,
 }
 
-fn save_journal(folder: Path, journal: Journal) {
-  var contents = bytes.encode(journal)
-  contents.put_le32(crc.crc32c(0, contents))
-  io.save("{folder}/journal", contents)
+// Returns the file's contents, which end in their checksum.
+fn Journal.encode(self) -> (List<u8>, JournalId) {
+  var contents = bytes.encode(self)
+  checksum = crc.crc32c(0, contents)
+  contents.put_le32(checksum)
+  (contents, JournalId { commits: @commits, checksum })
 }
 
-fn read_journal(folder: Path, index: io.File) -> Journal {
-  // This is read first, so that a commit in between can't make the journal look old.
-  marked = commit_mark.read(index)
+fn save_journal(folder: Path, contents: [u8]) { io.save("{folder}/journal", contents) }
 
+fn read_journal(folder: Path) -> (Journal, JournalId) {
   contents = io.read("{folder}/journal") catch io.Error { reason: :missing, .. } {
     fail FolderProblem.no_table
   }
@@ -52,17 +53,28 @@ fn read_journal(folder: Path, index: io.File) -> Journal {
 
   journal = bytes.try_decode<Journal>(contents[..end])
     else fail Damaged { reason: "the journal can't be read" }
-  if marked is some(commits) and journal.commits < commits {
-    fail Damaged { reason: "the journal is older than the pages" }
-  }
+  id = JournalId { commits: journal.commits, checksum: contents.load_le32(end) }
+  (journal, id)
+}
 
-  journal
+fn check_mark(file: io.File, name: Str, journal: JournalId) {
+  if commit_mark.read(file) is some(mark) and not mark.allows(journal) {
+    fail Damaged { reason: "{name} and the journal are from different copies" }
+  }
 }
 
 // This takes no lock and never waits, since the journal is replaced in one step.
 pub fn read_header(folder: Path) -> List<u8> {
   if not io.exists("{folder}/journal") { fail FolderProblem.no_table }
-  read_journal(folder, io.open("{folder}/{index_name}")).header
+  (journal, id) = read_journal(folder)
+  for name in [lines_name, index_name] {
+    check_mark(io.open("{folder}/{name}"), name, id) catch Damaged(damage) {
+      // If there has been a commit since, the mark has moved on with it.
+      if read_journal(folder).1 == id { fail damage }
+    }
+  }
+
+  journal.header
 }
 
 pub fn create(folder: Path, header: [u8]) {
@@ -74,7 +86,7 @@ pub fn create(folder: Path, header: [u8]) {
     if io.open_to_write("{folder}/{name}").size() > 0 { fail FolderProblem.already_used }
   }
 
-  save_journal(folder, Journal { header, lines: Snapshot {}, index: Snapshot {} })
+  save_journal(folder, Journal { header, lines: Snapshot {}, index: Snapshot {} }.encode().0)
 }
 
 fn open_file(path: Path, access: Access) -> io.File {
@@ -92,44 +104,49 @@ pub fn Store.open(folder: Path, access: Access) -> Store {
   lines.lock(shared: access is :read)
   _ = take turn
 
-  Journal { header, lines: saved_lines, index: saved_index, commits } =
-    take read_journal(folder, index)
+  (journal, id) = read_journal(folder)
+  check_mark(lines, lines_name, id)
+  check_mark(index, index_name, id)
+  Journal { header, lines: saved_lines, index: saved_index, commits } = take journal
   var store = Store {
     folder,
     commits,
     header,
-    lines: PageFile.new(lines, lines_name, saved_lines),
-    index: PageFile.new(index, index_name, saved_index),
+    lines: PageFile.new(lines, lines_name, id, saved_lines),
+    index: PageFile.new(index, index_name, id, saved_index),
   }
 
   if access is :write {
+    store.lines.check_unmarked_pages()
+    store.index.check_unmarked_pages()
+
     // The last writer may have died before its journal's name was durable. If this one built on it,
     // a power cut could leave that journal's pages under the journal before it.
     io.sync(folder)
-    store.lines.record_missing_checksums()
-    store.index.record_missing_checksums()
     store.lines.cut_uncommitted_pages()
     store.index.cut_uncommitted_pages()
-
-    // That cut off the mark too, and this writer may never commit.
-    store.write_mark()
   }
 
   store
 }
 
-fn Store.write_mark(self) { commit_mark.write(@index.file, @index.page_count, @commits) }
-
 pub fn Store.changed_page_count(self) -> Size { @lines.changed_count() + @index.changed_count() }
 
 // Saves the header and every changed page, all or nothing, and closes the store.
 pub fn Store.commit(take self, header: [u8]) {
-  claim before commit_mark.write(_, _, _) { save_journal returned _ }
+  // Whenever it stops, the marks allow the journal that's there.
+  claim before save_journal(_, _) {
+    PageFile.prepare_commit.calls.size == 2 and PageFile.prepare_commit never failed
+  }
 
-  lines = @lines.prepare_commit()
-  index = @index.prepare_commit()
-  @commits += 1
-  journal = Journal { header, lines, index, commits: @commits }
-  save_journal(@folder, journal) catch cause { fail Unconfirmed { cause } }
-  @write_mark()
+  claim before PageFile.finish_commit(_, _) { save_journal returned _ }
+
+  lines = @lines.next_snapshot()
+  index = @index.next_snapshot()
+  (contents, id) = Journal { header, lines, index, commits: @commits + 1 }.encode()
+  @lines.prepare_commit(id)
+  @index.prepare_commit(id)
+  save_journal(@folder, contents) catch cause { fail Unconfirmed { cause } }
+  @lines.finish_commit(id)
+  @index.finish_commit(id)
 }

@@ -59,7 +59,7 @@ test "pages that were flushed and never committed are ignored, and then cut off"
 
   expect whole_commit() == 0
   commit_number(1)
-  expect Fs.files["db/lines.pages"].size == page_size
+  expect Fs.files["db/lines.pages"].size == page_size + commit_mark.mark_size
 }
 
 test "a changed byte is noticed in a page and in the journal" {
@@ -74,12 +74,9 @@ test "a changed byte is noticed in a page and in the journal" {
 test "a mark that's torn or missing isn't damage" {
   create("db", [0])
   commit_number(1)
+  name = each("db/lines.pages", "db/index.pages")
   at = page_size + each(0..12)
-  if each(false, true) {
-    Fs.files["db/index.pages"][at] ^= 2
-  } else {
-    Fs.files["db/index.pages"].truncate(at)
-  }
+  if each(false, true) { Fs.files[name][at] ^= 2 } else { Fs.files[name].truncate(at) }
 
   expect whole_commit() == 1
   commit_number(2)
@@ -94,6 +91,24 @@ test "a journal that's even one commit old is noticed, also after a writer that 
   if each(false, true) { _ = Store.open("db", :write) }
   Fs.files["db/journal"] = older
   expect whole_commit() fails Damaged { .. }
+}
+
+test "a table from the second release is still guarded by its count of commits" {
+  create("db", [0])
+  commit_number(1)
+  older = copy Fs.files["db/journal"]
+  commit_number(2)
+  for name in ["db/lines.pages", "db/index.pages"] { Fs.files[name].truncate(2 * page_size) }
+  count = u64(2).le_bytes()
+  Fs.files["db/index.pages"].extend(count)
+  Fs.files["db/index.pages"].put_le32(crc.crc32c(0, count))
+
+  current = replace(edit Fs.files["db/journal"], older)
+  expect read_header("db") fails Damaged { .. }
+  Fs.files["db/journal"] = current
+  expect whole_commit() == 2
+  commit_number(3)
+  expect whole_commit() == 3
 }
 
 // What a writer may do. `abandon` writes new pages out and then gives up, as a refused load does.
