@@ -588,6 +588,31 @@ test "two workers, an editor and a reader can all be at work together" with scen
   })
 }
 
+test "a worker doesn't carry on into the job that replaces its own" with scenarios {
+  with_empty_table(() => {
+    load_text(wide_lines(60))
+    _ = ok("start --min 60 --add 1")
+    worker = start_command("db run --pages 1")
+    while ok("status").contains("applying: 0 of") {}
+
+    // The pauses put a cancel ahead of the worker in the queue, and then let a start jump it too.
+    worker.signal(:stop)
+    canceler = start_command("db cancel")
+    wait(1s)
+    canceler.signal(:stop)
+    worker.signal(:cont)
+    wait(1s)
+    worker.signal(:stop)
+    canceler.signal(:cont)
+    expect canceler.wait_for_exit(1s) == 0
+    _ = ok("start --add 5")
+    worker.signal(:cont)
+
+    expect worker.wait_for_exit(10s) == 0
+    expect ok("cancel") == "canceled: 0 lines rewritten, 0 restored\n"
+  })
+}
+
 test "a load that fails has changed nothing, unless it says that it may have" with scenarios {
   with_sample(() => {
     before = ok("total")
