@@ -325,6 +325,7 @@ fn sweep_page(edit rows: Rows, edit active: Sweep) {
   claim if succeeds {
     active.cursor == old active.cursor + 1
       and active.end == old active.end
+      and active.job.number == old active.job.number
       and active.job.phase.is_active == (active.cursor < active.end)
   }
 
@@ -361,6 +362,7 @@ pub fn Ledger.step(edit self, max_pages: Int) -> Bool {
 
   // Each step brings the job nearer to an end that doesn't move.
   claim if succeeds { result == (old self).has_active_job() }
+  claim if succeeds { @sweep?.job.number == (old @sweep)?.job.number }
   claim if succeeds and result and old @sweep is some(was) and was.cursor < was.end {
     @sweep is some(now)
       and now.end == was.end
@@ -379,6 +381,7 @@ pub fn Ledger.step(edit self, max_pages: Int) -> Bool {
   spec first = active
   for done in 0..min(max_pages, active.end - active.cursor) {
     invariant active.end == first.end and active.cursor == first.cursor + done
+    invariant active.job.number == first.job.number
     invariant if (old self).is_sound() and pages_read_back() {
       is_covered(active, @rows.pages)
         and is_permutation(entries_of(active.job, all_rows(@rows.pages)), (old self).shown())

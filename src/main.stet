@@ -102,6 +102,13 @@ fn start(folder: Path, rule: Rule) {
 
 // The table is unlocked between steps, so that others can read and edit it.
 fn run(folder: Path, pace: Pace) {
+  // It only ever works on one job, whatever others do between its steps.
+  claim before Ledger.step(lines, _) {
+    every Ledger.step(earlier, _) returned _ {
+      earlier.sweep?.job.number == lines.sweep?.job.number
+    }
+  }
+
   var steps = 0
   loop {
     var lines = Ledger.open(folder, :write)
