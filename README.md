@@ -76,7 +76,7 @@ it's proved that one that fails is never committed.
 - The rows that are packed into a page's bytes read back exactly.
 
 It's also proved that `load`, `add`, `amend`, `remove`, `start` and `cancel` succeed only after
-exactly one commit.
+exactly one commit, and that one `run` never works on two jobs.
 
 **Only tested:**
 - The assumptions above, and so all that concerns files, locks, kills, power cuts and damage.

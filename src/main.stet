@@ -3,7 +3,7 @@ import cli
 import io
 import system
 import tasks
-import ./job { LineId }
+import ./job { JobNumber, LineId }
 import ./ledger { Ledger, Refusal }
 import ./line { Filter, Line, Revision }
 import ./line_csv { BadInput }
@@ -109,11 +109,22 @@ fn run(folder: Path, pace: Pace) {
     }
   }
 
-  var steps = 0
+  var steps = 0, own: JobNumber? = none
   loop {
+    invariant every Ledger.step(earlier, _) returned _ {
+      own is not none and earlier.sweep?.job.number == own
+    }
+
     var lines = Ledger.open(folder, :write)
+    found = lines.sweep?.job.number else fail Refusal.no_job
+    if own is some(number) and number != found {
+      Console.print(report.replaced_line(number, found))
+      return
+    }
+
+    own = found
     has_stepped = lines.step(pace.pages)
-    latest = lines.sweep else fail Refusal.no_job
+    latest = lines.sweep else panic("a step keeps its job")
     if has_stepped { lines.commit() }
     steps += 1
     if not latest.job.phase.is_active or steps == pace.steps {
@@ -136,7 +147,7 @@ fn watch(folder: Path, first: Sweep) {
   while shown.job.phase.is_active and tasks.sleep(watch_interval) is :woke {
     latest = ledger.latest_sweep(folder) else fail Refusal.no_job
     if latest.job.number != first.job.number {
-      Console.print("job {first.job.number} is over, and job {latest.job.number} has started")
+      Console.print(report.replaced_line(first.job.number, latest.job.number))
       return
     }
 

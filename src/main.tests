@@ -609,6 +609,7 @@ test "a worker doesn't carry on into the job that replaces its own" with scenari
     worker.signal(:cont)
 
     expect worker.wait_for_exit(10s) == 0
+    expect worker.stdout() == "job 1 is over, and job 2 has started\n"
     expect ok("cancel") == "canceled: 0 lines rewritten, 0 restored\n"
   })
 }

@@ -1,5 +1,6 @@
 // Describes a job and its progress.
 import decimal
+import ./job { JobNumber }
 import ./line { Filter }
 import ./money
 import ./rule { Change }
@@ -46,4 +47,8 @@ pub fn progress_line(sweep: Sweep) -> Text {
     :finished => "finished: {rewritten}, {saved}"
     :canceled => "canceled: {rewritten}, {restored}"
   }
+}
+
+pub fn replaced_line(earlier: JobNumber, later: JobNumber) -> Text {
+  "job {earlier} is over, and job {later} has started"
 }
