@@ -1,0 +1,44 @@
+#!/usr/bin/env python3
+"""Joins the built program to itself with real pipes, which the simulated machine doesn't have."""
+import os
+import signal
+import subprocess
+
+LINES = 40_000
+PATIENCE = 30  # Seconds. Each of these takes a fraction of one, unless it's stuck.
+
+
+def shell(script):
+    """Runs a script in which `rerate` is the program, and returns what it printed."""
+    with subprocess.Popen(
+        ["sh", "-ec", 'rerate() { "$PROGRAM" "$@"; }\n' + script],
+        stdout=subprocess.PIPE,
+        text=True,
+        start_new_session=True,
+    ) as process:
+        try:
+            printed = process.communicate(timeout=PATIENCE)[0]
+        except subprocess.TimeoutExpired:
+            os.killpg(process.pid, signal.SIGKILL)
+            raise SystemExit(f"stuck: {script}")
+    assert process.returncode == 0, script
+    return printed
+
+
+with open("lines.csv", "w") as file:
+    file.write("payee,territory,period,amount\n" + "Ada Lovelace,US,2026-11,1\n" * LINES)
+shell("rerate db init; rerate db load lines.csv")
+
+# A listing can be loaded back into its own table, and can drive edits to it.
+copy_month = "rerate db list | sed s/2026-11/2026-12/ | rerate db load -"
+assert shell(copy_month) == f"loaded {LINES:,} lines\n"
+shell("rerate db list | { read header; rerate db amend 1 --amount 2; cat > /dev/null; }")
+assert shell("rerate db total") == f"lines,amount\n{2 * LINES},{2 * LINES + 1}.00\n"
+
+# A listing that meets damage near its end doesn't pass on the part before it as a whole table.
+shell("cp -R db damaged; rerate copy init")
+with open("damaged/lines.pages", "r+b") as file:
+    file.seek(-2 * 8192, os.SEEK_END)
+    file.write(b"damage")
+shell("(rerate damaged list | rerate copy load -) 2> /dev/null || true")
+assert shell("rerate copy total") == "lines,amount\n0,0.00\n"
