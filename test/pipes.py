@@ -3,6 +3,7 @@
 import os
 import signal
 import subprocess
+import time
 
 LINES = 40_000
 PATIENCE = 30  # Seconds. Each of these takes a fraction of one, unless it's stuck.
@@ -42,3 +43,53 @@ with open("damaged/lines.pages", "r+b") as file:
     file.write(b"damage")
 shell("(rerate damaged list | rerate copy load -) 2> /dev/null || true")
 assert shell("rerate copy total") == "lines,amount\n0,0.00\n"
+
+
+def full_pipe():
+    reading, writing = os.pipe()
+    os.set_blocking(writing, False)
+    try:
+        while True:
+            os.write(writing, b"x" * 512)
+    except BlockingIOError:
+        os.set_blocking(writing, True)
+    return reading, writing
+
+
+def expect_table_free(command):
+    """Gives a command input that never ends and output that's never read, and edits beside it."""
+    output = full_pipe()
+    arguments = [os.environ["PROGRAM"], "db", *command.split()]
+    with subprocess.Popen(arguments, stdin=subprocess.PIPE, stdout=output[1]) as stalled:
+        try:
+            stalled.stdin.write(b"payee,territory,period,amount\nBo,US,2026-11,1\n")
+            stalled.stdin.flush()
+            time.sleep(0.3)
+            shell(f"rerate db amend 1 --note 'beside {command}'")
+            assert stalled.poll() is None, f"{command} should still be waiting"
+        finally:
+            stalled.kill()
+    for end in output:
+        os.close(end)
+
+
+# Whichever command is waiting for its input or its output, others can use the table.
+os.mkfifo("fifo")
+idle_writer = os.open("fifo", os.O_RDWR)
+for command in [
+    "list",
+    "show 1",
+    "total --by payee",
+    "check",
+    "add --payee Bo --territory US --period 2026-11 --amount 1",
+    "load lines.csv",
+    "load -",
+    "load fifo",
+    "start --add 1",
+    "run --steps 1",
+    "status --watch",
+    "cancel",
+    "run",
+    "run",  # This one finds nothing to do.
+]:
+    expect_table_free(command)
