@@ -44,8 +44,9 @@
 - Ids count from 1 and are never reused. `load` ignores an `id` column, refuses an unknown one, and
   reads standard input for `-`. It adds at the end of the table, while `add` and moves fill gaps.
 - CSV output is exact, so a cell that starts with `=` isn't escaped for spreadsheets.
-- Readers and writers wait for each other, apart from `status`. So a `list` whose output isn't being
-  read holds up the job, and piping it into a command that changes the same table can wait forever.
+- Readers and writers wait for each other, apart from `status`, but never for anyone's pipe. `list`
+  prints only once it has read the whole listing, and `load` reads a pipe to its end before it takes
+  its turn. Past 1 MB, both need that much room in $TMPDIR or /tmp.
 - A line that's amended or removed before the job reaches it counts as rewritten.
 - A saved amount stays in its row after the job has finished, until the row is next amended or
   re-rated. The files never shrink.

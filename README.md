@@ -87,8 +87,8 @@ exactly one commit, and that one `run` never works on two jobs.
 
 The tests compare the engine with a plain model, and simulate kills, power cuts, disk faults and
 commands that run at once, including loads during a job. They mix the files of different copies, and
-open a table that the first release saved. A script kills the real program as it re-rates two
-million lines.
+open a table that the first release saved. One script kills the real program as it re-rates two
+million lines, and another pipes it into itself and stalls its input and output.
 
 **Checked at run time:** the checksum of each page and of the journal, that each page is the version
 that the journal records, that the page files' marks name the journal, that a page's rows fit in

@@ -1,6 +1,7 @@
 // Statement lines as CSV.
 import csv
 import io
+import streams
 import time { YearMonth }
 import ./job { LineId }
 import ./line { Line }
@@ -70,16 +71,15 @@ fn Columns.read_line(self, cells: [Text], line_number: Int) -> Line {
 }
 
 // Reads CSV that starts with a header, a row at a time, and stops at the first mistake.
-pub fn each_line<E>(take input: io.Reader, visit: fn(Line) fails E) {
+pub fn each_line<E>(next_chunk: fn() -> List<u8>? fails io.Error, visit: fn(Line) fails E) {
   var reader = csv.named_line_reader(','), columns: Columns? = none
+  var input = streams.LineReader.new_fail_fast(reader.max_row_bytes)
   loop {
-    text = input.read_until('\n', reader.max_row_bytes)
-    outcome = if text is some(found) {
-      reader.add_line(concat([found, "\n"]))
-    } else {
-      reader.end()
+    has_line = input.next(() => next_chunk()) catch streams.LineTooLong(long) {
+      fail BadInput { line_number: long.number, reason: "it's too long" }
     }
 
+    outcome = if has_line { reader.add_line(input.line_with_ending()) } else { reader.end() }
     if outcome is :invalid(kind) {
       fail BadInput { line_number: reader.error_line(), reason: "{kind.message()}" }
     }
@@ -89,7 +89,7 @@ pub fn each_line<E>(take input: io.Reader, visit: fn(Line) fails E) {
       visit(known.read_line(reader.row, reader.line))
     }
 
-    if text is none { break }
+    if not has_line { break }
   }
 
   if columns is none {

@@ -12,6 +12,7 @@ import ./page_file { Damaged }
 import ./report
 import ./rows
 import ./rule { Rule }
+import ./spooling
 import ./store { FolderProblem, Unconfirmed }
 import ./sweep { Sweep }
 import ./totals { GroupBy }
@@ -62,22 +63,24 @@ fn show(folder: Path, id: LineId) {
 }
 
 fn load(folder: Path, file: Path?) {
-  input = io.reader_or_stdin(file)
-  var lines = Ledger.open(folder, :write), count = 0
-  line_csv.each_line(input, line => {
-    lines.append(line)
-    count += 1
+  var count = 0
+  spooling.read_beforehand(io.reader_or_stdin(file), next_chunk => {
+    var lines = Ledger.open(folder, :write)
+    line_csv.each_line(next_chunk, line => {
+      lines.append(line)
+      count += 1
+    })
+
+    lines.commit()
   })
 
-  lines.commit()
   Console.print("loaded {count.with_noun("line", "lines")}")
 }
 
 fn list(folder: Path, filter: Filter) {
-  lines = Ledger.open(folder, :read)
-  io.with_stdout(print => {
+  spooling.print_afterward(print => {
     print(line_csv.header)
-    lines.each_line(filter, (id, line) => print(line_csv.row_text(id, line)))
+    Ledger.open(folder, :read).each_line(filter, (id, line) => print(line_csv.row_text(id, line)))
   })
 }
 
@@ -100,7 +103,7 @@ fn start(folder: Path, rule: Rule) {
   Console.print(report.scope_line(started))
 }
 
-// The table is unlocked between steps, so that others can read and edit it.
+// The table is unlocked between steps and before anything is printed, so that others can use it.
 fn run(folder: Path, pace: Pace) {
   // It only ever works on one job, whatever others do between its steps.
   claim before Ledger.step(lines, _) {
@@ -118,6 +121,7 @@ fn run(folder: Path, pace: Pace) {
     var lines = Ledger.open(folder, :write)
     found = lines.sweep?.job.number else fail Refusal.no_job
     if own is some(number) and number != found {
+      _ = take lines
       Console.print(report.replaced_line(number, found))
       return
     }
@@ -125,7 +129,7 @@ fn run(folder: Path, pace: Pace) {
     own = found
     has_stepped = lines.step(pace.pages)
     latest = lines.sweep else panic("a step keeps its job")
-    if has_stepped { lines.commit() }
+    if has_stepped { lines.commit() } else { _ = take lines }
     steps += 1
     if not latest.job.phase.is_active or steps == pace.steps {
       Console.print(report.progress_line(latest))

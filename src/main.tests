@@ -130,12 +130,14 @@ test "a file with a mistake in it loads nothing" with scenarios {
     }
 
     long = "A,US,2026-01,1,{"x".repeat(8000)}"
+    endless = "x".repeat(1 << 21)
     for row in [
       "A,US,2026-13,1,",
       "A,US,2026-01,0.001,",
       "A,US",
       "A,US,2026-01,1,\"open",
       long[..],
+      endless[..],
     ] {
       write_file("in.csv", "{sample}{row}\n")
       outcome = run_command("db load in.csv")
