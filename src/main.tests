@@ -247,6 +247,22 @@ test "a rule that can't be carried out doesn't start" with scenarios {
   })
 }
 
+test "an option that's given twice is refused, so that neither value is ignored" with scenarios {
+  with_sample(() => {
+    for command in [
+      "start --territory US --territory DE --scale 0.9",
+      "start --add 1 --add 2",
+      "total --payee Ada --payee Bo",
+      "amend 1 --amount 1 --amount 2",
+    ] {
+      outcome = run_command("db {command}")
+      expect outcome.exit_code == 2 and outcome.stderr.contains("was given twice")
+    }
+
+    expect ok("total") == "lines,amount\n4,107.56\n"
+  })
+}
+
 test "whatever fails, a job starts whole or not at all" with scenarios {
   with_sample(() => check_all_or_nothing("db start --add 1", reads: ["db list", "db status"]))
 }
