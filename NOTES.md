@@ -35,6 +35,7 @@
 - There's one job at a time, and a canceled one has to be run to its end before the next starts.
 - `start` and `cancel` only record the decision. `run` does the work, and one that's under way
   follows a cancel, but stops if another job has started. Running or canceling again does no harm.
+- An option can only be given once, so a rule or a total for two territories takes two commands.
 - A rule that matches no line is refused, since that's usually a typo.
 - An amount has at most two decimals and fits in 64 bits of cents. A factor is more than 0 and has
   at most nine decimals. Anything else is refused, and never rounded.

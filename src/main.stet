@@ -207,7 +207,10 @@ fn complain(exit_code: u8, message: Str) -> u8 {
 }
 
 fn main() -> u8 {
-  Options { folder, command } = cli.read<Options>("rerate") catch e { return cli.report(e) }
+  Options { folder, command } = cli.read<Options>("rerate", reject_repeats: true) catch e {
+    return cli.report(e)
+  }
+
   perform(folder.path(), command) catch failure {
     return match failure {
       Refusal(refusal) => complain(exit_refused, refusal.message())

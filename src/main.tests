@@ -169,7 +169,7 @@ test "totals can be filtered and grouped" with scenarios {
 
 test "a total can be larger than any amount" with scenarios {
   with_empty_table(() => {
-    for _ in 0..2 { _ = ok("{add_ada} --amount 92233720368547758.07") }
+    for _ in 0..2 { _ = ok(add_ada.replace("12.50", "92233720368547758.07")) }
     expect ok("total") == "lines,amount\n2,184467440737095516.14\n"
   })
 }
