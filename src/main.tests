@@ -84,6 +84,25 @@ test "mistakes are refused" with scenarios {
   })
 }
 
+test "text that isn't UTF-8 is refused on the command line, as it is in a file" with scenarios {
+  with_sample(() => {
+    latin1 = system.decode_file_name(concat(["Beyonc", [u8(0xe9)]]))
+    for command in [
+      add_ada.replace("Ada", latin1),
+      add_ada.replace("US", latin1),
+      "{add_ada} --note {latin1}",
+      "amend 1 --payee {latin1}",
+      "amend 1 --territory {latin1}",
+      "amend 1 --note {latin1}",
+      "total --payee {latin1}",
+      "total --territory {latin1}",
+    ] {
+      outcome = run_command("db {command}")
+      expect outcome.exit_code == 2 and outcome.stderr.contains("UTF-8")
+    }
+  })
+}
+
 test "whatever fails, a table is created whole or not at all" with scenarios {
   scenarios.run(main, autostart: false, () => check_all_or_nothing("db init", reads: ["db show 1"]))
 }
