@@ -39,7 +39,8 @@
 - A rule that matches no line is refused, since that's usually a typo.
 - An amount has at most two decimals and fits in 64 bits of cents. A factor is more than 0 and has
   at most nine decimals. Anything else is refused, and never rounded.
-- A line's payee, territory and note can have 8,000 bytes in all, so that it fits in a page.
+- A line's payee, territory and note must be UTF-8, and can have 8,000 bytes in all, so that it
+  fits in a page.
 - Payees and territories match exactly, including their case. A filter on a read sees the amounts
   after the change.
 - Ids count from 1 and are never reused. `load` ignores an `id` column, refuses an unknown one, and

@@ -1,5 +1,6 @@
 // The command line.
 import cli
+import system
 import time { YearMonth }
 import ./job { LineId }
 import ./line { Filter, Line, Revision }
@@ -27,47 +28,63 @@ pub type Command =
   | status(Watching)              // print the latest job and its progress
   | check                         // read the whole table, and report any damage
 
+// Text as it was typed. A plain Text would take any bytes, and escape those that aren't UTF-8.
+pub data Words { typed: Text }
+
+pub Words is Shown, FromText {
+  misfit = "must be UTF-8"
+
+  fn text(self) -> Text { @typed }
+  fn read(text: Str) -> Words? { Words { typed: try system.raw_name_bytes(text).into_text() } }
+}
+
 pub data NewLine {
-  payee: Text,
-  territory: Text,
+  payee: Words,
+  territory: Words,
   period: YearMonth,  // a month, such as 2026-11
   amount: Money,      // such as 12.50
-  note: Text = "",
+  note: Words?,
 }
 
 pub NewLine is cli.Cli { period as "--period MONTH", amount as "--amount AMOUNT" }
 
 pub fn NewLine.line(self) -> Line {
-  Line { payee: @payee, territory: @territory, period: @period, cents: @amount.cents, note: @note }
+  Line {
+    payee: @payee.typed,
+    territory: @territory.typed,
+    period: @period,
+    cents: @amount.cents,
+    note: @note?.typed else "",
+  }
 }
 
 pub data Amendment {
-  payee: Text?,
-  territory: Text?,
+  payee: Words?,
+  territory: Words?,
   period: YearMonth?,
   amount: Money?,
-  note: Text?,
+  note: Words?,
 }
 
 pub Amendment is cli.Cli { period as "--period MONTH", amount as "--amount AMOUNT" }
 
 pub fn Amendment.revision(self) -> Revision {
   Revision {
-    payee: @payee,
-    territory: @territory,
+    payee: @payee?.typed,
+    territory: @territory?.typed,
     period: @period,
     cents: @amount?.cents,
-    note: @note,
+    note: @note?.typed,
   }
 }
 
 pub data Selection {
-  payee: Text?,      // only this payee's lines
-  territory: Text?,  // only this territory's
-  from: YearMonth?,  // only this period and later ones
-  to: YearMonth?,    // only this period and earlier ones
-  min: Money?,       // only amounts of at least this
-  max: Money?,       // only amounts of at most this
+  payee: Words?,      // only this payee's lines
+  territory: Words?,  // only this territory's
+  from: YearMonth?,   // only this period and later ones
+  to: YearMonth?,     // only this period and earlier ones
+  min: Money?,        // only amounts of at least this
+  max: Money?,        // only amounts of at most this
 }
 
 pub Selection is cli.Cli {
@@ -79,8 +96,8 @@ pub Selection is cli.Cli {
 
 pub fn Selection.filter(self) -> Filter {
   Filter {
-    payee: @payee,
-    territory: @territory,
+    payee: @payee?.typed,
+    territory: @territory?.typed,
     first_period: @from,
     last_period: @to,
     min_cents: @min?.cents,
