@@ -2,7 +2,7 @@
 import tasks
 import server/scenarios {
   CommandResult, check_all_or_nothing, check_concurrent, power_loss, read_file_bytes, run_command,
-  start_command, wait, write_file,
+  remove_file, start_command, wait, write_file,
 }
 
 const add_ada = "add --payee Ada --territory US --period 2026-11 --amount 12.50"
@@ -441,6 +441,14 @@ test "an old journal gives no mix of amounts even if a crash has lost the marks"
       expect outcome.exit_code == 3 and outcome.stdout == ""
       expect outcome.stderr.ends_with("isn't the version that the journal records\n")
     }
+  })
+}
+
+test "a table that has lost its journal is damaged, and not absent" with scenarios {
+  with_sample(() => {
+    remove_file("db/journal")
+    stderr = "rerate: the table is damaged: the journal is missing\n"
+    expect run_command("db check") == CommandResult { exit_code: 3, stderr }
   })
 }
 
