@@ -452,6 +452,29 @@ test "a table that has lost its journal is damaged, and not absent" with scenari
   })
 }
 
+test "a file that's missing, empty or cut short is reported, and can be put back" with scenarios {
+  with_sample(() => {
+    listing = ok("list")
+    name = each("journal", "lines.pages", "index.pages")
+    whole = table_file(name)
+    if each(none, some(0), some(whole.size / 2)) is some(size) {
+      write_file("db/{name}", whole[..size])
+    } else {
+      remove_file("db/{name}")
+    }
+
+    commands: List<Text> = ["check", "list", "show 1", "start --add 1", "run", "cancel", add_ada]
+    for command in commands {
+      outcome = run_command("db {command}")
+      expect outcome.exit_code == 3 and outcome.stdout == ""
+    }
+
+    expect_refusal("init", "db already has a table")
+    write_file("db/{name}", whole)
+    expect ok("list") == listing
+  })
+}
+
 // Puts these files in the table, expects the command to refuse it, and puts the right ones back.
 fn expect_mix_refused(wrong: [(Text, List<u8>)], command: Str) {
   right = wrong.map(((name, _)) => table_file(name))
