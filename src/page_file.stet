@@ -69,6 +69,10 @@ fn PageFile.checksum(self, number: Size, block: [u8]) -> u32 {
   crc.crc32c(address, block[4..])
 }
 
+fn PageFile.read_block(self, number: Size) -> List<u8> {
+  @file.read_exact(number * page_size, page_size) else fail @damaged(number, "is cut off")
+}
+
 fn PageFile.check_version(self, number: Size, checksum: u32) {
   if @checksums.get(number) is some(recorded) and checksum != recorded {
     fail @damaged(number, "isn't the version that the journal records")
@@ -80,7 +84,7 @@ pub fn PageFile.read(self, number: Size) -> Contents {
   if @changed.get(number) is some(contents) { return contents }
   if @committed.pages.get(number) is some(contents) { return contents }
 
-  block = @file.read_exact(number * page_size, page_size) else fail @damaged(number, "is cut off")
+  block = @read_block(number)
   size = Int(block.load_le16(4))
   checksum = block.load_le32(0)
   if checksum != @checksum(number, block) or size > capacity {
@@ -152,9 +156,9 @@ fn PageFile.write_to_disk(self, number: Size, contents: [u8]) -> u32 {
 pub fn PageFile.check_unmarked_pages(edit self) {
   if commit_mark.read(@file) is some(:names(_, _)) and @checksums.size == @page_count { return }
   for number in 0..@page_count {
-    start = @file.read_exact(number * page_size, 4) else fail @damaged(number, "is cut off")
-    if number == @checksums.size { @checksums.push(start.load_le32(0)) }
-    if not @committed.pages.has(number) { @check_version(number, start.load_le32(0)) }
+    checksum = @read_block(number).load_le32(0)
+    if number == @checksums.size { @checksums.push(checksum) }
+    if not @committed.pages.has(number) { @check_version(number, checksum) }
   }
 }
 

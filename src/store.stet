@@ -42,10 +42,7 @@ fn Journal.encode(self) -> (List<u8>, JournalId) {
 fn save_journal(folder: Path, contents: [u8]) { io.save("{folder}/journal", contents) }
 
 fn read_journal(folder: Path) -> (Journal, JournalId) {
-  contents = io.read("{folder}/journal") catch io.Error { reason: :missing, .. } {
-    fail FolderProblem.no_table
-  }
-
+  contents = io.read("{folder}/journal")
   end = contents.size - 4
   if end < 0 or contents.load_le32(end) != crc.crc32c(0, contents[..end]) {
     fail Damaged { reason: "the journal fails its checksum" }
@@ -63,9 +60,22 @@ fn check_mark(file: io.File, name: Str, journal: JournalId) {
   }
 }
 
+// Pages with no journal may be all that's left of someone's table.
+fn has_pages(folder: Path) -> Bool {
+  [lines_name, index_name].any(name => (io.stat("{folder}/{name}")?.size else 0) > 0)
+}
+
+fn check_table_exists(folder: Path) {
+  // This comes first, so that a table that's created in between doesn't look damaged.
+  was_used = has_pages(folder)
+  if io.exists("{folder}/journal") { return }
+  if was_used { fail Damaged { reason: "the journal is missing" } }
+  fail FolderProblem.no_table
+}
+
 // This takes no lock and never waits, since the journal is replaced in one step.
 pub fn read_header(folder: Path) -> List<u8> {
-  if not io.exists("{folder}/journal") { fail FolderProblem.no_table }
+  check_table_exists(folder)
   (journal, id) = read_journal(folder)
   for name in [lines_name, index_name] {
     check_mark(io.open("{folder}/{name}"), name, id) catch Damaged(damage) {
@@ -80,12 +90,8 @@ pub fn read_header(folder: Path) -> List<u8> {
 pub fn create(folder: Path, header: [u8]) {
   io.make_folders(folder)
   _lock = io.lock("{folder}/")
-  if io.exists("{folder}/journal") { fail FolderProblem.already_used }
-  for name in [lines_name, index_name] {
-    // Pages with no journal may be all that's left of someone's table.
-    if io.open_to_write("{folder}/{name}").size() > 0 { fail FolderProblem.already_used }
-  }
-
+  if io.exists("{folder}/journal") or has_pages(folder) { fail FolderProblem.already_used }
+  for name in [lines_name, index_name] { _ = io.open_to_write("{folder}/{name}") }
   save_journal(folder, Journal { header, lines: Snapshot {}, index: Snapshot {} }.encode().0)
 }
 
@@ -94,7 +100,7 @@ fn open_file(path: Path, access: Access) -> io.File {
 }
 
 pub fn Store.open(folder: Path, access: Access) -> Store {
-  if not io.exists("{folder}/journal") { fail FolderProblem.no_table }
+  check_table_exists(folder)
   lines = open_file("{folder}/{lines_name}", access)
   index = open_file("{folder}/{index_name}", access)
 
