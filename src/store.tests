@@ -143,6 +143,21 @@ fn add_pages(edit store: Store, label: u8) {
   store.index.write(store.index.add_page(), [label])
 }
 
+test "a power cut among abandoned and committed changes never shuts out the right journal" {
+  create("db", [0])
+  take_turns("db", [:grow], 1)
+  Disk.garbles_torn_writes = each(false, true)
+  Disk.power_loss_after = each(0..70)
+  take_turns("db", [:abandon, :rewrite, :abandon, :grow], 2) catch _ {}
+  Disk.restart(each(0..10))
+
+  take_turns("db", [:commit_nothing], 3)
+  store = Store.open("db", :read)
+  for page in 0..store.lines.page_count {
+    expect store.lines.read(page).size == 1 and store.index.read(page).size == 1
+  }
+}
+
 const file_names: List<Text> = ["journal", "lines.pages", "index.pages"]
 
 // The other table is an older copy, a newer one, one that went its own way, or no relation.
