@@ -13,11 +13,16 @@
 - **Is a whole older table damage?** If all three files are put back together, we take it as a
   restored backup, and read it. Files from different moments are damage.
 - **Must a wrong journal be noticed even just after a crash?** Until the next change, a crash can
-  leave the page files accepting the journal from just before the last commit. A power cut while
-  they grow can leave them with no mark, and then a wrong journal is only noticed if a page differs
-  from the one that it records. If such a journal is put in by hand, it's taken as a restored backup,
-  and the next writer drops the later lines. We leave that, since closing the first case would take
-  another sync in every step, and the second a new file format.
+  leave the page files accepting the journal from just before the last commit. A power cut in the
+  middle of a change can leave them with no mark, and then a wrong journal is only noticed if a page
+  differs from the one that it records. If someone puts such a journal in by hand, it's read as the
+  table, and the next writer drops the later lines. We leave that, since closing the first case
+  would take another sync in every step, and the second a new file format.
+- **Should `load` distrust a file that may have been cut short or rounded?** A last line needs no
+  line break, so one that's cut from `125.00` to `12` loads as 12.00. An exponent is read exactly,
+  so a spreadsheet's `1.23E+11` loads too. We accept both, since many correct files have them.
+- **Is CSV output meant for spreadsheets?** We keep it exact, so that it loads again. So a payee or
+  a note that starts with `=` isn't escaped, and a spreadsheet would run it as a formula.
 
 ## Rules that must always hold
 1. Each qualifying line is changed exactly once, and no other line is changed, even if it moves or
@@ -45,7 +50,6 @@
   after the change.
 - Ids count from 1 and are never reused. `load` ignores an `id` column, refuses an unknown one, and
   reads standard input for `-`. It adds at the end of the table, while `add` and moves fill gaps.
-- CSV output is exact, so a cell that starts with `=` isn't escaped for spreadsheets.
 - Readers and writers wait for each other, apart from `status`, but never for anyone's pipe. `list`
   prints only once it has read the whole listing, and `load` reads a pipe to its end before it takes
   its turn. Past 1 MB, both need that much room in $TMPDIR or /tmp.

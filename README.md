@@ -30,7 +30,8 @@ Build it with `stet build -o tmp/rerate`, and put that on your PATH.
 
 `start`, `list` and `total` choose lines by `--payee`, `--territory`, `--from` and `--to` (months),
 and `--min` and `--max` (amounts). The exit code is 1 if a command is refused, 2 for a wrong command
-line, and 3 if a file is damaged or can't be read or written.
+line, and 3 if a file is damaged or can't be read or written. If a command can't print its message,
+it exits with 101, though its change has been saved.
 
 ## How it works
 - Rows vary in size, and live in checksummed pages of 8 KB. One that outgrows its page moves to any
@@ -70,7 +71,7 @@ it's proved that one that fails is never committed.
 - A filter matches just the lines that meet all its conditions, and an amendment changes just the
   fields that it gives.
 - A new amount is exact, rounded once to the nearest cent. Scaling never turns a payment into a
-  debt, and a refund still cancels the line that it refunds.
+  debt, and a refund still cancels the line that it refunds, if both are scaled.
 - An old amount is saved only if the arithmetic doesn't give it back, which it always does for
   `--add` and for a `--scale` of 1 or more.
 - The rows that are packed into a page's bytes read back exactly.
@@ -79,7 +80,7 @@ It's also proved that `load`, `add`, `amend`, `remove`, `start` and `cancel` suc
 exactly one commit, and that one `run` never works on two jobs.
 
 **Only tested:**
-- The assumptions above, and so all that concerns files, locks, kills, power cuts and damage.
+- The assumptions above, and so all that concerns files, locks, pipes, kills, power cuts and damage.
 - That a valid command is accepted, and that `run` commits its steps.
 - The index, and so that ids stay unique and that `list` and `show` find every line. They use the
   proved code for its amount.
