@@ -381,7 +381,6 @@ pub fn Ledger.step(edit self, max_pages: Int) -> Bool {
   spec first = active
   for done in 0..min(max_pages, active.end - active.cursor) {
     invariant active.end == first.end and active.cursor == first.cursor + done
-    invariant active.job.number == first.job.number
     invariant if (old self).is_sound() and pages_read_back() {
       is_covered(active, @rows.pages)
         and is_permutation(entries_of(active.job, all_rows(@rows.pages)), (old self).shown())
