@@ -33,6 +33,19 @@ and `--min` and `--max` (amounts). The exit code is 1 if a command is refused, 2
 line, and 3 if a file is damaged or can't be read or written. If a command can't print its message,
 it exits with 101, though its change has been saved.
 
+## Limits
+- **A wrong journal just after a crash may not be noticed.** Until the next change, a crash can leave
+  the page files accepting the journal from just before the last commit. A power cut in the middle
+  of a change can leave them with no mark, and then a wrong journal is only noticed if a page differs
+  from the one that it records. If someone puts such a journal in by hand, it's read as the table,
+  and the next writer drops the later lines.
+- **A last line that's cut short is accepted,** since it needs no line break. One that's cut from
+  `125.00` to `12` is read as 12.00.
+- **An exponent is read exactly,** so a number that a spreadsheet has rounded to `1.23E+11` is
+  accepted as 123000000000.00.
+- **Cells that look like formulas aren't escaped,** so that a listing loads again. A spreadsheet
+  would run a payee, a territory or a note that starts with `=`.
+
 ## How it works
 - Rows vary in size, and live in checksummed pages of 8 KB. One that outgrows its page moves to any
   page with room, behind the cursor or ahead of it, and an index follows it (src/rows.stet).
