@@ -1,0 +1,56 @@
+// A rate card, and which of its rows takes a line.
+import ./line { Filter, Line }
+import ./rule { Change }
+
+// One row of a card.
+pub data Rate { filter: Filter, change: Change }
+
+// A card may have a row for every payee, so a line is only tried against those that could meet it.
+// Each row's position is filed, in order, under its payee, or else its territory, or else `others`.
+pub type Card {
+  pub readonly rates: List<Rate> = [],
+  by_payee: Map<Text, List<Size>> = Map(),
+  by_territory: Map<Text, List<Size>> = Map(),
+  others: List<Size> = [],
+}
+
+pub fn Card.of(take rates: List<Rate>) -> Card {
+  var card = Card {}
+  for rate in take rates { card.push(rate) }
+  card
+}
+
+fn Card.push(edit self, take rate: Rate) {
+  at = @rates.size
+  if rate.filter.payee is some(payee) {
+    @by_payee.get_or_insert(payee, []).push(at)
+  } else if rate.filter.territory is some(territory) {
+    @by_territory.get_or_insert(territory, []).push(at)
+  } else {
+    @others.push(at)
+  }
+
+  @rates.push(rate)
+}
+
+// Returns the first of these positions that's below `end` and whose row the line meets, or `end`.
+fn first_among(rates: [Rate], positions: [Size], line: Line, end: Size) -> Size {
+  for at in positions {
+    if at >= end { break }
+    if rates[at].filter.matches(line) { return at }
+  }
+
+  end
+}
+
+// Returns the position of the first row that the line meets.
+pub fn Card.first_met(self, line: Line) -> Size? {
+  var first = @rates.size
+  if @by_payee.get(line.payee) is some(filed) { first = first_among(@rates, filed, line, first) }
+  if @by_territory.get(line.territory) is some(filed) {
+    first = first_among(@rates, filed, line, first)
+  }
+
+  first = first_among(@rates, @others, line, first)
+  if first < @rates.size { first } else { none }
+}
