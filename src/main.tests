@@ -553,6 +553,30 @@ test "a table from the first release is read, finishes its job and gains checksu
   })
 }
 
+// The last release before cards saved this: 1.01, 2.00, 3.01 and so on to 12.00, and the first of
+// two pages of a job that halves them. It saved the odd amounts, and can reverse the others.
+const before_cards = embed "before_cards/"
+
+test "a job from before cards can be finished or canceled" with scenarios {
+  with_empty_table(() => {
+    for (name, contents) in before_cards { write_file("db/{name}", contents) }
+    expect ok("status").starts_with("job 1: scale by 0.5 where territory is US\n")
+    halved = "0.51 1.00 1.51 2.00 2.51 3.00 3.51 4.00 4.51 5.00 5.51 6.00"
+    expect listed(4) == halved
+
+    if each(false, true) {
+      _ = ok("cancel")
+      expect ok("run") == "canceled: 9 lines rewritten, 9 restored\n"
+      expect listed(4) == "1.01 2.00 3.01 4.00 5.01 6.00 7.01 8.00 9.01 10.00 11.01 12.00"
+    } else {
+      expect ok("run") == "finished: 12 lines rewritten, 6 old amounts saved\n"
+      expect listed(4) == halved
+    }
+
+    expect ok("check") == "ok: 12 lines\n"
+  })
+}
+
 // The job has done the first of three pages. Halving changes each amount again if it's repeated,
 // and can't be reversed for these odd amounts. Amendments have filled the second page to within
 // a few bytes, so saving its old amounts pushes a row out. The scene gets the original listing,
