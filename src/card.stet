@@ -1,9 +1,12 @@
 // A rate card, and which of its rows takes a line.
+import bytes { Bytes }
 import ./line { Filter, Line }
 import ./rule { Change }
 
 // One row of a card.
 pub data Rate { filter: Filter, change: Change }
+
+pub Rate is Bytes
 
 // A card may have a row for every payee, so a line is only tried against those that could meet it.
 // Each row's position is filed, in order, under its payee, or else its territory, or else `others`.
@@ -12,6 +15,12 @@ pub type Card {
   by_payee: Map<Text, List<Size>> = Map(),
   by_territory: Map<Text, List<Size>> = Map(),
   others: List<Size> = [],
+}
+
+// Only the rows are saved.
+pub Card is StandIn {
+  fn stand_in(self) -> List<Rate> { copy @rates }
+  fn from_stand_in(take rates: List<Rate>) -> Card? { Card.of(rates) }
 }
 
 pub fn Card.of(take rates: List<Rate>) -> Card {

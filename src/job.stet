@@ -11,8 +11,9 @@ pub type JobNumber = Int where it >= 1
 // The number of the last job that dealt with a row, or 0.
 pub type Stamp = Int where it >= 0
 
-// How to take back what the stamped job did to a row's amount.
-pub type Undo = not_needed | reverse | restore(Cents)
+// How to take back what the stamped job did to a row's amount. `reverse` names the rate that took
+// the row, since its new amount or an amendment can make it meet another.
+pub type Undo = not_needed | reverse(rate: Size) | restore(Cents)
 
 // A line as it's stored. Its amount may be out of date, so read it through `Job.view`.
 pub data Row { id: LineId, line: Line, stamp: Stamp = 0, undo: Undo = :not_needed }
@@ -29,7 +30,7 @@ pub data Job { number: JobNumber, rule: Rule, phase: Phase = :applying }
 // Returns true if the job has yet to rewrite this row, or to restore it.
 pub fn Job.is_pending(self, row: Row) -> Bool {
   match @phase {
-    :applying => row.stamp != @number and @rule.filter.matches(row.line)
+    :applying => row.stamp != @number and @rule.rate_for(row.line) is not none
     :canceling => row.stamp == @number and row.undo is not :not_needed
     :finished | :canceled => false
   }
@@ -40,7 +41,7 @@ pub fn Job.original_cents(self, row: Row) -> Cents? {
   if row.stamp != @number { return row.line.cents }
   match row.undo {
     :not_needed => row.line.cents
-    :reverse => @rule.change.unapply(row.line.cents)
+    :reverse(rate) => @rule.unapply(rate, row.line.cents)
     :restore(cents) => cents
   }
 }
@@ -52,7 +53,7 @@ pub fn Job.visible_cents(self, row: Row) -> Cents? {
   claim if not @is_pending(row) { result == row.line.cents }
 
   if not @is_pending(row) { return row.line.cents }
-  if @phase is :applying { @rule.change.apply(row.line.cents) } else { @original_cents(row) }
+  if @phase is :applying { @rule.apply(row.line) } else { @original_cents(row) }
 }
 
 pub fn Job.view(self, row: Row) -> Line {
@@ -86,15 +87,17 @@ pub fn Job.settle(self, row: Row) -> Row {
 
   // An old amount is saved only if the arithmetic doesn't give it back.
   claim if @is_pending(row) and result.undo is :restore(_) {
-    @rule.change.unapply(result.line.cents) != row.line.cents
+    @rule.first_change(row.line) is some(change)
+      and change.unapply(result.line.cents) != row.line.cents
   }
 
   if not @is_pending(row) { return row }
   line = @view(row)
   if @phase is :canceling { return Row { id: row.id, line } }
 
-  is_reversible = @rule.change.unapply(line.cents) == row.line.cents
-  undo: Undo = if is_reversible { :reverse } else { :restore(row.line.cents) }
+  rate = @rule.rate_for(row.line) else panic("a rate takes each row that's pending")
+  is_reversible = @rule.unapply(rate, line.cents) == row.line.cents
+  undo: Undo = if is_reversible { :reverse(rate) } else { :restore(row.line.cents) }
   Row { id: row.id, line, stamp: @number, undo }
 }
 
@@ -144,10 +147,8 @@ pub fn is_changed_once_and_restored(job: Job, row: Row, visits: Size) -> ProofOn
   after = finished.view(job.settle(stored))
   restored = canceled.view(canceling.settle(stored))
 
-  spec qualifies = job.rule.filter.matches(row.line)
-  spec expected = if qualifies { job.rule.change.exact(row.line.cents) } else { row.line.cents }
   proof_only(
-    during.cents == expected
+    during.cents == job.rule.exact(row.line)
       and after == during
       and canceling.visible_cents(stored) == row.line.cents
       and restored == row.line

@@ -1,4 +1,5 @@
 import time { YearMonth }
+import ./card { Card, Rate }
 import ./line { Filter }
 import ./rule { Change }
 
@@ -8,16 +9,16 @@ fn row_of(cents: Cents, territory: Str = "US") -> Row {
 }
 
 fn job_in_us(change: Change) -> Job {
-  Job { number: 7, rule: Rule { filter: Filter { territory: "US" }, change } }
+  Job { number: 7, rule: Rule { filter: Filter { territory: "US" }, terms: :single(change) } }
 }
 
 test "only an amount that the arithmetic can't give back is saved" {
   halving = job_in_us(:scale(500_000_000))
-  expect halving.settle(row_of(6)).undo == :reverse
+  expect halving.settle(row_of(6)).undo == :reverse(0)
   expect halving.settle(row_of(5)).undo == :restore(5)
-  expect job_in_us(:add(-300)).settle(row_of(5)).undo == :reverse
+  expect job_in_us(:add(-300)).settle(row_of(5)).undo == :reverse(0)
   expect job_in_us(:set(9)).settle(row_of(5)).undo == :restore(5)
-  expect job_in_us(:set(9)).settle(row_of(9)).undo == :reverse
+  expect job_in_us(:set(9)).settle(row_of(9)).undo == :reverse(0)
 }
 
 test "an edit doesn't change whether a row qualifies" {
@@ -40,4 +41,17 @@ test "what an earlier job saved means nothing to this one" {
   canceling = Job { ..job, phase: :canceling }
   expect canceling.view(row).cents == 100
   expect canceling.view(job.revise(row, Revision { note: "checked" })).cents == 100
+}
+
+test "a row is reversed by the rate that took it, whichever it meets afterward" {
+  card = Card.of([
+    Rate { filter: Filter { territory: "DE" }, change: :add(1) },
+    Rate { filter: Filter { min_cents: 200 }, change: :add(20) },
+    Rate { filter: Filter {}, change: :add(300) },
+  ])
+
+  job = Job { number: 7, rule: Rule { filter: Filter {}, terms: :card(card) } }
+  moved = job.revise(row_of(100), Revision { territory: each("US", "DE") })
+  expect moved.undo == :reverse(2) and job.view(moved).cents == 400
+  expect Job { ..job, phase: :canceling }.view(moved).cents == 100
 }

@@ -266,11 +266,10 @@ fn Ledger.scope_of(self, rule: Rule) -> Scope {
     for at, row in stored {
       invariant if pages_read_back() { scope.describes(rule, earlier + stored[..at]) }
 
-      if not rule.filter.matches(row.line) { continue }
+      if rule.rate_for(row.line) is none { continue }
       scope.lines += 1
       scope.cents_before += row.line.cents
-      scope.cents_after += (rule.change.apply(row.line.cents)
-        else fail Refusal.out_of_range(row.id))
+      scope.cents_after += (rule.apply(row.line) else fail Refusal.out_of_range(row.id))
     }
   }
 

@@ -78,7 +78,7 @@ fn run_to_end() {
 
 test "a row that moves ahead of the cursor isn't changed twice" {
   create_with(7, 2300)
-  start_job(Rule { filter: Filter {}, change: :add(100) })
+  start_job(Rule { filter: Filter {}, terms: :single(:add(100)) })
   step_once()
   resize_note(1, 4000)
   expect latest().cursor == 1 and page_of(1) == 2 and latest().end == 3
@@ -89,7 +89,7 @@ test "a row that moves ahead of the cursor isn't changed twice" {
 test "a row that moves behind the cursor isn't missed" {
   create_with(6, 2300)
   for id in [1, 2] { change((edit ledger) => ledger.remove(id)) }
-  start_job(Rule { filter: Filter {}, change: :add(100) })
+  start_job(Rule { filter: Filter {}, terms: :single(:add(100)) })
   step_once()
   resize_note(6, 4000)
   expect latest().cursor == 1 and page_of(6) == 0
@@ -100,7 +100,7 @@ test "a row that moves behind the cursor isn't missed" {
 test "rows that the job itself makes too large move ahead of it, and are changed once" {
   create_with(600, 0)
   expect page_of(400) == 0
-  start_job(Rule { filter: Filter { min_cents: 1 }, change: :add(1 << 50) })
+  start_job(Rule { filter: Filter { min_cents: 1 }, terms: :single(:add(1 << 50)) })
   step_once()
   expect page_of(400) == 1 and latest().end == 2
   run_to_end()
@@ -110,7 +110,7 @@ test "rows that the job itself makes too large move ahead of it, and are changed
 
 test "a cancel finds a changed row that has moved to a new page" {
   create_with(6, 2300)
-  start_job(Rule { filter: Filter {}, change: :set(0) })
+  start_job(Rule { filter: Filter {}, terms: :single(:set(0)) })
   step_once()
   resize_note(1, 4000)
   expect page_of(1) == 2
@@ -129,7 +129,7 @@ fn load_large(edit ledger: Ledger) {
 // The load starts in the job's last page, whose old line is still pending.
 test "a large load during a job is left alone, whether the job finishes or is canceled" {
   create_with(7, 2300)
-  start_job(Rule { filter: Filter {}, change: :add(100) })
+  start_job(Rule { filter: Filter {}, terms: :single(:add(100)) })
   step_once()
   change((edit ledger) => load_large(edit ledger))
   expect page_of(7) == 2 and page_of(8) == 2
@@ -151,7 +151,7 @@ test "a large load during a job is left alone, whether the job finishes or is ca
 
 test "a job doesn't pick up the pages that an abandoned load wrote" {
   create_with(800, 0)
-  start_job(Rule { filter: Filter {}, change: :add(1 << 50) })
+  start_job(Rule { filter: Filter {}, terms: :single(:add(1 << 50)) })
   var abandoned = Ledger.open("db", :write)
   load_large(edit abandoned)
   _ = take abandoned
@@ -181,7 +181,7 @@ test "a check finds a line that's stored twice, or not at all" {
 
 test "a job that has skipped a page is noticed, and doesn't finish" {
   create_with(6, 2300)
-  start_job(Rule { filter: Filter {}, change: :add(100) })
+  start_job(Rule { filter: Filter {}, terms: :single(:add(100)) })
   var ledger = Ledger.open("db", :write)
   if edit ledger.sweep is some(active) { active.cursor = 1 }
   expect_damage(ledger, "line 1 is where the job won't reach it")

@@ -34,12 +34,7 @@ pub spec fn is_rerated(after: [Entry], before: [Entry], rule: Rule) -> Bool {
   after.size == before.size and every at, was in before {
     cents = after[at].line.cents
     after[at] == Entry { id: was.id, line: Line { ..was.line, cents } }
-      and cents
-        == if rule.filter.matches(was.line) {
-          rule.change.exact(was.line.cents)
-        } else {
-          was.line.cents
-        }
+      and cents == rule.exact(was.line)
   }
 }
 

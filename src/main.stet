@@ -194,7 +194,7 @@ fn perform(folder: Path, command: Command) {
     :list(selection) => list(folder, selection.filter())
     :total(selection, grouping) => total(folder, selection.filter(), grouping.by)
     :start(selection, how) =>
-      start(folder, Rule { filter: selection.filter(), change: how.change() })
+      start(folder, Rule { filter: selection.filter(), terms: :single(how.change()) })
     :run(pace) => run(folder, pace)
     :cancel => cancel(folder)
     :status(watching) => status(folder, watching)

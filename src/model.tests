@@ -3,9 +3,10 @@
 import random
 import system { FakeDisk }
 import time { YearMonth }
+import ./card { Card, Rate }
 import ./ledger { Ledger }
 import ./line { Filter, Line, Revision }
-import ./rule { Change, Rule }
+import ./rule { Change, Rule, Terms }
 import ./sweep { Scope }
 import ./totals { GroupBy }
 
@@ -71,6 +72,25 @@ fn Choice.filter(self) -> Filter {
   }
 }
 
+data CardRow { choice: Choice, arithmetic: Arithmetic }
+
+type CardRows = List<CardRow> where it.size <= 6
+type Pricing = single(Arithmetic) | card(CardRows)
+
+data Plan { choice: Choice, pricing: Pricing }
+
+fn Plan.rule(self) -> Rule {
+  terms: Terms = match @pricing {
+    :single(arithmetic) => :single(arithmetic.change)
+    :card(rows) => :card(Card.of(rows.map(row => Rate {
+      filter: row.choice.filter(),
+      change: row.arithmetic.change,
+    })))
+  }
+
+  Rule { filter: @choice.filter(), terms }
+}
+
 // A `pick` chooses among the lines that exist.
 type Action =
   | add(Draft)
@@ -81,7 +101,7 @@ type Action =
   | set_period(pick: u8, period: Period)
   | set_cents(pick: u8, cents: i16)
   | remove(pick: u8)
-  | start(arithmetic: Arithmetic, choice: Choice)
+  | start(Plan)
   | step
   | cancel
   | query(Choice)
@@ -122,6 +142,24 @@ fn changed(arithmetic: Arithmetic, cents: Int) -> Int {
   }
 
   cents.sign() * ((cents.abs() * percent_tenths + 500) / 1000)
+}
+
+fn Plan.rows(self) -> List<CardRow> {
+  match @pricing {
+    :single(arithmetic) => [CardRow { choice: Choice {}, arithmetic }]
+    :card(rows) => rows
+  }
+}
+
+// Returns the number of the row that takes this line, and its new amount.
+fn Plan.outcome(self, entry: Entry) -> (Int, Int)? {
+  for at, row in @rows() {
+    if @choice.includes(entry) and row.choice.includes(entry) {
+      return (at + 1, changed(row.arithmetic, entry.cents))
+    }
+  }
+
+  none
 }
 
 // Makes an edit in both tables, and returns the id of the line that it picked.
@@ -222,8 +260,8 @@ fn perform(action: Action, edit model: Model, edit engine: Ledger) {
       model.without_job.retain(entry => entry.id != id)
       engine.remove(id)
     }
-    :start(arithmetic, choice) => {
-      rule = Rule { filter: choice.filter(), change: arithmetic.change }
+    :start(plan) => {
+      rule = plan.rule()
       if phase is some(:applying | :canceling) {
         expect engine.start(rule) fails :job_is_active(_)
         return
@@ -232,10 +270,10 @@ fn perform(action: Action, edit model: Model, edit engine: Ledger) {
       var scope = Scope {}
       model.without_job = model.now
       for edit entry in model.now {
-        if not choice.includes(entry) { continue }
+        (_, cents) = plan.outcome(entry) else continue
         scope.lines += 1
         scope.cents_before += entry.cents
-        entry.cents = changed(arithmetic, entry.cents)
+        entry.cents = cents
         scope.cents_after += entry.cents
       }
 
@@ -298,7 +336,15 @@ test "any actions during a job agree with the model" (
   arithmetic: Arithmetic,
   actions: List<Action>,
 ) {
-  opening: List<Action> = [:start(arithmetic, Choice { territory: :us }), :step]
+  plan = Plan { choice: Choice { territory: :us }, pricing: :single(arithmetic) }
+  opening: List<Action> = [:start(plan), :step]
+  compare_with_model(opening + actions)
+}
+
+test "any actions during a card's job agree with the model" (seed: u32, actions: List<Action>) {
+  var rng = random.new(seed)
+  plan = Plan { choice: Choice {}, pricing: random_card(edit rng) }
+  opening: List<Action> = [:start(plan), :step]
   compare_with_model(opening + actions)
 }
 
@@ -325,6 +371,21 @@ fn random_choice(edit rng: random.Rng) -> Choice {
   choice
 }
 
+fn random_arithmetic(edit rng: random.Rng) -> Arithmetic { Arithmetic.all[rng.below(7)] }
+
+fn random_card(edit rng: random.Rng) -> Pricing {
+  :card(List.filled_by(1 + rng.below(6), _ => CardRow {
+    choice: random_choice(edit rng),
+    arithmetic: random_arithmetic(edit rng),
+  }))
+}
+
+fn random_plan(edit rng: random.Rng) -> Plan {
+  choice = random_choice(edit rng)
+  if rng.below(2) == 0 { return Plan { choice, pricing: random_card(edit rng) } }
+  Plan { choice, pricing: :single(random_arithmetic(edit rng)) }
+}
+
 fn random_action(edit rng: random.Rng) -> Action {
   pick = u8(rng.below(256))
   draft = random_draft(edit rng)
@@ -337,7 +398,7 @@ fn random_action(edit rng: random.Rng) -> Action {
     14..=15 => :set_period(pick, draft.period)
     16..=17 => :set_cents(pick, draft.cents)
     18..=21 => :remove(pick)
-    22..=23 => :start(Arithmetic.all[rng.below(7)], random_choice(edit rng))
+    22..=23 => :start(random_plan(edit rng))
     24 => :cancel
     25..=26 => :query(random_choice(edit rng))
     else => :step
@@ -346,7 +407,7 @@ fn random_action(edit rng: random.Rng) -> Action {
 
 // Generated lists are too short to take a table through one job after another.
 test "long histories of many jobs agree with the model" {
-  var rng = random.new(each(0..8)), actions = List<Action>()
+  var rng = random.new(each(0..16)), actions = List<Action>()
   for _ in 0..500 { actions.push(random_action(edit rng)) }
   compare_with_model(actions)
 }

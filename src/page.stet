@@ -1,5 +1,5 @@
 // How rows are laid out in a page: one after another, in no order, with numbers as varints.
-// So a row grows when its text does, when its amount gains digits, and when an old amount is saved.
+// So a row grows when its text does, when its amount gains digits, and when a job leaves its undo.
 must only panic explicitly
 
 import leb128
@@ -26,7 +26,7 @@ spec fn text_bytes(text: Str) -> List<u8> { leb128.encoding(text.size) + text.by
 spec fn undo_bytes(undo: Undo) -> List<u8> {
   match undo {
     :not_needed => [0]
-    :reverse => [1]
+    :reverse(rate) => if rate == 0 { [1] } else { [3] + int_bytes(rate) }
     :restore(cents) => [2] + int_bytes(cents)
   }
 }
@@ -74,7 +74,11 @@ pub fn put_row(edit out: List<u8>, row: Row) {
   put_int(edit out, row.stamp)
   match row.undo {
     :not_needed => out.push(0)
-    :reverse => out.push(1)
+    :reverse(0) => out.push(1)
+    :reverse(rate) => {
+      out.push(3)
+      put_int(edit out, rate)
+    }
     :restore(cents) => {
       out.push(2)
       put_int(edit out, cents)
@@ -131,8 +135,9 @@ fn read_row(contents: [u8], edit at: Int) -> Row? {
   stamp = try Stamp.of(try read_int(contents, edit at))
   undo: Undo = match try read_byte(contents, edit at) {
     0 => :not_needed
-    1 => :reverse
+    1 => :reverse(0)
     2 => :restore(try read_int(contents, edit at))
+    3 => :reverse(try Size.of(try read_int(contents, edit at)))
     else => return none
   }
 

@@ -3,7 +3,7 @@ import decimal
 import ./job { JobNumber }
 import ./line { Filter }
 import ./money
-import ./rule { Change }
+import ./rule { Change, Rule }
 import ./sweep { Sweep }
 
 fn describe_change(change: Change) -> Text {
@@ -14,7 +14,7 @@ fn describe_change(change: Change) -> Text {
   }
 }
 
-fn describe_filter(filter: Filter) -> Text {
+fn describe_filter(filter: Filter) -> Text? {
   var parts = List<Text>()
   if filter.payee is some(payee) { parts.push("payee is {payee}") }
   if filter.territory is some(territory) { parts.push("territory is {territory}") }
@@ -22,12 +22,18 @@ fn describe_filter(filter: Filter) -> Text {
   if filter.last_period is some(last) { parts.push("period <= {last}") }
   if filter.min_cents is some(least) { parts.push("amount >= {money.format(least)}") }
   if filter.max_cents is some(most) { parts.push("amount <= {money.format(most)}") }
-  if parts.is_empty() { "on every line" } else { "where {parts.join(" and ")}" }
+  if parts.is_empty() { none } else { " where {parts.join(" and ")}" }
 }
 
-pub fn rule_line(sweep: Sweep) -> Text {
-  "job {sweep.job.number}: {describe_change(sweep.job.rule.change)} {describe_filter(sweep.job.rule.filter)}"
+fn describe_rule(rule: Rule) -> Text {
+  conditions = describe_filter(rule.filter)
+  match rule.terms {
+    :single(change) => describe_change(change) + (conditions else " on every line")
+    :card(card) => "rate card of {card.rates.size.with_noun("row", "rows")}{conditions else ""}"
+  }
 }
+
+pub fn rule_line(sweep: Sweep) -> Text { "job {sweep.job.number}: {describe_rule(sweep.job.rule)}" }
 
 pub fn scope_line(sweep: Sweep) -> Text {
   lines = sweep.scope.lines.with_noun("line", "lines")

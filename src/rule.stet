@@ -1,5 +1,7 @@
-// The arithmetic of a mass update, forward and backward.
-import ./line { Cents, Filter }
+// Which lines a mass update takes, and its arithmetic, forward and backward.
+import bytes { Bytes }
+import ./card { Card }
+import ./line { Cents, Filter, Line }
 
 // A factor is counted in billionths, so this is a factor of 1.
 pub const unit_factor = 1_000_000_000
@@ -7,7 +9,65 @@ pub const factor_places = 9
 
 pub type Factor = Int where it >= 1
 pub type Change = add(Cents) | scale(Factor) | set(Cents)
-pub data Rule { filter: Filter, change: Change }
+
+// A single change counts as a card of one rate, which every line meets.
+pub type Terms = single(Change) | card(Card)
+
+// The filter narrows all of the terms.
+pub data Rule { filter: Filter, terms: Terms }
+
+pub Rule is Bytes {
+  version = 2
+
+  fn upgrade(take old: RuleV1) -> Rule { Rule { filter: old.filter, terms: :single(old.change) } }
+}
+
+// A rule as it was saved before there were cards.
+data RuleV1 { filter: Filter, change: Change }
+
+pub RuleV1 is Bytes
+
+// Returns the position of the rate that takes this line, or none if the rule leaves it alone.
+pub fn Rule.rate_for(self, line: Line) -> Size? {
+  if not @filter.matches(line) { return none }
+  match @terms {
+    :single(_) => 0
+    :card(card) => card.first_met(line)
+  }
+}
+
+// Returns the change of the rate at this position, if there is one.
+pub fn Rule.change_at(self, rate: Size) -> Change? {
+  match @terms {
+    :single(change) => if rate == 0 { change } else { none }
+    :card(card) => card.rates.get(rate)?.change
+  }
+}
+
+// Returns the line's amount after the rule, or none if it's too large to store.
+pub fn Rule.apply(self, line: Line) -> Cents? {
+  rate = @rate_for(line) else return line.cents
+  (try @change_at(rate)).apply(line.cents)
+}
+
+pub fn Rule.unapply(self, rate: Size, changed: Cents) -> Cents? {
+  (try @change_at(rate)).unapply(changed)
+}
+
+// What a rule means, with no index and no limits: the first rate that a line meets, and no other.
+pub spec fn Rule.first_change(self, line: Line) -> Change? {
+  if not @filter.matches(line) { return none }
+  match @terms {
+    :single(change) => change
+    :card(card) => card.rates[try card.rates.find_where(rate => rate.filter.matches(line))].change
+  }
+}
+
+pub spec fn Rule.takes(self, line: Line) -> Bool { @first_change(line) is not none }
+
+pub spec fn Rule.exact(self, line: Line) -> Int {
+  if @first_change(line) is some(change) { change.exact(line.cents) } else { line.cents }
+}
 
 // What a change means, in arithmetic that has no limits.
 pub spec fn Change.exact(self, cents: Int) -> Int {

@@ -9,11 +9,11 @@ pub data Scope { lines: Size = 0, cents_before: i128 = 0, cents_after: i128 = 0 
 
 // Whether this is the rule's scope among these rows, and none of the new amounts is out of range.
 pub spec fn Scope.describes(self, rule: Rule, rows: [Row]) -> Bool {
-  chosen = rows.filter(row => rule.filter.matches(row.line))
+  chosen = rows.filter(row => rule.takes(row.line))
   @lines == chosen.size
     and @cents_before == chosen.sum(row => row.line.cents)
-    and @cents_after == chosen.sum(row => rule.change.exact(row.line.cents))
-    and every row in chosen { rule.change.apply(row.line.cents) is not none }
+    and @cents_after == chosen.sum(row => rule.exact(row.line))
+    and every row in chosen { rule.apply(row.line) is not none }
 }
 
 // Every row that's pending is in a page from `cursor` up to `end`. That holds because a row is
@@ -29,7 +29,7 @@ pub data Sweep {
   restored: Size = 0,
 } where cursor <= end
 
-pub Sweep is Bytes
+pub Sweep is Bytes { is_saved = true }
 
 // Nothing but the counts has changed, and none has been forgotten.
 pub spec fn Sweep.has_only_counted_since(self, earlier: Sweep) -> Bool {
