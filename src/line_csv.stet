@@ -70,9 +70,22 @@ fn Columns.read_line(self, cells: [Text], line_number: Int) -> Line {
   line
 }
 
-// Reads CSV that starts with a header, a row at a time, and stops at the first mistake.
 pub fn each_line<E>(next_chunk: fn() -> List<u8>? fails io.Error, visit: fn(Line) fails E) {
-  var reader = csv.named_line_reader(','), columns: Columns? = none
+  _ = each_row(
+    next_chunk,
+    (names, _) => Columns.of(names),
+    (columns, cells, line_number) => visit(columns.read_line(cells, line_number)),
+  )
+}
+
+// Reads CSV that starts with a header, a row at a time, and stops at the first mistake. Both
+// functions get a row's cells and the number of its line. Returns the number of the header's.
+pub fn each_row<C: Owned, E>(
+  next_chunk: fn() -> List<u8>? fails io.Error,
+  read_header: fn([Text], Int) -> C fails BadInput,
+  visit: fn(C, [Text], Int) fails E,
+) -> Int {
+  var reader = csv.named_line_reader(','), columns: C? = none, header_line: Int? = none
   var input = streams.LineReader.new_fail_fast(reader.max_row_bytes)
   loop {
     has_line = input.next(() => next_chunk()) catch streams.LineTooLong(long) {
@@ -84,15 +97,14 @@ pub fn each_line<E>(next_chunk: fn() -> List<u8>? fails io.Error, visit: fn(Line
       fail BadInput { line_number: reader.error_line(), reason: "{kind.message()}" }
     }
 
-    if columns is none and not reader.names.is_empty() { columns = Columns.of(reader.names) }
-    if outcome is :row and columns is some(known) {
-      visit(known.read_line(reader.row, reader.line))
+    if columns is none and not reader.names.is_empty() {
+      columns = read_header(reader.names, reader.line)
+      header_line = reader.line
     }
 
+    if outcome is :row and columns is some(known) { visit(known, reader.row, reader.line) }
     if not has_line { break }
   }
 
-  if columns is none {
-    fail BadInput { line_number: 1, reason: "there's no header" }
-  }
+  header_line else fail BadInput { line_number: 1, reason: "there's no header" }
 }

@@ -3,11 +3,12 @@ import cli
 import io
 import system
 import tasks
+import ./card_csv
 import ./job { JobNumber, LineId }
 import ./ledger { Ledger, Refusal }
 import ./line { Filter, Line, Revision }
 import ./line_csv { BadInput }
-import ./options { Command, Options, Pace, Watching }
+import ./options { Arithmetic, Command, Options, Pace, Selection, Watching }
 import ./page_file { Damaged }
 import ./report
 import ./rows
@@ -93,6 +94,13 @@ fn total(folder: Path, filter: Filter, by: GroupBy?) {
 
   sums = Ledger.open(folder, :read).total(filter, by)
   io.with_stdout(print => print(sums.report()))
+}
+
+// A card is read before the table is opened, since it may come through a pipe.
+fn read_rule(selection: Selection, how: Arithmetic) -> Rule {
+  filter = selection.filter()
+  file = how.card else return Rule { filter, terms: :single(how.change()) }
+  Rule { filter, terms: :card(card_csv.read(io.reader_or_stdin(file.path()))) }
 }
 
 fn start(folder: Path, rule: Rule) {
@@ -193,8 +201,7 @@ fn perform(folder: Path, command: Command) {
     :show(id) => show(folder, id)
     :list(selection) => list(folder, selection.filter())
     :total(selection, grouping) => total(folder, selection.filter(), grouping.by)
-    :start(selection, how) =>
-      start(folder, Rule { filter: selection.filter(), terms: :single(how.change()) })
+    :start(selection, how) => start(folder, read_rule(selection, how))
     :run(pace) => run(folder, pace)
     :cancel => cancel(folder)
     :status(watching) => status(folder, watching)

@@ -114,18 +114,21 @@ pub Grouping is cli.Cli { by as "--by" }
 pub type Multiplier = Decimal(9) where it > 0, "must be more than 0"
 
 pub data Arithmetic {
-  add: Money?,         // add this to each amount
-  scale: Multiplier?,  // multiply each amount by this, such as 1.05
-  set: Money?,         // replace each amount with this
+  add: Money?,            // add this to each amount
+  scale: Multiplier?,     // multiply each amount by this, such as 1.05
+  set: Money?,            // replace each amount with this
+  card: cli.FileOrDash?,  // change each line by the first row of this CSV file that it meets
 }
-  where Int(add is not none) + Int(scale is not none) + Int(set is not none) == 1,
-    "give exactly one of --add, --scale and --set"
+  where Int(add is not none) + Int(scale is not none) + Int(set is not none) + Int(card is not none)
+      == 1, "give exactly one of --add, --scale, --set and --card"
 
 pub Arithmetic is cli.Cli {
-  add as "--add AMOUNT", scale as "--scale FACTOR", set as "--set AMOUNT"
+  add as "--add AMOUNT", scale as "--scale FACTOR", set as "--set AMOUNT", card as "--card FILE"
 }
 
 pub fn Arithmetic.change(self) -> Change {
+  require @card is none
+
   if @add is some(extra) { return :add(extra.cents) }
   if @scale is some(factor) { return :scale(factor.units) }
   :set((@set else panic("one of the three is given")).cents)
