@@ -41,7 +41,7 @@ pub fn Job.original_cents(self, row: Row) -> Cents? {
   if row.stamp != @number { return row.line.cents }
   match row.undo {
     :not_needed => row.line.cents
-    :reverse(rate) => @rule.unapply(rate, row.line.cents)
+    :reverse(rate) => @rule.unapply_rate(rate, row.line.cents)
     :restore(cents) => cents
   }
 }
@@ -96,7 +96,7 @@ pub fn Job.settle(self, row: Row) -> Row {
   if @phase is :canceling { return Row { id: row.id, line } }
 
   rate = @rule.rate_for(row.line) else panic("a rate takes each row that's pending")
-  is_reversible = @rule.unapply(rate, line.cents) == row.line.cents
+  is_reversible = @rule.unapply_rate(rate, line.cents) == row.line.cents
   undo: Undo = if is_reversible { :reverse(rate) } else { :restore(row.line.cents) }
   Row { id: row.id, line, stamp: @number, undo }
 }

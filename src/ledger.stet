@@ -4,15 +4,16 @@ import ./coverage { is_covered, may_hold }
 import ./job { Job, JobNumber, LineId, Row }
 import ./line { Filter, Line, Revision }
 import ./listing {
-  Entry, entries_of, is_rerated, matching, shows_removal, shows_revision, taken_back,
+  Entry, entries_of, is_rerated, matching, shows_removal, shows_revision, taken_back, taken_by,
 }
 import ./page
 import ./page_file { Damaged, capacity, pages_read_back }
 import ./placement { all_rows }
+import ./preview { Breakdown, Preview }
 import ./rows { Layout, Rows }
 import ./rule { Rule }
 import ./store { Access, Store }
-import ./sweep { Scope, Sweep }
+import ./sweep { Sweep }
 import ./totals { GroupBy, Totals }
 
 const lines_per_flush = 4096
@@ -252,33 +253,30 @@ pub fn Ledger.with_line(self, id: LineId, visit: fn(Line)) {
   visit(@view(stored[@rows.position_in(number, stored, id)]))
 }
 
-// Reads the whole table, since a change that has appeared can't fail halfway on a large amount.
-fn Ledger.scope_of(self, rule: Rule) -> Scope {
-  claim if succeeds and pages_read_back() { result.describes(rule, all_rows(@rows.pages)) }
+// Works out what the rule would do to the lines that readers see.
+pub fn Ledger.preview(self, rule: Rule, by: Breakdown?) -> Preview {
+  from rule
+  claim if succeeds and pages_read_back() {
+    result.overall.describes(rule, taken_by(rule, @shown()))
+  }
 
-  var scope = Scope {}
+  var preview = Preview.new(rule, by)
   for number in 0..@rows.page_count() {
-    invariant if pages_read_back() { scope.describes(rule, all_rows(@rows.pages[..number])) }
-
     contents = @rows.read_page(number)
-    stored = @rows.decode_page(number, contents)
-    spec earlier = all_rows(@rows.pages[..number])
-    for at, row in stored {
-      invariant if pages_read_back() { scope.describes(rule, earlier + stored[..at]) }
-
-      if rule.rate_for(row.line) is none { continue }
-      scope.lines += 1
-      scope.cents_before += row.line.cents
-      scope.cents_after += (rule.apply(row.line) else fail Refusal.out_of_range(row.id))
+    for row in @rows.decode_page(number, contents) {
+      if not preview.add(@view(row)) { fail Refusal.out_of_range(row.id) }
     }
   }
 
-  scope
+  preview
 }
 
 // Records the rule, and changes no page. From this commit on, readers see the whole change.
 pub fn Ledger.start(edit self, rule: Rule) -> Sweep {
-  claim if succeeds and pages_read_back() { result.scope.describes(rule, all_rows(@rows.pages)) }
+  claim if succeeds and pages_read_back() {
+    result.scope.describes(rule, taken_by(rule, (old self).shown()))
+  }
+
   claim if succeeds and (old self).is_sound() and pages_read_back() {
     is_rerated(@shown(), (old self).shown(), rule)
       and @originals() == (old self).shown()
@@ -290,7 +288,9 @@ pub fn Ledger.start(edit self, rule: Rule) -> Sweep {
     fail Refusal.job_is_active(latest.job.number)
   }
 
-  scope = @scope_of(rule)
+  // This reads the whole table, since a change that has appeared can't fail halfway on a large
+  // amount.
+  scope = @preview(rule, none).overall
   if scope.lines == 0 { fail Refusal.nothing_qualifies }
   started = Sweep { job: Job { number: last_number + 1, rule }, scope, end: @rows.page_count() }
   @sweep = started

@@ -20,6 +20,10 @@ pub spec fn matching(filter: Filter, entries: [Entry]) -> List<Line> {
   entries.map(entry => entry.line).filter(line => filter.matches(line))
 }
 
+pub spec fn taken_by(rule: Rule, entries: [Entry]) -> List<Line> {
+  entries.map(entry => entry.line).filter(line => rule.takes(line))
+}
+
 // The job as a cancel would leave it.
 pub spec fn taken_back(job: Job?) -> Job? {
   if job is some(latest) and latest.phase.is_active {

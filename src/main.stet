@@ -10,6 +10,7 @@ import ./line { Filter, Line, Revision }
 import ./line_csv { BadInput }
 import ./options { Arithmetic, Command, Options, Pace, Selection, Watching }
 import ./page_file { Damaged }
+import ./preview { Breakdown }
 import ./report
 import ./rows
 import ./rule { Rule }
@@ -111,6 +112,11 @@ fn start(folder: Path, rule: Rule) {
   Console.print(report.scope_line(started))
 }
 
+fn print_preview(folder: Path, rule: Rule, by: Breakdown?) {
+  outcome = Ledger.open(folder, :read).preview(rule, by)
+  io.with_stdout(print => print(outcome.report()))
+}
+
 // The table is unlocked between steps and before anything is printed, so that others can use it.
 fn run(folder: Path, pace: Pace) {
   // It only ever works on one job, whatever others do between its steps.
@@ -202,6 +208,8 @@ fn perform(folder: Path, command: Command) {
     :list(selection) => list(folder, selection.filter())
     :total(selection, grouping) => total(folder, selection.filter(), grouping.by)
     :start(selection, how) => start(folder, read_rule(selection, how))
+    :preview(selection, how, splitting) =>
+      print_preview(folder, read_rule(selection, how), splitting.by)
     :run(pace) => run(folder, pace)
     :cancel => cancel(folder)
     :status(watching) => status(folder, watching)

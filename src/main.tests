@@ -813,14 +813,15 @@ table BadCard | text: Str                      | line: Int        | reason: Str 
 
 test "a card with a mistake in it is refused, with the mistake's line" with scenarios {
   with_sample_card(() => {
+    command = each("start", "preview")
     for bad in BadCard.all {
-      outcome = run_command("db start --card -", input: bad.text)
+      outcome = run_command("db {command} --card -", input: bad.text)
       expect outcome.exit_code == 1 and outcome.stdout == ""
       expect outcome.stderr.starts_with("rerate: line {bad.line} of the input: {bad.reason}")
     }
 
     for extra in ["--add 1", "--scale 2", "--set 1", "--card card.csv"] {
-      expect run_command("db start --card card.csv {extra}").exit_code == 2
+      expect run_command("db {command} --card card.csv {extra}").exit_code == 2
     }
 
     expect ok("status") == "no job has been started\n"
@@ -865,5 +866,50 @@ test "a cancel restores lines that were amended to meet other rows of the card" 
 test "whatever fails, a card starts whole or not at all" with scenarios {
   with_sample_card(() => {
     check_all_or_nothing("db start --card card.csv", reads: ["db list", "db status"])
+  })
+}
+
+const preview_columns = "lines,before,after,change\n"
+
+test "a preview shows who gains and loses, and touches no file" with scenarios {
+  with_sample_card(() => {
+    names: List<Text> = ["journal", "lines.pages", "index.pages"]
+    files = names.map(name => table_file(name))
+    expect ok("preview --card card.csv") == "{preview_columns}6,31.84,30.87,-0.97\n"
+    expect ok("preview --card card.csv --by row") == """
+      row,lines,before,after,change
+      1,2,10.06,11.07,1.01
+      2,1,0.95,1.05,0.10
+      3,2,17.50,15.75,-1.75
+      4,0,0.00,0.00,0.00
+      5,1,3.33,3.00,-0.33
+
+      """
+    expect ok("preview --card card.csv --by territory")
+      == "territory,{preview_columns}DE,2,3.38,3.06,-0.32\nUS,4,28.46,27.81,-0.65\n"
+    expect ok("preview --card card.csv --by period --payee Bo")
+      == "period,{preview_columns}2026-11,2,-1.55,-1.20,0.35\n2026-12,1,20.00,18.00,-2.00\n"
+    expect ok("preview --add 1 --by row") == "row,{preview_columns}1,7,38.84,45.84,7.00\n"
+    expect names.map(name => table_file(name)) == files
+    expect run_command("db total --by row").exit_code == 2
+  })
+}
+
+test "a preview of no lines succeeds, and one of too large an amount doesn't" with scenarios {
+  with_sample_card(() => {
+    nothing = "preview --payee Nobody --add 1"
+    expect ok(nothing) == "{preview_columns}0,0.00,0.00,0.00\n"
+    expect ok("{nothing} --by payee") == "payee,{preview_columns}"
+    expect ok("{nothing} --by row") == "row,{preview_columns}1,0,0.00,0.00,0.00\n"
+    expect_refusal("preview --add 92233720368547740", "the new amount of line 5 would be too large")
+  })
+}
+
+test "a preview quotes a name, and its change can be larger than any amount" with scenarios {
+  with_empty_table(() => {
+    most = "92233720368547758.07"
+    _ = ok(add_ada.replace("12.50", "-{most}").replace("Ada", "'Bo, Jr'"))
+    expect ok("preview --set {most} --by payee")
+      == "payee,{preview_columns}\"Bo, Jr\",1,-{most},{most},184467440737095516.14\n"
   })
 }

@@ -6,6 +6,7 @@ import time { YearMonth }
 import ./card { Card, Rate }
 import ./ledger { Ledger }
 import ./line { Filter, Line, Revision }
+import ./preview { Breakdown }
 import ./rule { Change, Rule, Terms }
 import ./sweep { Scope }
 import ./totals { GroupBy }
@@ -105,6 +106,7 @@ type Action =
   | step
   | cancel
   | query(Choice)
+  | preview(Plan)
 
 // A period is kept as text, which sorts in order of time.
 data Entry { id: Int, payee: Text, territory: Text, period: Text, cents: Int, note_size: Size }
@@ -188,10 +190,13 @@ fn Model.add(edit self, draft: Draft, store: fn(Line)) {
   store(line)
 }
 
-fn total_cells(entries: [Entry]) -> Text {
-  cents = entries.sum(entry => entry.cents)
+fn amount_cell(cents: Int) -> Text {
   sign = if cents < 0 { "-" } else { "" }
-  "{entries.size},{sign}{cents.abs() / 100}.{(cents.abs() % 100).zero_pad(2)}"
+  "{sign}{cents.abs() / 100}.{(cents.abs() % 100).zero_pad(2)}"
+}
+
+fn total_cells(entries: [Entry]) -> Text {
+  "{entries.size},{amount_cell(entries.sum(entry => entry.cents))}"
 }
 
 fn Entry.group(self, by: GroupBy) -> Text {
@@ -210,6 +215,43 @@ fn expected_report(entries: [Entry], grouping: GroupBy?) -> Text {
   }
 
   text
+}
+
+data Taken { entry: Entry, row: Int, new_cents: Int }
+
+fn preview_cells(taken: [Taken]) -> Text {
+  before = taken.sum(each => each.entry.cents)
+  after = taken.sum(each => each.new_cents)
+  "{taken.size},{amount_cell(before)},{amount_cell(after)},{amount_cell(after - before)}"
+}
+
+fn expected_preview(entries: [Entry], plan: Plan, breakdown: Breakdown?) -> Text {
+  taken = entries.filter_map(entry => {
+    (row, new_cents) = try plan.outcome(entry)
+    Taken { entry, row, new_cents }
+  })
+
+  by = breakdown else return "lines,before,after,change\n{preview_cells(taken)}\n"
+  var text = "{by.name},lines,before,after,change\n"
+  if GroupBy.from_name(by.name) is some(field) {
+    for name in Set.of(taken.map(each => each.entry.group(field))).keys().sorted() {
+      text += "{name},{preview_cells(taken.filter(each => each.entry.group(field) == name))}\n"
+    }
+  } else {
+    for row in 1..=plan.rows().size {
+      text += "{row},{preview_cells(taken.filter(each => each.row == row))}\n"
+    }
+  }
+
+  text
+}
+
+fn compare_previews(plan: Plan, model: Model, engine: Ledger) {
+  rule = plan.rule()
+  breakdowns: List<Breakdown?> = [none, :payee, :territory, :period, :row]
+  for by in breakdowns {
+    expect engine.preview(rule, by).report() == expected_preview(model.now, plan, by)
+  }
 }
 
 // Compares the listing and the printed totals of the lines that are chosen.
@@ -261,6 +303,7 @@ fn perform(action: Action, edit model: Model, edit engine: Ledger) {
       engine.remove(id)
     }
     :start(plan) => {
+      compare_previews(plan, model, engine)
       rule = plan.rule()
       if phase is some(:applying | :canceling) {
         expect engine.start(rule) fails :job_is_active(_)
@@ -283,6 +326,7 @@ fn perform(action: Action, edit model: Model, edit engine: Ledger) {
         expect engine.start(rule).scope == scope
       }
     }
+    :preview(plan) => compare_previews(plan, model, engine)
     :step => _ = engine.step(1)
     :cancel => match phase {
       none => expect engine.cancel() fails :no_job
@@ -389,7 +433,7 @@ fn random_plan(edit rng: random.Rng) -> Plan {
 fn random_action(edit rng: random.Rng) -> Action {
   pick = u8(rng.below(256))
   draft = random_draft(edit rng)
-  match rng.below(39) {
+  match rng.below(41) {
     0..=1 => :add(draft)
     2 => :load([draft, random_draft(edit rng), random_draft(edit rng)])
     3..=9 => :set_note(pick, draft.note)
@@ -401,6 +445,7 @@ fn random_action(edit rng: random.Rng) -> Action {
     22..=23 => :start(random_plan(edit rng))
     24 => :cancel
     25..=26 => :query(random_choice(edit rng))
+    27..=28 => :preview(random_plan(edit rng))
     else => :step
   }
 }

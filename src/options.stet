@@ -5,6 +5,7 @@ import time { YearMonth }
 import ./job { LineId }
 import ./line { Filter, Line, Revision }
 import ./money { Money }
+import ./preview { Breakdown }
 import ./rule { Change }
 import ./totals { GroupBy }
 
@@ -14,19 +15,20 @@ pub data Options { folder: cli.File, command: Command }
 pub Options is cli.Cli { folder as "FOLDER", command as "COMMAND" }
 
 pub type Command =
-  | init                          // create an empty table
-  | load(file: cli.FileOrDash)    // add all the lines of a CSV file, or none
-  | add(NewLine)                  // add a line
+  | init  // create an empty table
+  | load(file: cli.FileOrDash)  // add all the lines of a CSV file, or none
+  | add(NewLine)  // add a line
   | amend(id: LineId, Amendment)  // change some fields of a line
-  | remove(id: LineId)            // remove a line
-  | show(id: LineId)              // print a line
-  | list(Selection)               // print lines as CSV
-  | total(Selection, Grouping)    // count lines and add up their amounts
+  | remove(id: LineId)  // remove a line
+  | show(id: LineId)  // print a line
+  | list(Selection)  // print lines as CSV
+  | total(Selection, Grouping)  // count lines and add up their amounts
   | start(Selection, Arithmetic)  // record a rule, which takes effect at once
-  | run(Pace)                     // work through the job, from wherever it stopped
-  | cancel                        // take the job back at once; run then restores the pages
-  | status(Watching)              // print the latest job and its progress
-  | check                         // read the whole table, and report any damage
+  | preview(Selection, Arithmetic, Splitting)  // print what a rule would do, and change nothing
+  | run(Pace)  // work through the job, from wherever it stopped
+  | cancel  // take the job back at once; run then restores the pages
+  | status(Watching)  // print the latest job and its progress
+  | check  // read the whole table, and report any damage
 
 // Text as it was typed. A plain Text would take any bytes, and escape those that aren't UTF-8.
 pub data Words { typed: Text }
@@ -110,6 +112,12 @@ pub data Grouping {
 }
 
 pub Grouping is cli.Cli { by as "--by" }
+
+pub data Splitting {
+  by: Breakdown?,  // print a row for each of these
+}
+
+pub Splitting is cli.Cli { by as "--by" }
 
 pub type Multiplier = Decimal(9) where it > 0, "must be more than 0"
 

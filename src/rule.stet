@@ -37,20 +37,31 @@ pub fn Rule.rate_for(self, line: Line) -> Size? {
 }
 
 // Returns the change of the rate at this position, if there is one.
-pub fn Rule.change_at(self, rate: Size) -> Change? {
+fn Rule.change_at(self, rate: Size) -> Change? {
   match @terms {
     :single(change) => if rate == 0 { change } else { none }
     :card(card) => card.rates.get(rate)?.change
   }
 }
 
+pub fn Rule.rate_count(self) -> Size {
+  match @terms {
+    :single(_) => 1
+    :card(card) => card.rates.size
+  }
+}
+
 // Returns the line's amount after the rule, or none if it's too large to store.
 pub fn Rule.apply(self, line: Line) -> Cents? {
   rate = @rate_for(line) else return line.cents
-  (try @change_at(rate)).apply(line.cents)
+  @apply_rate(rate, line.cents)
 }
 
-pub fn Rule.unapply(self, rate: Size, changed: Cents) -> Cents? {
+pub fn Rule.apply_rate(self, rate: Size, cents: Cents) -> Cents? {
+  (try @change_at(rate)).apply(cents)
+}
+
+pub fn Rule.unapply_rate(self, rate: Size, changed: Cents) -> Cents? {
   (try @change_at(rate)).unapply(changed)
 }
 

@@ -1,19 +1,24 @@
 // A job's pass over the pages: its durable cursor, and counts of what it has done.
 import bytes { Bytes }
 import ./job { Job, Row }
+import ./line { Cents, Line }
 import ./page_file { Damaged }
 import ./rule { Rule }
 
 // The lines that qualified when the job started, and their total before and after the change.
 pub data Scope { lines: Size = 0, cents_before: i128 = 0, cents_after: i128 = 0 }
 
-// Whether this is the rule's scope among these rows, and none of the new amounts is out of range.
-pub spec fn Scope.describes(self, rule: Rule, rows: [Row]) -> Bool {
-  chosen = rows.filter(row => rule.takes(row.line))
-  @lines == chosen.size
-    and @cents_before == chosen.sum(row => row.line.cents)
-    and @cents_after == chosen.sum(row => rule.exact(row.line))
-    and every row in chosen { rule.apply(row.line) is not none }
+pub fn Scope.add(edit self, before: Cents, after: Cents) {
+  @lines += 1
+  @cents_before += before
+  @cents_after += after
+}
+
+// Whether this is the count of these lines, and their totals before and after the rule.
+pub spec fn Scope.describes(self, rule: Rule, lines: [Line]) -> Bool {
+  @lines == lines.size
+    and @cents_before == lines.sum(line => line.cents)
+    and @cents_after == lines.sum(line => rule.exact(line))
 }
 
 // Every row that's pending is in a page from `cursor` up to `end`. That holds because a row is
