@@ -271,10 +271,13 @@ pub fn Ledger.preview(self, rule: Rule, by: Breakdown?) -> Preview {
   preview
 }
 
+// `idle_rates` is how many of a card's rows took no line.
+pub data Started { sweep: Sweep, idle_rates: Size }
+
 // Records the rule, and changes no page. From this commit on, readers see the whole change.
-pub fn Ledger.start(edit self, rule: Rule) -> Sweep {
+pub fn Ledger.start(edit self, rule: Rule) -> Started {
   claim if succeeds and pages_read_back() {
-    result.scope.describes(rule, taken_by(rule, (old self).shown()))
+    result.sweep.scope.describes(rule, taken_by(rule, (old self).shown()))
   }
 
   claim if succeeds and (old self).is_sound() and pages_read_back() {
@@ -290,7 +293,8 @@ pub fn Ledger.start(edit self, rule: Rule) -> Sweep {
 
   // This reads the whole table, since a change that has appeared can't fail halfway on a large
   // amount.
-  scope = @preview(rule, none).overall
+  preview = @preview(rule, none)
+  scope = preview.overall
   if scope.lines == 0 { fail Refusal.nothing_qualifies }
   started = Sweep { job: Job { number: last_number + 1, rule }, scope, end: @rows.page_count() }
   @sweep = started
@@ -301,7 +305,7 @@ pub fn Ledger.start(edit self, rule: Rule) -> Sweep {
     }
   }
 
-  started
+  Started { sweep: started, idle_rates: preview.idle_rates() }
 }
 
 // Settles the page at the cursor, and moves the cursor past it.

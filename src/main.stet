@@ -108,8 +108,9 @@ fn start(folder: Path, rule: Rule) {
   var lines = Ledger.open(folder, :write)
   started = lines.start(rule)
   lines.commit()
-  Console.print(report.rule_line(started))
-  Console.print(report.scope_line(started))
+  Console.print(report.rule_line(started.sweep))
+  Console.print(report.scope_line(started.sweep))
+  if started.idle_rates > 0 { Console.print(report.idle_line(started.idle_rates, rule)) }
 }
 
 fn print_preview(folder: Path, rule: Rule, by: Breakdown?) {

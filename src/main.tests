@@ -759,7 +759,7 @@ fn with_sample_card(scene: fn()) {
 test "a card appears at once, and its file no longer matters" with scenarios {
   with_sample_card(() => {
     started = "job 1: rate card of 5 rows\nit takes 6 lines from 31.84 to 30.87\n"
-    expect ok("start --card card.csv") == started
+    expect ok("start --card card.csv") == "{started}1 of 5 rows took no line\n"
     if each(false, true) { remove_file("card.csv") } else { write_file("card.csv", "set\n0\n") }
 
     rerated = "11.01 0.06 -2.25 1.05 18.00 3.00 7.00"
@@ -911,5 +911,33 @@ test "a preview quotes a name, and its change can be larger than any amount" wit
     _ = ok(add_ada.replace("12.50", "-{most}").replace("Ada", "'Bo, Jr'"))
     expect ok("preview --set {most} --by payee")
       == "payee,{preview_columns}\"Bo, Jr\",1,-{most},{most},184467440737095516.14\n"
+  })
+}
+
+test "a piped card is narrowed by a filter, and a preview builds on it" with scenarios {
+  with_sample_card(() => {
+    stdout = """
+      job 1: rate card of 5 rows where period <= 2026-11
+      it takes 5 lines from 11.84 to 12.87
+      1 of 5 rows took no line
+
+      """
+    expect run_command("db start --card - --to 2026-11", input: sample_card)
+      == CommandResult { exit_code: 0, stdout }
+    expect ok("preview --territory US --scale 0.5 --by payee")
+      == "payee,{preview_columns}Ada,1,11.01,5.51,-5.50\nBo,3,18.80,9.40,-9.40\n"
+    expect ok("preview --min 11 --max 12 --set 0") == "{preview_columns}1,11.01,0.00,-11.01\n"
+    expect ok("run") == "finished: 5 lines rewritten, 1 old amount saved\n"
+    expect ok("list") == """
+      id,payee,territory,period,amount,note
+      1,Ada,US,2026-10,11.01,
+      2,Ada,DE,2026-11,0.06,
+      3,Bo,US,2026-11,-2.25,refund
+      4,Bo,US,2026-11,1.05,
+      5,Bo,US,2026-12,20.00,
+      6,Cy,DE,2026-11,3.00,
+      7,Cy,JP,2026-11,7.00,
+
+      """
   })
 }

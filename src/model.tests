@@ -310,10 +310,11 @@ fn perform(action: Action, edit model: Model, edit engine: Ledger) {
         return
       }
 
-      var scope = Scope {}
+      var scope = Scope {}, used_rows = Set<Int>()
       model.without_job = model.now
       for edit entry in model.now {
-        (_, cents) = plan.outcome(entry) else continue
+        (row, cents) = plan.outcome(entry) else continue
+        used_rows.add(row)
         scope.lines += 1
         scope.cents_before += entry.cents
         entry.cents = cents
@@ -323,7 +324,9 @@ fn perform(action: Action, edit model: Model, edit engine: Ledger) {
       if scope.lines == 0 {
         expect engine.start(rule) fails :nothing_qualifies
       } else {
-        expect engine.start(rule).scope == scope
+        started = engine.start(rule)
+        expect started.sweep.scope == scope
+        expect started.idle_rates == plan.rows().size - used_rows.size
       }
     }
     :preview(plan) => compare_previews(plan, model, engine)

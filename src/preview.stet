@@ -37,6 +37,9 @@ pub fn Preview.add(edit self, line: Line) -> Bool {
   true
 }
 
+// Returns how many of the rule's rates have taken no line.
+pub fn Preview.idle_rates(self) -> Size { @by_rate.count(scope => scope.lines == 0) }
+
 const columns = "lines,before,after,change"
 
 fn cells_of(scope: Scope) -> List<Text> {

@@ -42,6 +42,10 @@ pub fn scope_line(sweep: Sweep) -> Text {
   "it takes {lines} from {before} to {after}"
 }
 
+pub fn idle_line(idle_rates: Size, rule: Rule) -> Text {
+  "{idle_rates.with_commas()} of {rule.rate_count().with_noun("row", "rows")} took no line"
+}
+
 pub fn progress_line(sweep: Sweep) -> Text {
   pages = "{sweep.cursor.with_commas()} of {sweep.end.with_noun("page", "pages")}"
   rewritten = "{sweep.rewritten.with_noun("line", "lines")} rewritten"
