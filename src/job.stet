@@ -52,8 +52,11 @@ pub fn Job.visible_cents(self, row: Row) -> Cents? {
   claim if @phase is :canceling { result == @original_cents(row) }
   claim if not @is_pending(row) { result == row.line.cents }
 
-  if not @is_pending(row) { return row.line.cents }
-  if @phase is :applying { @rule.apply(row.line) } else { @original_cents(row) }
+  match @phase {
+    :applying => if row.stamp == @number { row.line.cents } else { @rule.apply(row.line) }
+    :canceling => @original_cents(row)
+    :finished | :canceled => row.line.cents
+  }
 }
 
 pub fn Job.view(self, row: Row) -> Line {

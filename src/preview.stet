@@ -22,7 +22,7 @@ pub fn Preview.new(rule: Rule, by: Breakdown?) -> Preview {
 }
 
 // Counts the line if the rule takes it. Returns false if its new amount would be too large.
-pub fn Preview.add(edit self, line: Line) -> Bool {
+pub inline fn Preview.add(edit self, line: Line) -> Bool {
   rate = @rule.rate_for(line) else return true
   changed = @rule.apply_rate(rate, line.cents) else return false
   @overall.add(line.cents, changed)

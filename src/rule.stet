@@ -28,7 +28,7 @@ data RuleV1 { filter: Filter, change: Change }
 pub RuleV1 is Bytes
 
 // Returns the position of the rate that takes this line, or none if the rule leaves it alone.
-pub fn Rule.rate_for(self, line: Line) -> Size? {
+pub inline fn Rule.rate_for(self, line: Line) -> Size? {
   if not @filter.matches(line) { return none }
   match @terms {
     :single(_) => 0
@@ -57,7 +57,7 @@ pub fn Rule.apply(self, line: Line) -> Cents? {
   @apply_rate(rate, line.cents)
 }
 
-pub fn Rule.apply_rate(self, rate: Size, cents: Cents) -> Cents? {
+pub inline fn Rule.apply_rate(self, rate: Size, cents: Cents) -> Cents? {
   (try @change_at(rate)).apply(cents)
 }
 
