@@ -941,3 +941,50 @@ test "a piped card is narrowed by a filter, and a preview builds on it" with sce
       """
   })
 }
+
+// As in `with_job_under_way`, but each full page has lines for several rows of a card, and a new
+// amount often meets another row.
+fn with_card_under_way(scene: fn(Str)) {
+  with_empty_table(() => {
+    load_text(wide_lines(20))
+    _ = ok("amend 10 --note {"y".repeat(2020)}")
+    original = ok("list")
+    write_file("card.csv", "min,max,add,scale\n5,13,,0.5\n,15,10,\n,,,1.5\n")
+    _ = ok("start --card card.csv")
+    _ = ok("run --steps 1 --pages 1")
+    scene(original)
+  })
+}
+
+test "whatever fails while a card runs or is canceled, each line is changed once" with scenarios {
+  set_time_limit(120s)
+  with_card_under_way(original => {
+    var expected = ok("list")
+    if each(false, true) {
+      _ = ok("run --steps 1 --pages 1")
+      _ = ok("cancel")
+      expected = original
+    }
+
+    _ = simulate(() => run_command("db run --pages 1"))
+    expect ok("list") == expected
+    _ = ok("run")
+    power_loss()
+    expect ok("list") == expected and ok("check") == "ok: 20 lines\n"
+  })
+}
+
+test "a preview beside two workers and an editor sees the whole card" with scenarios {
+  with_card_under_way(_ => {
+    preview = "preview --card card.csv --by row"
+    expected = ok(preview)
+    commands: List<Text> = [
+      "run --pages 1",
+      "run --pages 1",
+      "amend 14 --payee Bo --note {"z".repeat(3000)}",
+      preview,
+    ]
+    outputs = simulate(only: [], () => tasks.map_index(4, at => ok(commands[at])))
+    expect outputs[3] == expected and ok(preview) == expected and ok("check") == "ok: 20 lines\n"
+  })
+}

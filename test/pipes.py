@@ -7,6 +7,8 @@ import time
 
 LINES = 40_000
 PATIENCE = 30  # Seconds. Each of these takes a fraction of one, unless it's stuck.
+LINES_START = b"payee,territory,period,amount\nBo,US,2026-11,1\n"
+CARD_START = b"payee,add\nBo,1\n"
 
 
 def shell(script):
@@ -28,6 +30,8 @@ def shell(script):
 
 with open("lines.csv", "w") as file:
     file.write("payee,territory,period,amount\n" + "Ada Lovelace,US,2026-11,1\n" * LINES)
+with open("card.csv", "w") as file:
+    file.write("payee,add\nBo,1\n")
 shell("rerate db init; rerate db load lines.csv")
 
 # A listing can be loaded back into its own table, and can drive edits to it.
@@ -62,7 +66,7 @@ def expect_table_free(command):
     arguments = [os.environ["PROGRAM"], "db", *command.split()]
     with subprocess.Popen(arguments, stdin=subprocess.PIPE, stdout=output[1]) as stalled:
         try:
-            stalled.stdin.write(b"payee,territory,period,amount\nBo,US,2026-11,1\n")
+            stalled.stdin.write(CARD_START if "--card" in command else LINES_START)
             stalled.stdin.flush()
             time.sleep(0.3)
             shell(f"rerate db amend 1 --note 'beside {command}'")
@@ -85,6 +89,10 @@ for command in [
     "load lines.csv",
     "load -",
     "load fifo",
+    "preview --card card.csv --by payee",
+    "preview --card -",
+    "start --card -",
+    "start --card fifo",
     "start --add 1",
     "run --steps 1",
     "status --watch",
