@@ -257,13 +257,28 @@ pub fn Ledger.with_line(self, id: LineId, visit: fn(Line)) {
 pub fn Ledger.preview(self, rule: Rule, by: Breakdown?) -> Preview {
   from rule
   claim if succeeds and pages_read_back() {
-    result.overall.describes(rule, taken_by(rule, @shown()))
+    identical(result.rule, rule) and result.by == by and result.taken == taken_by(rule, @shown())
   }
 
   var preview = Preview.new(rule, by)
   for number in 0..@rows.page_count() {
+    spec earlier = all_rows(@rows.pages[..number])
+
+    invariant identical(preview.rule, rule) and preview.by == by
+    invariant if pages_read_back() {
+      preview.taken == taken_by(rule, entries_of(@sweep?.job, earlier))
+    }
+
     contents = @rows.read_page(number)
-    for row in @rows.decode_page(number, contents) {
+    stored = @rows.decode_page(number, contents)
+    for at, row in stored {
+      invariant identical(preview.rule, rule) and preview.by == by
+      invariant if pages_read_back() {
+        preview.taken == taken_by(rule, entries_of(@sweep?.job, earlier + stored[..at]))
+      }
+
+      proof listing.taking_one_more(rule, @sweep?.job, earlier + stored[..at], row)
+      prove earlier + stored[..at + 1] == earlier + stored[..at] + [row]
       if not preview.add(@view(row)) { fail Refusal.out_of_range(row.id) }
     }
   }
@@ -278,6 +293,7 @@ pub data Started { sweep: Sweep, idle_rates: Size }
 pub fn Ledger.start(edit self, rule: Rule) -> Started {
   claim if succeeds and pages_read_back() {
     result.sweep.scope.describes(rule, taken_by(rule, (old self).shown()))
+      and every line in taken_by(rule, (old self).shown()) { rule.apply(line) is not none }
   }
 
   claim if succeeds and (old self).is_sound() and pages_read_back() {

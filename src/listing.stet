@@ -184,3 +184,12 @@ pub proof fn matching_one_more(filter: Filter, job: Job?, rows: [Row], row: Row)
   prove entries_of(job, rows + [row]).map(entry => entry.line)
     == entries_of(job, rows).map(entry => entry.line) + [line]
 }
+
+pub proof fn taking_one_more(rule: Rule, job: Job?, rows: [Row], row: Row) {
+  spec line = entry_of(job, row).line
+  claim taken_by(rule, entries_of(job, rows + [row]))
+    == taken_by(rule, entries_of(job, rows)) + if rule.takes(line) { [line] } else { [] }
+
+  prove entries_of(job, rows + [row]).map(entry => entry.line)
+    == entries_of(job, rows).map(entry => entry.line) + [line]
+}

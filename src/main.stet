@@ -114,6 +114,15 @@ fn start(folder: Path, rule: Rule) {
 }
 
 fn print_preview(folder: Path, rule: Rule, by: Breakdown?) {
+  // It changes nothing, and prints what the scan that `start` relies on has found.
+  claim before Ledger.open(_, access) { access is :read }
+  claim Ledger.commit never called
+  claim if succeeds {
+    any Ledger.preview(_, chosen, split) returned outcome {
+      chosen == rule and split == by and io.printed() == outcome.report()
+    }
+  }
+
   outcome = Ledger.open(folder, :read).preview(rule, by)
   io.with_stdout(print => print(outcome.report()))
 }

@@ -7,12 +7,42 @@ import ./sweep { Scope }
 
 pub type Breakdown = payee | territory | period | row
 
+spec fn Breakdown.name_of(self, line: Line) -> [u8] {
+  opaque
+
+  match self {
+    :payee => line.payee.bytes
+    :territory => line.territory.bytes
+    :period => "{line.period}".bytes
+    :row => []
+  }
+}
+
 pub type Preview {
   pub readonly rule: read Rule,
   pub readonly by: Breakdown?,
   pub readonly overall: Scope = Scope {},
   by_rate: List<Scope>,
   groups: Map<Text, Scope> = Map(),
+  pub readonly taken: ProofOnly<List<Line>> = proof_only([]),
+}
+  claim @overall.describes(@rule, @taken)
+  claim every line in @taken { @rule.apply(line) is not none }
+  claim @by_rate.size == @rule.rate_count()
+  claim every at, scope in @by_rate {
+    scope.describes(@rule, @taken.filter(line => @rule.first_rate(line) == at))
+  }
+  claim if @by is some(by) and by is not :row { are_groups(@groups, by, @rule, @taken) }
+
+// Each line is in its own group and in no other, and no group is empty.
+spec fn are_groups(groups: Map<Text, Scope>, by: Breakdown, rule: Rule, lines: [Line]) -> Bool {
+  (every line in lines {
+    any name, _ in groups { name.bytes == by.name_of(line) }
+  })
+    and every name, scope in groups {
+      scope.lines > 0
+        and scope.describes(rule, lines.filter(line => by.name_of(line) == name.bytes))
+    }
 }
 
 pub fn Preview.new(rule: Rule, by: Breakdown?) -> Preview {
@@ -23,18 +53,69 @@ pub fn Preview.new(rule: Rule, by: Breakdown?) -> Preview {
 
 // Counts the line if the rule takes it. Returns false if its new amount would be too large.
 pub inline fn Preview.add(edit self, line: Line) -> Bool {
+  claim result == (@rule.apply(line) is not none)
+  claim identical(@rule, old @rule) and @by == old @by
+  claim @taken == if result and @rule.takes(line) { old @taken + [line] } else { old @taken }
+
   rate = @rule.rate_for(line) else return true
   changed = @rule.apply_rate(rate, line.cents) else return false
+  prove changed == @rule.exact(line) and rate == @rule.first_rate(line)
   @overall.add(line.cents, changed)
   @by_rate[rate].add(line.cents, changed)
-  match @by {
-    none | some(:row) => {}
-    some(:payee) => @groups.get_or_insert(line.payee, Scope {}).add(line.cents, changed)
-    some(:territory) => @groups.get_or_insert(line.territory, Scope {}).add(line.cents, changed)
-    some(:period) => @groups.get_or_insert("{line.period}", Scope {}).add(line.cents, changed)
+  if @by is some(by) and by is not :row {
+    period = if by is :period { "{line.period}" } else { "" }
+    name: Str = if by is :payee {
+      line.payee
+    } else if by is :territory {
+      line.territory
+    } else {
+      period
+    }
+
+    spec earlier = @groups
+    @groups.get_or_insert(name, Scope {}).add(line.cents, changed)
+    proof joining_a_group(@groups, earlier, by, @rule, @taken, line, name)
   }
 
+  @taken = proof_only(@taken + [line])
   true
+}
+
+proof fn joining_a_group(
+  after: Map<Text, Scope>,
+  before: Map<Text, Scope>,
+  by: Breakdown,
+  rule: Rule,
+  lines: [Line],
+  line: Line,
+  name: Text,
+) {
+  spec was = before.get(name) else Scope {}
+
+  require are_groups(before, by, rule, lines), name.bytes == by.name_of(line)
+  require every other: Text { other == name or after.get(other) == before.get(other) }
+  require after.get(name) is some(now)
+    and now.lines == was.lines + 1
+    and now.cents_before == was.cents_before + line.cents
+    and now.cents_after == was.cents_after + rule.exact(line)
+
+  claim are_groups(after, by, rule, lines + [line])
+
+  spec others = lines.filter(each => by.name_of(each) == name.bytes)
+  prove if not before.has(name) {
+    every each in lines { by.name_of(each) != name.bytes }
+  }
+
+  prove was.describes(rule, others)
+  prove after[name].describes(rule, others + [line])
+  prove every key, _ in after {
+    (lines + [line]).filter(each => by.name_of(each) == key.bytes)
+      == if key == name {
+        others + [line]
+      } else {
+        lines.filter(each => by.name_of(each) == key.bytes)
+      }
+  }
 }
 
 // Returns how many of the rule's rates have taken no line.
@@ -55,7 +136,36 @@ fn add_row(edit text: Text, take name: Text, scope: Scope) {
   csv.add_exact_row(edit text, [name] + cells_of(scope), ',', :lf)
 }
 
+spec fn row_bytes(name: Text, scope: Scope) -> List<u8> {
+  csv.format_row([name] + cells_of(scope), 5, ',') + ['\n']
+}
+
 pub fn Preview.report(self) -> Text {
+  claim if @by is none {
+    result
+      == "lines,before,after,change\n".bytes
+        + signed_decimal(@taken.size)
+        + [',']
+        + fixed_point_text(@taken.sum(line => line.cents), 2)
+        + [',']
+        + fixed_point_text(@taken.sum(line => @rule.exact(line)), 2)
+        + [',']
+        + fixed_point_text(@overall.cents_after - @overall.cents_before, 2)
+        + ['\n']
+  }
+
+  claim if @by is some(:row) {
+    result
+      == "row,lines,before,after,change\n".bytes
+        + range_list(0, @by_rate.size).flat_map(at => row_bytes("{at + 1}", @by_rate[at]))
+  }
+
+  claim if @by is some(by) and by is not :row {
+    result
+      == "{by.name},lines,before,after,change\n".bytes
+        + @groups.keys().sorted().flat_map(name => row_bytes(name, @groups.get(name) else Scope {}))
+  }
+
   by = @by else return "{columns}\n{cells_of(@overall).join(",")}\n"
   var text = "{by.name},{columns}\n"
   if by is :row {

@@ -29,6 +29,8 @@ pub RuleV1 is Bytes
 
 // Returns the position of the rate that takes this line, or none if the rule leaves it alone.
 pub inline fn Rule.rate_for(self, line: Line) -> Size? {
+  claim result == @first_rate(line)
+
   if not @filter.matches(line) { return none }
   match @terms {
     :single(_) => 0
@@ -53,6 +55,9 @@ pub fn Rule.rate_count(self) -> Size {
 
 // Returns the line's amount after the rule, or none if it's too large to store.
 pub fn Rule.apply(self, line: Line) -> Cents? {
+  claim if result is some(changed) { changed == @exact(line) }
+  claim if -Int.max_value() < @exact(line) < Int.max_value() { result is not none }
+
   rate = @rate_for(line) else return line.cents
   @apply_rate(rate, line.cents)
 }
@@ -66,17 +71,27 @@ pub fn Rule.unapply_rate(self, rate: Size, changed: Cents) -> Cents? {
 }
 
 // What a rule means, with no index and no limits: the first rate that a line meets, and no other.
-pub spec fn Rule.first_change(self, line: Line) -> Change? {
+pub spec fn Rule.first_rate(self, line: Line) -> Int? {
   if not @filter.matches(line) { return none }
   match @terms {
-    :single(change) => change
-    :card(card) => card.rates[try card.rates.find_where(rate => rate.filter.matches(line))].change
+    :single(_) => 0
+    :card(card) => card.rates.find_where(rate => rate.filter.matches(line))
   }
 }
 
-pub spec fn Rule.takes(self, line: Line) -> Bool { @first_change(line) is not none }
+pub spec fn Rule.first_change(self, line: Line) -> Change? {
+  at = try @first_rate(line)
+  match @terms {
+    :single(change) => change
+    :card(card) => card.rates[at].change
+  }
+}
+
+pub spec fn Rule.takes(self, line: Line) -> Bool { @first_rate(line) is not none }
 
 pub spec fn Rule.exact(self, line: Line) -> Int {
+  opaque
+
   if @first_change(line) is some(change) { change.exact(line.cents) } else { line.cents }
 }
 
@@ -135,5 +150,16 @@ pub proof fn scaling_is_fair(factor: Factor, cents: Cents) {
 
   claim if Change.scale(factor).apply(cents) is some(paid) {
     paid >= 0 and if Change.scale(factor).apply(-cents) is some(refunded) { paid + refunded == 0 }
+  }
+}
+
+// A card pays nobody at another's rate, and doesn't reach past the filter that narrows it.
+pub proof fn a_card_only_uses_a_rate_that_fits(filter: Filter, card: Card, line: Line) {
+  claim if Rule { filter, terms: :card(card) }.apply(line) is some(cents) and cents != line.cents {
+    filter.matches(line) and any rate in card.rates {
+      (rate.filter.payee is none or rate.filter.payee == line.payee)
+        and (rate.filter.territory is none or rate.filter.territory == line.territory)
+        and cents == rate.change.exact(line.cents)
+    }
   }
 }
