@@ -102,11 +102,7 @@ proof fn joining_a_group(
   claim are_groups(after, by, rule, lines + [line])
 
   spec others = lines.filter(each => by.name_of(each) == name.bytes)
-  prove if not before.has(name) {
-    every each in lines { by.name_of(each) != name.bytes }
-  }
 
-  prove was.describes(rule, others)
   prove after[name].describes(rule, others + [line])
   prove every key, _ in after {
     (lines + [line]).filter(each => by.name_of(each) == key.bytes)
