@@ -33,7 +33,8 @@ None.
   takes none is only counted, and `preview` succeeds even if nothing is taken.
 - A card's rows are numbered from 1, without the header and blank lines. A mistake is reported by
   its line in the file, and a card with no rows by its header's line. The job keeps its own copy.
-- Only the row that takes a line can make its amount too large. Later rows that it meets don't count.
+- Only the row that takes a line can make its amount too large. Later rows that it meets don't
+  count.
 - A preview during a job starts from the amounts that readers see, for its conditions too.
 - An amount has at most two decimals and fits in 64 bits of cents. A factor is more than 0 and has
   at most nine decimals. Anything else is refused, and never rounded.

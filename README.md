@@ -23,28 +23,50 @@ Build it with `stet build -o tmp/rerate`, and put that on your PATH.
 | `init`, `load FILE`, `add`, `amend ID`, `remove ID` | Make a table and change its lines, even during a job |
 | `show ID`, `list`, `total [--by payee\|territory\|period]` | Print lines or totals as CSV |
 | `start --add AMOUNT`, `--scale FACTOR` or `--set AMOUNT` | Record a rule. Every read shows it from now on |
+| `start --card FILE` | Record a whole rate card as one job |
+| `preview [--by payee\|territory\|period\|row]` | Take the options of `start`, and print what it would do. It changes nothing |
 | `run [--steps N] [--pages N]` | Work through the pages, from wherever the job stopped |
 | `status [--watch]` | Print the job and its progress |
 | `cancel` | Take the job back. Every read shows the original amounts from now on, and `run` restores the pages |
 | `check` | Verify the pages, the index and the job |
 
-`start`, `list` and `total` choose lines by `--payee`, `--territory`, `--from` and `--to` (months),
-and `--min` and `--max` (amounts). The exit code is 1 if a command is refused, 2 for a wrong command
-line, and 3 if a file is damaged or can't be read or written. If a command can't print its message,
-it exits with 101, though its change has been saved.
+`start`, `preview`, `list` and `total` choose lines by `--payee`, `--territory`, `--from` and `--to`
+(months), and `--min` and `--max` (amounts). The exit code is 1 if a command is refused, 2 for a
+wrong command line, and 3 if a file is damaged or can't be read or written. If a command can't print
+its message, it exits with 101, though its change has been saved.
+
+## Rate cards
+    cat > card.csv <<END
+    payee,territory,add,scale
+    Ada,,,1.1
+    ,US,-0.10,
+    END
+    rerate db preview --card card.csv --by payee
+    rerate db start --card card.csv
+
+A card is CSV, from a file or `-` for standard input. Its header names any of `payee`, `territory`,
+`from`, `to`, `min`, `max`, `add`, `scale` and `set`, which mean what those options do. An empty
+cell is no condition, and each row fills exactly one of the last three. A line is taken by the first
+row that it meets, so put exceptions first. Filters on the command line narrow the whole card.
+
+`preview` prints `lines,before,after,change` for the lines that would be taken, as readers see them,
+even during a job. `--by row` lists every row of the card, including those that take nothing.
 
 ## Limits
-- **A wrong journal just after a crash may not be noticed.** Until the next change, a crash can leave
-  the page files accepting the journal from just before the last commit. A power cut in the middle
-  of a change can leave them with no mark, and then a wrong journal is only noticed if a page differs
-  from the one that it records. If someone puts such a journal in by hand, it's read as the table,
-  and the next writer drops the later lines.
+- **A wrong journal just after a crash may not be noticed.** Until the next change, a crash can
+  leave the page files accepting the journal from just before the last commit. A power cut in the
+  middle of a change can leave them with no mark, and then a wrong journal is only noticed if a page
+  differs from the one that it records. If someone puts such a journal in by hand, it's read as the
+  table, and the next writer drops the later lines.
 - **A last line that's cut short is accepted,** since it needs no line break. One that's cut from
   `125.00` to `12` is read as 12.00.
 - **An exponent is read exactly,** so a number that a spreadsheet has rounded to `1.23E+11` is
   accepted as 123000000000.00.
 - **Cells that look like formulas aren't escaped,** so that a listing loads again. A spreadsheet
   would run a payee, a territory or a note that starts with `=`.
+- **A large card slows each command and each step,** by about 30 ms for 50,000 rows, until the next
+  job replaces it. So keep `--pages` large for one. Rows that name neither a payee nor a territory
+  are tried one by one for each line, so thousands of those are slow.
 
 ## How it works
 - Rows vary in size, and live in checksummed pages of 8 KB. One that outgrows its page moves to any
@@ -52,19 +74,25 @@ it exits with 101, though its change has been saved.
 - Each row carries the number of the last job that dealt with it. Reads apply the rule to a row that
   qualifies and lacks that stamp. A row is always brought up to date before it moves (src/job.stet).
 - When a row is rewritten, the arithmetic is tried backward. Only if that misses is the old amount
-  saved, in the row itself.
+  saved, in the row itself. Otherwise the row notes which row of the card took it, so a cancel
+  doesn't depend on what the line holds by then.
+- A card is kept in the journal, and indexed by payee and territory when it's read (src/card.stet).
+  `start` and `preview` share one scan of the table (src/preview.stet).
 - A step covers 128 pages. They're committed together with the cursor, by replacing a small journal
   (src/store.stet). Other commands get their turn between steps.
 - The journal records each page's checksum, and each page file ends in a mark that names its
   journal, so files from different copies aren't read as one table (src/commit_mark.stet).
 
 On five million lines (180 MB), one machine took about 1.2 s to load them, 0.2 s to total them or
-start a job, and 1.3 s to run a job that changes them all, in 10 MB of memory or less.
+start a job, and 1.3 s to run a job that changes them all, in 10 MB of memory or less. With a card
+of 50,000 payees, a preview, a start or a total took 1 to 5 s and a run 8 to 13 s, in under 40 MB.
+Previewing one such card during another's job took up to 11 s.
 
 ## What's proved, and what isn't
 **Proved for a whole table** (src/ledger.stet), of any size and however its rows move:
-- Starting a job shows every qualifying line changed exactly once, and no other line changed. The
-  count and the totals that it records are right, and no new amount is too large.
+- Starting a job shows every qualifying line changed exactly once, by the first row of the card that
+  it met, and no other line changed. The count and the totals that it records are right, and no new
+  amount is too large.
 - A step changes no line that readers see, loses none and copies none. That includes the last step,
   so the stored amounts end up as the ones that were shown. Each step brings the job nearer its end.
 - A cancel shows the exact lines from before the start, with the edits that were made since.
@@ -74,6 +102,9 @@ start a job, and 1.3 s to run a job that changes them all, in 10 MB of memory or
   cursor and the end, and no row's stamp is above the latest job's number (src/coverage.stet).
 - `total` prints the exact count and sum of the matching lines that readers see, overall or by
   group.
+- `preview` prints the exact count and sums of the lines that the rule would take, overall, by group
+  or by row, with the new amounts that `start` would show. It opens the table only to read, and
+  never commits.
 
 Those proofs are about one change at a time, in memory, and each leaves the table as the next one
 needs it. They assume that **a page reads back as it was last written**, and that the next command
@@ -83,8 +114,10 @@ it's proved that one that fails is never committed.
 **Proved for a row, a line or a page:**
 - A filter matches just the lines that meet all its conditions, and an amendment changes just the
   fields that it gives.
+- A card's index finds the same row as trying each in order, so no line gets a rate that names
+  another payee or territory.
 - A new amount is exact, rounded once to the nearest cent. Scaling never turns a payment into a
-  debt, and a refund still cancels the line that it refunds, if both are scaled.
+  debt, and a refund still cancels the line that it refunds, if both are scaled by one factor.
 - An old amount is saved only if the arithmetic doesn't give it back, which it always does for
   `--add` and for a `--scale` of 1 or more.
 - The rows that are packed into a page's bytes read back exactly.
@@ -97,12 +130,14 @@ exactly one commit, and that one `run` never works on two jobs.
 - That a valid command is accepted, and that `run` commits its steps.
 - The index, and so that ids stay unique and that `list` and `show` find every line. They use the
   proved code for its amount.
-- Reading options and CSV, and all that's printed apart from the output of `total`.
+- Reading options and CSV, including a card's, and all that's printed apart from the output of
+  `total` and `preview`. That includes the count of rows that took no line.
 
 The tests compare the engine with a plain model, and simulate kills, power cuts, disk faults and
 commands that run at once, including loads during a job. They mix the files of different copies, and
-open a table that the first release saved. One script kills the real program as it re-rates two
-million lines, and another pipes it into itself and stalls its input and output.
+open tables that earlier releases saved in the middle of a job. One script kills the real program as
+it re-rates two million lines, another pipes it into itself and stalls its input and output, and a
+third takes five million lines through a card of 50,000 payees.
 
 **Checked at run time:** the checksum of each page and of the journal, that each page is the version
 that the journal records, that the page files' marks name the journal, that a page's rows fit in

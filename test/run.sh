@@ -1,5 +1,5 @@
 #!/bin/sh
-# Follows README.md's example with the built program, $PROGRAM. It runs in an empty folder.
+# Follows README.md's examples with the built program, $PROGRAM. It runs in an empty folder.
 set -eu
 
 rerate() { "$PROGRAM" "$@"; }
@@ -33,6 +33,25 @@ id,payee,territory,period,amount,note
 2,Ada,DE,2026-11,0.05,
 3,Bo,US,2026-11,-2.25,refund
 ok: 3 lines
+END
+
+cat > card.csv <<'END'
+payee,territory,add,scale
+Ada,,,1.1
+,US,-0.10,
+END
+
+{
+  rerate db preview --card card.csv --by payee
+  rerate db start --card card.csv
+} > printed
+
+diff - printed <<'END'
+payee,lines,before,after,change
+Ada,2,9.06,9.97,0.91
+Bo,1,-2.25,-2.35,-0.10
+job 2: rate card of 2 rows
+it takes 3 lines from 6.81 to 7.62
 END
 
 rerate copy init
