@@ -168,8 +168,10 @@ pub fn Ledger.revise(edit self, id: LineId, revision: Revision) {
     coverage.exchanging_a_row(@sweep, after, before, number, at, [revised], kept)
     listing.exchanging_a_row(@sweep?.job, after, before, number, at, [revised], kept)
     listing.exchanging_a_row(taken_back(@sweep?.job), after, before, number, at, [revised], kept)
-    prove shows_revision(@sweep?.job, after, before, row, revision)
-    prove shows_revision(taken_back(@sweep?.job), after, before, row, revision)
+
+    // Without this lemma, the proof takes a long search.
+    listing.revising_a_row(@sweep?.job, after, before, row, revised, revision)
+    listing.revising_a_row(taken_back(@sweep?.job), after, before, row, revised, revision)
   }
 }
 

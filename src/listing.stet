@@ -135,6 +135,22 @@ pub proof fn exchanging_a_row(
   )
 }
 
+pub proof fn revising_a_row(
+  job: Job?,
+  after: [List<Row>],
+  before: [List<Row>],
+  row: Row,
+  revised: Row,
+  revision: Revision,
+) {
+  spec was = entry_of(job, row)
+
+  require shows_exchange(job, after, before, [was], entries_of(job, [revised]))
+  require entry_of(job, revised) == Entry { ..was, line: was.line.revised(revision) }
+
+  claim shows_revision(job, after, before, row, revision)
+}
+
 proof fn leaving_out_the_rest(
   after: [Entry],
   before: [Entry],
