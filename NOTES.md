@@ -1,7 +1,10 @@
 # Notes
 
 ## Open questions
-None.
+- **What should a cancel do to a line that was adjusted during the job?** The ticket for
+  `amend --add` doesn't say. For now it takes the rule back and keeps the adjustment: 10.00, halved
+  to 5.00 and adjusted to 6.50, goes to 11.50. Leaving 6.50, as for a typed amount, would keep a
+  canceled rate in the line (rule 3), and going back to 10.00 would lose a correction (rule 10).
 
 ## Rules that must always hold
 1. Each qualifying line is changed exactly once, and no other line is changed, even if it moves or
@@ -9,7 +12,7 @@ None.
 2. The whole change appears at once, even for a card. Every line and every total reads the same, to
    the cent, from the moment that the job starts until after it has finished.
 3. Canceling restores every original amount exactly, even if the line's payee, territory or period
-   was amended meanwhile, and that appears at once too.
+   was amended meanwhile, and that appears at once too. Adjustments made meanwhile stay on top of it.
 4. An old amount is saved only if the arithmetic can't give it back.
 5. A command that changes lines happens completely or not at all, and once it has succeeded, a kill
    or a power cut doesn't undo it. A job loses at most the step that it was in.
@@ -17,12 +20,20 @@ None.
 7. A damaged file is reported, and never read as money. (README.md gives the one limit: a wrong
    journal that's put in just after a crash.)
 8. A preview changes nothing, and gives to the cent what `start` would do to the same lines.
+9. An adjustment (`amend --add`) changes its line by exactly its amount, and changes no other line.
+10. Every adjustment that succeeded counts once, even if several people adjust one line at the same
+    time, and whether a job then finishes or is canceled.
+11. A refused adjustment changes nothing, not even the other fields that it gave.
 
 ## Other rules that a user would notice
 - The whole change happens at the moment that the job starts. A line qualifies by what it held then,
   and later lines are left alone.
 - A cancel undoes the rule and nothing else, so an amount that was typed during the job stays. A
   finished job can't be canceled.
+- While a job can be canceled, an adjustment is also refused as too large if the amount that a
+  cancel would leave doesn't fit. Rule 3 outranks the ticket there.
+- An adjustment can make a job save a line's old amount, or stop needing to, and the count of old
+  amounts saved follows it.
 - Each line goes to the nearest cent, and a half goes away from zero.
 - There's one job at a time, and a canceled one has to be run to its end before the next starts.
 - `start` and `cancel` only record the decision. `run` does the work, and one that's under way
@@ -44,6 +55,7 @@ None.
   after the change.
 - Ids count from 1 and are never reused. `load` ignores an `id` column, refuses an unknown one, and
   reads standard input for `-`. It adds at the end of the table, while `add` and moves fill gaps.
+- Counts in messages have commas, and ids don't. A missing file to load, or card, exits with 3.
 - The last line of a CSV file needs no line break, and a number's exponent is read exactly.
 - CSV output is exact, so that it loads again. Nothing is escaped for a spreadsheet.
 - Readers and writers wait for each other, apart from `status`, but never for anyone's pipe. `list`
