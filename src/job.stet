@@ -11,8 +11,8 @@ pub type JobNumber = Int where it >= 1
 // The number of the last job that dealt with a row, or 0.
 pub type Stamp = Int where it >= 0
 
-// How to take back what the stamped job did to a row's amount. `reverse` names the rate that took
-// the row, since its new amount or an amendment can make it meet another.
+// How to take back what the stamped job did to a row's amount. `reverse` names the rate to run
+// backward, since the row's new amount or an amendment can make it meet another.
 pub type Undo = not_needed | reverse(rate: Size) | restore(Cents)
 
 // A line as it's stored. Its amount may be out of date, so read it through `Job.view`.
@@ -113,21 +113,48 @@ pub fn Job.exempt(self, id: LineId, line: Line) -> Row {
   Row { id, line, stamp: if @phase.is_active { @number } else { 0 } }
 }
 
-// Returns the row after an edit by hand. An edit can't bring a row under the rule or take it out,
-// and a cancel still restores its amount, unless the edit gave it a new one.
-pub fn Job.revise(self, row: Row, revision: Revision) -> Row {
+// An adjustment moves both of a row's amounts, so its undo has to be worked out again. A row that
+// has saved its old amount no longer says which rate took it, but any that gives it back will do.
+fn Job.undo_between(self, original: Cents, cents: Cents) -> Undo {
+  for rate in 0..@rule.rate_count() {
+    if @rule.unapply_rate(rate, cents) == original { return :reverse(rate) }
+  }
+
+  :restore(original)
+}
+
+// Returns the row after an edit by hand. An edit can't bring a row under the rule or take it out.
+// A cancel leaves its amount as if the edit had been made with no job, so a typed amount stays, and
+// an adjustment is added to the original. Returns none if either amount would be too large.
+pub fn Job.revise(self, row: Row, revision: Revision) -> Row? {
   from row, revision
-  claim not @is_pending(result)
-  claim result.id == row.id and result.line == @view(row).revised(revision)
-  claim if @phase.is_active {
-    @original_cents(result)
-      == if revision.cents is none { @original_cents(row) } else { revision.cents }
+  claim if result is some(revised) {
+    not @is_pending(revised)
+      and revised.id == row.id
+      and @view(row).revised(revision) == revised.line
+  }
+
+  claim if result is some(revised) and @phase.is_active {
+    match revision.amount {
+      :keep => @original_cents(revised) == @original_cents(row)
+      :set(typed) => @original_cents(revised) == typed
+      :add(extra) => @original_cents(row) is some(was) and @original_cents(revised) == was + extra
+    }
   }
 
   settled = @settle(row)
-  line = settled.line.revised(revision)
-  keeps_undo = @phase is :applying and settled.stamp == @number and revision.cents is none
-  if keeps_undo { Row { ..settled, line } } else { @exempt(row.id, line) }
+  line = try settled.line.revised(revision)
+  is_rerated = @phase is :applying and settled.stamp == @number and settled.undo is not :not_needed
+  if not is_rerated { return @exempt(row.id, line) }
+
+  match revision.amount {
+    :keep => Row { ..settled, line }
+    :set(_) => @exempt(row.id, line)
+    :add(extra) => {
+      original = @original_cents(settled) else panic("an undo is checked when it's recorded")
+      Row { ..settled, line, undo: @undo_between(try original.checked_add(extra), line.cents) }
+    }
+  }
 }
 
 // However often the cursor comes across a row, the rule changes it once if it qualifies, and

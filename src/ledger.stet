@@ -2,7 +2,7 @@
 import bytes { Bytes }
 import ./coverage { is_covered, may_hold }
 import ./job { Job, JobNumber, LineId, Row }
-import ./line { Filter, Line, Revision }
+import ./line { Cents, Filter, Line, Revision }
 import ./listing {
   Entry, entries_of, is_rerated, matching, shows_removal, shows_revision, taken_back, taken_by,
 }
@@ -132,11 +132,16 @@ pub fn Ledger.append(edit self, line: Line) {
   if id % lines_per_flush == 0 { @rows.flush_new_pages() }
 }
 
-pub fn Ledger.revise(edit self, id: LineId, revision: Revision) {
+// A line's amount on either side of an edit, as readers see it.
+pub data Amended { before: Cents, after: Cents }
+
+pub fn Ledger.revise(edit self, id: LineId, revision: Revision) -> Amended {
   // One line is revised, both as readers see it and as a cancel would leave it, and no other.
   claim if succeeds and (old self).is_sound() and pages_read_back() {
     any row in all_rows(old @rows.pages) {
       row.id == id
+        and result.before == listing.entry_of(@sweep?.job, row).line.cents
+        and revision.amount.apply(result.before) == result.after
         and shows_revision(@sweep?.job, @rows.pages, old @rows.pages, row, revision)
         and shows_revision(taken_back(@sweep?.job), @rows.pages, old @rows.pages, row, revision)
     }
@@ -147,11 +152,11 @@ pub fn Ledger.revise(edit self, id: LineId, revision: Revision) {
   var stored = @rows.decode_page(number, contents)
   at = @rows.position_in(number, stored, id)
   row = stored.remove(at)
+  cents_before = @view(row).cents
   revised = if edit @sweep is some(latest) {
-    settled = latest.settle(row)
-    latest.job.revise(settled, revision)
+    latest.revise(row, revision) else fail Refusal.out_of_range(id)
   } else {
-    Row { id, line: row.line.revised(revision) }
+    Row { id, line: row.line.revised(revision) else fail Refusal.out_of_range(id) }
   }
 
   if not page.fits_in_page(revised.line) { fail Refusal.too_much_text }
@@ -173,6 +178,8 @@ pub fn Ledger.revise(edit self, id: LineId, revision: Revision) {
     listing.revising_a_row(@sweep?.job, after, before, row, revised, revision)
     listing.revising_a_row(taken_back(@sweep?.job), after, before, row, revised, revision)
   }
+
+  Amended { before: cents_before, after: revised.line.cents }
 }
 
 pub fn Ledger.remove(edit self, id: LineId) {

@@ -22,7 +22,7 @@ fn create_with(count: Size, note_size: Size) {
 
 fn resize_note(id: LineId, size: Size) {
   note = "y".repeat(size)
-  change((edit ledger) => ledger.revise(id, Revision { note }))
+  change((edit ledger) => { _ = ledger.revise(id, Revision { note }) })
 }
 
 fn page_of(id: LineId) -> Size? { Ledger.open("db", :read).rows.locate(id) }

@@ -61,42 +61,58 @@ pub proof fn only_the_named_payee_matches(filter: Filter, line: Line, note: Str)
   claim filter.matches(Line { ..line, note }) == filter.matches(line)
 }
 
+// What an edit does to an amount. `add` is an adjustment.
+pub type Correction = keep | set(Cents) | add(Cents)
+
+// Returns the new amount, or none if it's too large to store.
+pub fn Correction.apply(self, cents: Cents) -> Cents? {
+  match self {
+    :keep => cents
+    :set(typed) => typed
+    :add(extra) => cents.checked_add(extra)
+  }
+}
+
 // An edit by hand. A field that's none stays as it is.
 pub data Revision {
   payee: Str? = none,
   territory: Str? = none,
   period: YearMonth? = none,
-  cents: Cents? = none,
+  amount: Correction = :keep,
   note: Str? = none,
 }
 
-pub fn Line.revised(self, revision: Revision) -> Line {
-  claim if revision.payee is none { result.payee == @payee } else { revision.payee == result.payee }
-  claim if revision.territory is none {
-    result.territory == @territory
-  } else {
-    revision.territory == result.territory
-  }
+// Returns none if the new amount is too large to store.
+pub fn Line.revised(self, revision: Revision) -> Line? {
+  claim (result is none)
+    == (revision.amount is :add(extra)
+      and not (Int.min_value() <= @cents + extra <= Int.max_value()))
 
-  claim if revision.period is none {
-    result.period == @period
-  } else {
-    revision.period == result.period
+  claim if result is some(line) {
+    line.payee == (revision.payee else @payee)
+      and line.territory == (revision.territory else @territory)
+      and line.period == (revision.period else @period)
+      and line.note == (revision.note else @note)
+      and match revision.amount {
+        :keep => line.cents == @cents
+        :set(typed) => line.cents == typed
+        :add(extra) => line.cents - @cents == extra
+      }
   }
-
-  claim if revision.cents is none { result.cents == @cents } else { revision.cents == result.cents }
-  claim if revision.note is none { result.note == @note } else { revision.note == result.note }
 
   Line {
     payee: revision.payee else @payee,
     territory: revision.territory else @territory,
     period: revision.period else @period,
-    cents: revision.cents else @cents,
+    cents: try revision.amount.apply(@cents),
     note: revision.note else @note,
   }
 }
 
-// An amendment that's repeated, as after a commit that wasn't confirmed, does no more than one.
+// An amendment that's repeated, as after a commit that wasn't confirmed, does no more than one,
+// unless it's an adjustment.
 pub proof fn revising_twice_is_harmless(line: Line, revision: Revision) {
-  claim line.revised(revision).revised(revision) == line.revised(revision)
+  require revision.amount is not :add(_)
+
+  claim line.revised(revision) is some(once) and once.revised(revision) == once
 }

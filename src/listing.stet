@@ -68,7 +68,8 @@ pub spec fn shows_revision(
   revision: Revision,
 ) -> Bool {
   was = entry_of(job, row)
-  shows_exchange(job, after, before, [was], [Entry { ..was, line: was.line.revised(revision) }])
+  was.line.revised(revision) is some(line)
+    and shows_exchange(job, after, before, [was], [Entry { ..was, line }])
 }
 
 pub proof fn gaining_rows(job: Job?, after: [List<Row>], before: [List<Row>], added: [Row]) {
@@ -146,7 +147,7 @@ pub proof fn revising_a_row(
   spec was = entry_of(job, row)
 
   require shows_exchange(job, after, before, [was], entries_of(job, [revised]))
-  require entry_of(job, revised) == Entry { ..was, line: was.line.revised(revision) }
+  require revised.id == row.id, was.line.revised(revision) == entry_of(job, revised).line
 
   claim shows_revision(job, after, before, row, revision)
 }

@@ -48,7 +48,7 @@ fn add(folder: Path, line: Line) {
 
 fn amend(folder: Path, id: LineId, revision: Revision) {
   var lines = Ledger.open(folder, :write)
-  lines.revise(id, revision)
+  _ = lines.revise(id, revision)
   lines.commit()
 }
 

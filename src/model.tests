@@ -4,7 +4,7 @@ import random
 import system { FakeDisk }
 import time { YearMonth }
 import ./card { Card, Rate }
-import ./ledger { Ledger }
+import ./ledger { Amended, Ledger }
 import ./line { Filter, Line, Revision }
 import ./preview { Breakdown }
 import ./rule { Change, Rule, Terms }
@@ -101,6 +101,7 @@ type Action =
   | set_territory(pick: u8, territory: Territory)
   | set_period(pick: u8, period: Period)
   | set_cents(pick: u8, cents: i16)
+  | adjust(pick: u8, cents: i16, note: NoteSize?)
   | remove(pick: u8)
   | start(Plan)
   | step
@@ -278,23 +279,34 @@ fn perform(action: Action, edit model: Model, edit engine: Ledger) {
     :set_note(pick, size) => {
       id = model.amend(pick, (edit entry) => { entry.note_size = size.bytes }) else return
       note = "x".repeat(size.bytes)
-      engine.revise(id, Revision { note })
+      _ = engine.revise(id, Revision { note })
     }
     :set_payee(pick, payee) => {
       id = model.amend(pick, (edit entry) => { entry.payee = payee.text }) else return
-      engine.revise(id, Revision { payee: payee.text })
+      _ = engine.revise(id, Revision { payee: payee.text })
     }
     :set_territory(pick, territory) => {
       id = model.amend(pick, (edit entry) => { entry.territory = territory.name }) else return
-      engine.revise(id, Revision { territory: territory.name })
+      _ = engine.revise(id, Revision { territory: territory.name })
     }
     :set_period(pick, period) => {
       id = model.amend(pick, (edit entry) => { entry.period = period.text }) else return
-      engine.revise(id, Revision { period: period.year_month() })
+      _ = engine.revise(id, Revision { period: period.year_month() })
     }
     :set_cents(pick, cents) => {
       id = model.amend(pick, (edit entry) => { entry.cents = cents }) else return
-      engine.revise(id, Revision { cents: Int(cents) })
+      _ = engine.revise(id, Revision { amount: :set(cents) })
+    }
+    :adjust(pick, cents, size) => {
+      id = model.amend(pick, (edit entry) => {
+        entry.cents += cents
+        entry.note_size = size?.bytes else entry.note_size
+      }) else return
+
+      after = model.now.first_where(entry => entry.id == id)?.cents else panic("it was picked")
+      note = size.map(given => "x".repeat(given.bytes))
+      expect engine.revise(id, Revision { amount: :add(cents), note })
+        == Amended { before: after - cents, after }
     }
     :remove(pick) => {
       id = model.amend(pick, (edit _) => {}) else return
@@ -436,7 +448,7 @@ fn random_plan(edit rng: random.Rng) -> Plan {
 fn random_action(edit rng: random.Rng) -> Action {
   pick = u8(rng.below(256))
   draft = random_draft(edit rng)
-  match rng.below(41) {
+  match rng.below(47) {
     0..=1 => :add(draft)
     2 => :load([draft, random_draft(edit rng), random_draft(edit rng)])
     3..=9 => :set_note(pick, draft.note)
@@ -449,6 +461,8 @@ fn random_action(edit rng: random.Rng) -> Action {
     24 => :cancel
     25..=26 => :query(random_choice(edit rng))
     27..=28 => :preview(random_plan(edit rng))
+    29..=32 => :adjust(pick, draft.cents, none)
+    33..=34 => :adjust(pick, draft.cents, draft.note)
     else => :step
   }
 }

@@ -75,7 +75,7 @@ pub fn Amendment.revision(self) -> Revision {
     payee: @payee?.typed,
     territory: @territory?.typed,
     period: @period,
-    cents: @amount?.cents,
+    amount: if @amount is some(typed) { :set(typed.cents) } else { :keep },
     note: @note?.typed,
   }
 }

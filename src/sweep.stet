@@ -1,7 +1,7 @@
 // A job's pass over the pages: its durable cursor, and counts of what it has done.
 import bytes { Bytes }
 import ./job { Job, Row }
-import ./line { Cents, Line }
+import ./line { Cents, Line, Revision }
 import ./page_file { Damaged }
 import ./rule { Rule }
 
@@ -55,6 +55,19 @@ pub fn Sweep.settle(edit self, row: Row) -> Row {
   if @job.phase is :canceling { @restored += 1 } else { @rewritten += 1 }
   if settled.undo is :restore(_) { @saved += 1 }
   settled
+}
+
+// Counts a row that's about to be stored after an edit by hand.
+pub fn Sweep.revise(edit self, row: Row, revision: Revision) -> Row? {
+  from row, revision
+
+  settled = @settle(row)
+  revised = try @job.revise(settled, revision)
+  if @job.phase is :applying and settled.stamp == @job.number and revision.amount is :add(_) {
+    @saved += Int(revised.undo is :restore(_)) - Int(settled.undo is :restore(_))
+  }
+
+  revised
 }
 
 // Returns the rows of the page at the cursor as they should be stored, in the same order.
