@@ -48,8 +48,9 @@ fn add(folder: Path, line: Line) {
 
 fn amend(folder: Path, id: LineId, revision: Revision) {
   var lines = Ledger.open(folder, :write)
-  _ = lines.revise(id, revision)
+  amended = lines.revise(id, revision)
   lines.commit()
+  if revision.amount is :add(_) { Console.print(report.adjustment_line(id, amended)) }
 }
 
 fn remove(folder: Path, id: LineId) {

@@ -3,7 +3,7 @@ import cli
 import system
 import time { YearMonth }
 import ./job { LineId }
-import ./line { Filter, Line, Revision }
+import ./line { Correction, Filter, Line, Revision }
 import ./money { Money }
 import ./preview { Breakdown }
 import ./rule { Change }
@@ -65,17 +65,25 @@ pub data Amendment {
   territory: Words?,
   period: YearMonth?,
   amount: Money?,
+  add: Money?,  // add this to the line's amount, such as 1.50 or -12
   note: Words?,
+} where amount is none or add is none, "give either --add or --amount, but not both"
+
+pub Amendment is cli.Cli {
+  period as "--period MONTH", amount as "--amount AMOUNT", add as "--add AMOUNT"
 }
 
-pub Amendment is cli.Cli { period as "--period MONTH", amount as "--amount AMOUNT" }
+fn Amendment.correction(self) -> Correction {
+  if @add is some(extra) { return :add(extra.cents) }
+  if @amount is some(typed) { :set(typed.cents) } else { :keep }
+}
 
 pub fn Amendment.revision(self) -> Revision {
   Revision {
     payee: @payee?.typed,
     territory: @territory?.typed,
     period: @period,
-    amount: if @amount is some(typed) { :set(typed.cents) } else { :keep },
+    amount: @correction(),
     note: @note?.typed,
   }
 }

@@ -1,6 +1,7 @@
-// Describes a job and its progress.
+// Describes a job and its progress, or an adjustment.
 import decimal
-import ./job { JobNumber }
+import ./job { JobNumber, LineId }
+import ./ledger { Amended }
 import ./line { Filter }
 import ./money
 import ./rule { Change, Rule }
@@ -61,4 +62,8 @@ pub fn progress_line(sweep: Sweep) -> Text {
 
 pub fn replaced_line(earlier: JobNumber, later: JobNumber) -> Text {
   "job {earlier} is over, and job {later} has started"
+}
+
+pub fn adjustment_line(id: LineId, amended: Amended) -> Text {
+  "line {id} goes from {money.format(amended.before)} to {money.format(amended.after)}"
 }
