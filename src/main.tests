@@ -1108,3 +1108,43 @@ test "an adjustment is refused if a cancel couldn't keep it" with scenarios {
     expect ok("amend 1 --add 0.01") == "line 1 goes from 0.00 to 0.01\n"
   })
 }
+
+// It also makes its line move.
+const adjust_pending: Text = "db amend 11 --add 1.50 --note {"z".repeat(3000)}"
+
+test "whatever fails, an adjustment happens whole or not at all" with scenarios {
+  with_job_under_way(_ => check_all_or_nothing(adjust_pending, reads: state_reads))
+}
+
+test "an adjustment that fails has added nothing, unless it says that it may have" with scenarios {
+  with_sample(() => {
+    outcome = simulate(only: [:error], () => run_command("db amend 1 --add 1.50"))
+    if outcome.exit_code == 0 {
+      expect listed(4) == "11.51 0.05 -2.50 100.00"
+    } else if not outcome.stderr.contains("may have been saved") {
+      expect listed(4) == "10.01 0.05 -2.50 100.00"
+    }
+  })
+}
+
+test "an adjustment and a rival act as if one ran after the other" with scenarios {
+  set_time_limit(120s)
+  rival = each("db amend 11 --add -12", "db amend 11 --amount 3", "db cancel", Rival.step.command)
+  with_job_under_way(_ => check_concurrent(adjust_pending, rival, reads: state_reads))
+}
+
+test "adjustments to one line at the same time each count once, even beside a cancel"
+    with scenarios {
+  with_job_under_way(_ => {
+    is_canceled = each(false, true)
+    commands: List<Text> = [
+      "amend 19 --add 100",
+      "amend 19 --add 200",
+      "amend 19 --add 400",
+      if is_canceled { "cancel" } else { "run --pages 1" },
+    ]
+    _ = simulate(only: [], () => tasks.map_index(4, at => ok(commands[at])))
+    expect listed(4, "--min 100") == if is_canceled { "719.01" } else { "709.51" }
+    expect ok("check") == "ok: 20 lines\n"
+  })
+}

@@ -4,6 +4,7 @@ import os
 import random
 import subprocess
 import time
+from concurrent.futures import ThreadPoolExecutor
 
 LINES = 2_000_000
 COMMAND = [os.environ["PROGRAM"], "db"]
@@ -51,6 +52,22 @@ def load_more(*tables):
     rerate("load", "more.csv")
 
 
+def adjust_together(*tables):
+    """Has eight people adjust one line at once, and adds their sum to each list of amounts."""
+    at = territories.index("US", rng.randrange(LINES // 2))
+    command, times, extra = ["amend", str(at + 1), "--add", "1.50"], 40, 150
+    with ThreadPoolExecutor(8) as people:
+        printed = list(people.map(lambda _: rerate(*command), range(times)))
+
+    # Each one started from where another had left the line.
+    befores = [tables[0][at] + done * extra for done in range(times)]
+    assert sorted(printed) == sorted(
+        f"line {at + 1} goes from {money(cents)} to {money(cents + extra)}\n" for cents in befores
+    )
+    for amounts in tables:
+        amounts[at] += times * extra
+
+
 def harass(amounts, phase, rounds):
     """Starts a worker and kills it, again and again. Meanwhile, moves a row and reads the total."""
     total = f"lines,amount\n{len(amounts)},{money(sum(amounts))}\n"
@@ -92,10 +109,12 @@ def after_cut():
 cut = after_cut()
 rerate("start", "--territory", "US", "--scale", "0.37")
 load_more(cut, original)
+adjust_together(cut, original)
 harass(cut, "applying", rounds=8)
 rerate("run", "--steps", "10")
 rerate("cancel")
 load_more(original)
+adjust_together(original)
 harass(original, "canceling", rounds=8)
 assert rerate("run").startswith("canceled")
 expect_table(original)
@@ -105,6 +124,7 @@ cut, qualifying = after_cut(), territories.count("US")
 rerate("start", "--territory", "US", "--scale", "0.37")
 harass(cut, "applying", rounds=12)
 load_more(cut)
+adjust_together(cut)
 expect_table(cut)
 assert os.path.getsize("db/journal") < 1 << 20, "a step's journal should be small"
 assert rerate("run").startswith(f"finished: {qualifying:,} lines rewritten")

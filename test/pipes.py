@@ -86,6 +86,7 @@ for command in [
     "total --by payee",
     "check",
     "add --payee Bo --territory US --period 2026-11 --amount 1",
+    "amend 1 --add 1",
     "load lines.csv",
     "load -",
     "load fifo",
