@@ -142,6 +142,21 @@ pub fn Job.revise(self, row: Row, revision: Revision) -> Row? {
     }
   }
 
+  // It's only refused if the amount doesn't fit, either now or after a cancel.
+  claim if result is none {
+    @view(row).revised(revision) is none
+      or (@phase is :applying
+        and @original_cents(row) is some(was)
+        and revision.amount.apply(was) is none)
+  }
+
+  // An adjusted row saves its old amount only if the arithmetic doesn't give it back.
+  claim if revision.amount is :add(_)
+      and result is some(revised)
+      and revised.undo is :restore(saved) {
+    every rate in 0..@rule.rate_count() { @rule.unapply_rate(rate, revised.line.cents) != saved }
+  }
+
   settled = @settle(row)
   line = try settled.line.revised(revision)
   is_rerated = @phase is :applying and settled.stamp == @number and settled.undo is not :not_needed
@@ -154,6 +169,18 @@ pub fn Job.revise(self, row: Row, revision: Revision) -> Row? {
       original = @original_cents(settled) else panic("an undo is checked when it's recorded")
       Row { ..settled, line, undo: @undo_between(try original.checked_add(extra), line.cents) }
     }
+  }
+}
+
+// Whichever of two people goes first, both adjustments count in full, and a cancel loses neither of
+// them and leaves none of the rule behind.
+pub proof fn adjustments_add_up(job: Job, row: Row, first: Cents, second: Cents) {
+  require job.phase is :applying, row.stamp < job.number
+
+  claim if job.revise(row, Revision { amount: :add(first) }) is some(once)
+      and job.revise(once, Revision { amount: :add(second) }) is some(twice) {
+    job.view(twice).cents == job.rule.exact(row.line) + first + second
+      and Job { ..job, phase: :canceling }.view(twice).cents == row.line.cents + first + second
   }
 }
 

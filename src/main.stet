@@ -47,6 +47,12 @@ fn add(folder: Path, line: Line) {
 }
 
 fn amend(folder: Path, id: LineId, revision: Revision) {
+  // The line is read and changed in one turn at the table, and the amounts are reported once saved.
+  claim Ledger.open.calls.size == 1 and Ledger.revise.calls.size <= 1
+  claim before report.adjustment_line(_, amounts) {
+    Ledger.revise(_, id, revision) returned amounts and Ledger.commit returned _
+  }
+
   var lines = Ledger.open(folder, :write)
   amended = lines.revise(id, revision)
   lines.commit()
