@@ -21,13 +21,14 @@ Build it with `stet build -o tmp/rerate`, and put that on your PATH.
 | Command | What it does |
 |-|-|
 | `init`, `load FILE`, `add`, `amend ID`, `remove ID` | Make a table and change its lines, even during a job |
+| `amend ID --add AMOUNT` | Adjust one line by an amount |
 | `show ID`, `list`, `total [--by payee\|territory\|period]` | Print lines or totals as CSV |
 | `start --add AMOUNT`, `--scale FACTOR` or `--set AMOUNT` | Record a rule. Every read shows it from now on |
 | `start --card FILE` | Record a whole rate card as one job |
 | `preview [--by payee\|territory\|period\|row]` | Take the options of `start`, and print what it would do. It changes nothing |
 | `run [--steps N] [--pages N]` | Work through the pages, from wherever the job stopped |
 | `status [--watch]` | Print the job and its progress |
-| `cancel` | Take the job back. Every read shows the original amounts from now on, and `run` restores the pages |
+| `cancel` | Take the job back. Every read shows the original amounts from now on, with any adjustments, and `run` restores the pages |
 | `check` | Verify the pages, the index and the job |
 
 `start`, `preview`, `list` and `total` choose lines by `--payee`, `--territory`, `--from` and `--to`
@@ -52,6 +53,19 @@ row that it meets, so put exceptions first. Filters on the command line narrow t
 `preview` prints `lines,before,after,change` for the lines that would be taken, as readers see them,
 even during a job. `--by row` lists every row of the card, including those that take nothing.
 
+## Adjustments
+    rerate db amend 1 --add 1.50    # line 1 goes from 9.91 to 11.41
+
+`amend --add` adds to the amount that `show` would print at that moment. The amount may be negative
+or zero, and the result may be below zero. It can be given with `--payee`, `--territory`, `--period`
+and `--note`, but not with `--amount`. If it's refused, none of them changes.
+
+**Giving the same command twice adds twice.** So if one is killed, exits with 101 or says that its
+change may have been saved, look at the line before you repeat it.
+
+If a job is canceled, an adjustment that was made during it is added to the line's original amount.
+So 10.00, halved to 5.00 and adjusted to 6.50, goes to 11.50. That sum has to fit too.
+
 ## Limits
 - **A wrong journal just after a crash may not be noticed.** Until the next change, a crash can
   leave the page files accepting the journal from just before the last commit. A power cut in the
@@ -75,7 +89,7 @@ even during a job. `--by row` lists every row of the card, including those that 
   qualifies and lacks that stamp. A row is always brought up to date before it moves (src/job.stet).
 - When a row is rewritten, the arithmetic is tried backward. Only if that misses is the old amount
   saved, in the row itself. Otherwise the row notes which row of the card took it, so a cancel
-  doesn't depend on what the line holds by then.
+  doesn't depend on what the line holds by then. An adjustment moves both amounts, and tries again.
 - A card is kept in the journal, and indexed by payee and territory when it's read (src/card.stet).
   `start` and `preview` share one scan of the table (src/preview.stet).
 - A step covers 128 pages. They're committed together with the cursor, by replacing a small journal
@@ -97,7 +111,8 @@ Previewing one such card during another's job took up to 11 s.
   so the stored amounts end up as the ones that were shown. Each step brings the job nearer its end.
 - A cancel shows the exact lines from before the start, with the edits that were made since.
 - Adding, loading, amending or removing a line changes that line and no other, both now and after a
-  cancel. An amount that's typed during a job stays.
+  cancel. An amount that's typed during a job stays. An adjustment adds exactly its amount, both to
+  what readers see and to what a cancel would leave.
 - Through all of those, every row that the job has yet to rewrite or restore stays between the
   cursor and the end, and no row's stamp is above the latest job's number (src/coverage.stet).
 - `total` prints the exact count and sum of the matching lines that readers see, overall or by
@@ -119,25 +134,31 @@ it's proved that one that fails is never committed.
 - A new amount is exact, rounded once to the nearest cent. Scaling never turns a payment into a
   debt, and a refund still cancels the line that it refunds, if both are scaled by one factor.
 - An old amount is saved only if the arithmetic doesn't give it back, which it always does for
-  `--add` and for a `--scale` of 1 or more.
+  `start --add`, and for a `--scale` of 1 or more until the line is adjusted.
+- Two adjustments to a line, one after the other during a job, both count in full, and a cancel then
+  leaves the original amount plus both.
 - The rows that are packed into a page's bytes read back exactly.
 
 It's also proved that `load`, `add`, `amend`, `remove`, `start` and `cancel` succeed only after
-exactly one commit, and that one `run` never works on two jobs.
+exactly one commit, that `amend` reads and changes its line with the table opened just once, and
+that one `run` never works on two jobs.
 
 **Only tested:**
 - The assumptions above, and so all that concerns files, locks, pipes, kills, power cuts and damage.
+  That includes people who adjust one line at the same time.
 - That a valid command is accepted, and that `run` commits its steps.
 - The index, and so that ids stay unique and that `list` and `show` find every line. They use the
   proved code for its amount.
 - Reading options and CSV, including a card's, and all that's printed apart from the output of
-  `total` and `preview`. That includes the count of rows that took no line.
+  `total` and `preview`. That includes the counts of rows that took no line and of old amounts
+  saved.
 
 The tests compare the engine with a plain model, and simulate kills, power cuts, disk faults and
-commands that run at once, including loads during a job. They mix the files of different copies, and
-open tables that earlier releases saved in the middle of a job. One script kills the real program as
-it re-rates two million lines, another pipes it into itself and stalls its input and output, and a
-third takes five million lines through a card of 50,000 payees.
+commands that run at once, including loads and adjustments during a job. They mix the files of
+different copies, and open tables that earlier releases saved in the middle of a job. One script
+kills the real program as it re-rates two million lines, and has eight people adjust one of them at
+once. Another pipes it into itself and stalls its input and output, and a third takes five million
+lines through a card of 50,000 payees.
 
 **Checked at run time:** the checksum of each page and of the journal, that each page is the version
 that the journal records, that the page files' marks name the journal, that a page's rows fit in

@@ -44,6 +44,7 @@ END
 {
   rerate db preview --card card.csv --by payee
   rerate db start --card card.csv
+  rerate db amend 1 --add 1.50
 } > printed
 
 diff - printed <<'END'
@@ -52,6 +53,7 @@ Ada,2,9.06,9.97,0.91
 Bo,1,-2.25,-2.35,-0.10
 job 2: rate card of 2 rows
 it takes 3 lines from 6.81 to 7.62
+line 1 goes from 9.91 to 11.41
 END
 
 rerate copy init
