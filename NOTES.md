@@ -12,7 +12,7 @@
 2. The whole change appears at once, even for a card. Every line and every total reads the same, to
    the cent, from the moment that the job starts until after it has finished.
 3. Canceling restores every original amount exactly, even if the line's payee, territory or period
-   was amended meanwhile, and that appears at once too. Adjustments made meanwhile stay on top of it.
+   was amended meanwhile, and that appears at once too. Adjustments made meanwhile are added to it.
 4. An old amount is saved only if the arithmetic can't give it back.
 5. A command that changes lines happens completely or not at all, and once it has succeeded, a kill
    or a power cut doesn't undo it. A job loses at most the step that it was in.
