@@ -105,16 +105,16 @@ Previewing one such card during another's job took up to 11 s.
 ## What's proved, and what isn't
 **Proved for a whole table** (src/ledger.stet), of any size and however its rows move:
 - Starting a job shows every qualifying line changed exactly once, by the first row of the card that
-  it met, and no other line changed. The count and the totals that it records are right, and no new
-  amount is too large.
+  it met, and no other line changed. The count and the totals that it works out are right, and no
+  new amount is too large.
 - A step changes no line that readers see, loses none and copies none. That includes the last step,
   so the stored amounts end up as the ones that were shown. Each step brings the job nearer its end.
 - A cancel shows the exact lines from before the start, with the edits that were made since.
 - Adding, loading, amending or removing a line changes that line and no other, both now and after a
   cancel. An amount that's typed during a job stays. An adjustment adds exactly its amount, both to
   what readers see and to what a cancel would leave.
-- Through all of those, every row that the job has yet to rewrite or restore stays between the
-  cursor and the end, and no row's stamp is above the latest job's number (src/coverage.stet).
+- Through all of those, no line that the job has yet to rewrite or restore gets out of its reach,
+  and a new job never mistakes a line for one that it has already done (src/coverage.stet).
 - `total` prints the exact count and sum of the matching lines that readers see, overall or by
   group.
 - `preview` prints the exact count and sums of the lines that the rule would take, overall, by group
@@ -133,8 +133,9 @@ it's proved that one that fails is never committed.
   another payee or territory.
 - A new amount is exact, rounded once to the nearest cent. Scaling never turns a payment into a
   debt, and a refund still cancels the line that it refunds, if both are scaled by one factor.
-- An old amount is saved only if the arithmetic doesn't give it back, which it always does for
-  `start --add`, and for a `--scale` of 1 or more until the line is adjusted.
+- An old amount is saved only if running the arithmetic backward doesn't give it back. So
+  `start --add` never saves one, and nor does a `--scale` of 1 or more unless the line is adjusted.
+  That a `--scale` below 1 saves only those that it must is only tested.
 - Two adjustments to a line, one after the other during a job, both count in full, and a cancel then
   leaves the original amount plus both.
 - The rows that are packed into a page's bytes read back exactly.
@@ -146,9 +147,12 @@ that one `run` never works on two jobs.
 **Only tested:**
 - The assumptions above, and so all that concerns files, locks, pipes, kills, power cuts and damage.
   That includes people who adjust one line at the same time.
-- That a valid command is accepted, and that `run` commits its steps.
-- The index, and so that ids stay unique and that `list` and `show` find every line. They use the
-  proved code for its amount.
+- That each command hands the proved code what you gave it: that `load` adds every line of its file,
+  for example, and that `remove` takes the line that you named.
+- That a valid command is accepted, that `run` commits its steps, and that a job keeps the count and
+  the totals that it started with.
+- Finding a line by its id, and so that ids stay unique and that `list` and `show` find every line.
+  The amounts that they print come from the proved code.
 - Reading options and CSV, including a card's, and all that's printed apart from the output of
   `total` and `preview`. That includes the counts of rows that took no line and of old amounts
   saved.
