@@ -69,3 +69,77 @@ These look deliberate, but could hurt someone.
 In a scratch copy, every claim still proved with four slips: `load` skipping a line, `remove` taking
 the wrong one, `start` saving wrong totals, and a `--scale` below 1 saving every old amount. The
 program has none of them. README.md now says that those parts are only tested.
+
+## 2027-01-07, a second review, of commit 9e399ce
+Three more bugs, one of which stores a wrong amount. The code hasn't changed since the review above,
+so its bugs are still open too.
+
+### What was tried
+All of this ran on the built program, and went right apart from what's listed below.
+- About 2,700 errors and kills, injected into the real file calls of `amend`, `remove`, `load`,
+  `cancel` and `run` during a job. Each change was whole or absent, and no message said otherwise.
+- 60 tables that were handed on through builds of four earlier releases, also in the middle of a job
+  or a cancel. A separate model checked about 3,700 commands on them.
+- A `cancel` against up to eight workers, or three people totaling nonstop. It always came in time.
+- Ctrl-C, SIGTERM and SIGHUP for a whole pipeline, and a worker that's suspended.
+- 50 million lines through a job and a cancel, a journal of 1.1 GB, and 500,000 notes of 4 KB.
+- An input file that's emptied, overwritten or renamed over during its load, and page files that are
+  cut short just after an edit.
+- Odd names for the folder and $TMPDIR, values that look like options, named pipes, a closed
+  standard input, and CSV with a byte-order mark, bare CRs, stray quotes or uneven rows.
+
+### Bugs, worst first
+`big.csv` is the file of five million lines from the review above.
+
+**1. If a file is saved again while its `load` waits, a wrong amount is stored, with exit 0.**
+
+    h=payee,territory,period,amount
+    printf "$h\nBo,US,2026-10,5.00\n" > day.csv
+    printf "$h\nAdele,US,2026-10,125.00\nCy,US,2026-10,7.00\n" > fixed.csv
+    rerate db init
+    rerate db load big.csv & sleep 0.1    # someone else has the table
+    rerate db load day.csv & sleep 0.1
+    cp fixed.csv day.csv
+    wait; rerate db list --min 2
+
+- Right: Bo's line, or both Adele's and Cy's, or a refusal. `load` adds "all the lines of a CSV
+  file, or none" (its help, and NOTES.md, rule 5). README.md's limit on a last line that's cut short
+  doesn't cover this, since both files are whole, and the copy was over before the load's turn came.
+- Seen, three times out of three: `loaded 1 line`, and then `5000001,Adele,US,2026-10,12.00,`.
+  Neither file has an amount of 12.00, and Cy's line is lost.
+- A file that was overwritten as it was being read (`dd conv=notrunc`) also loaded with exit 0, as
+  2,841,107 old lines and 2,158,893 new ones. One that's seen to shrink is refused, and `mv` is safe.
+
+**2. `check` passes a table that has a file cut short, though every change refuses it as damaged.**
+
+    rerate db init; rerate db load big.csv; rerate db start --scale 0.9
+    rerate db add --payee Bo --territory US --period 2027-01 --amount 5.00
+    truncate -s -100 db/lines.pages    # or index.pages
+    rerate db check; rerate db cancel
+
+- Right: `check` reports the damage and exits with 3 (NOTES.md, rule 7), or else the table can still
+  be changed. Someone who verifies a backup with `check` is told that this one is good.
+- Seen: `ok: 5,000,001 lines`, with exit 0. But `cancel`, `run`, `amend`, `remove` and `load` all
+  exit with 3: `the table is damaged: page 12812 of lines.pages is cut off`. So the job can be neither
+  finished nor canceled, and `check` still says ok afterward. Reads give the right amounts.
+- On a new table with two `add`s, `check` passes even if either page file is cut to no bytes at all.
+
+**3. A folder whose name ends in `/.` can't be used** (minor).
+- Input: `rerate db/. total`
+- Right: the total, as for `db`, `db/./`, or `.` from inside it.
+- Seen: exit 3, with `(an invalid path, such as one with a name that's empty, . or .., or contains a
+  slash): the path or the operation is invalid`. `rerate new/. init` makes the folder, and fails too.
+
+### For the owner to decide
+These look deliberate, but could hurt someone.
+- **A card's row for a blank payee takes everyone's lines.** `load` accepts a blank payee, and
+  `total --by payee` prints it first. In a card that's made from that list, the row has no condition,
+  even as `""`, and so comes ahead of every other. `--payee ''` takes only the blank payee's lines.
+- **Repeating a `start` once its job has finished re-rates again,** with no warning. A script that
+  does `start --scale 0.9` and `run`, and is run twice, scales by 0.81, and that can't be canceled.
+- **A suspended `run` (as by Ctrl-Z) holds up everyone,** including a `cancel`, until it's resumed or
+  killed. Only `status` answers.
+- **The count of old amounts saved includes some that never were.** After `start --set 1` on two
+  lines, removing one and typing the other's amount ends in `2 old amounts saved`, though none is.
+- **A copy by hard links (`cp -al`) isn't a separate table.** After one `amend` to the copy, the
+  original is refused as damaged.
