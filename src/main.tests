@@ -1,8 +1,8 @@
 // These tests run the real main on a simulated machine.
 import tasks
 import server/scenarios {
-  CommandResult, check_all_or_nothing, check_concurrent, power_loss, read_file_bytes, run_command,
-  remove_file, start_command, wait, write_file,
+  CommandResult, check_all_or_nothing, check_concurrent, main_host, power_loss, read_file_bytes,
+  run_command, remove_file, start_command, wait, write_file,
 }
 
 const add_ada = "add --payee Ada --territory US --period 2026-11 --amount 12.50"
@@ -1146,5 +1146,38 @@ test "adjustments to one line at the same time each count once, even beside a ca
     _ = simulate(only: [], () => tasks.map_index(4, at => ok(commands[at])))
     expect listed(4, "--min 100") == if is_canceled { "719.01" } else { "709.51" }
     expect ok("check") == "ok: 20 lines\n"
+  })
+}
+
+// Keeps a command waiting for its turn at the table until `meanwhile` has returned.
+fn run_after_waiting(command: Str, meanwhile: fn()) -> CommandResult {
+  held = main_host().run_function(() => {
+    pages = io.open_to_write("db/lines.pages")
+    pages.lock()
+    pages
+  })
+
+  waiter = start_command("db {command}")
+  expect waiter.wait_for_exit(1s) is none
+  meanwhile()
+  _ = take held
+  exit_code = waiter.wait_for_exit(10s) else panic("the table is free")
+  CommandResult { exit_code, stdout: waiter.stdout(), stderr: waiter.stderr() }
+}
+
+const file_changed = CommandResult {
+  exit_code: 3,
+  stderr: "rerate: in.csv changed while this command was using it, so nothing was done\n",
+}
+
+test "a file that's saved again while its load waits adds nothing" with scenarios {
+  with_empty_table(() => {
+    header = "payee,territory,period,amount\n"
+    write_file("in.csv", "{header}Bo,US,2026-10,5.00\n")
+    outcome = run_after_waiting("load in.csv", () => {
+      write_file("in.csv", "{header}Adele,US,2026-10,125.00\nCy,US,2026-10,7.00\n")
+    })
+
+    expect listed(4) == "" and outcome == file_changed
   })
 }
