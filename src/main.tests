@@ -1,4 +1,6 @@
 // These tests run the real main on a simulated machine.
+import file_details
+import sim
 import tasks
 import server/scenarios {
   CommandResult, check_all_or_nothing, check_concurrent, main_host, power_loss, read_file_bytes,
@@ -1179,5 +1181,63 @@ test "a file that's saved again while its load waits adds nothing" with scenario
     })
 
     expect listed(4) == "" and outcome == file_changed
+  })
+}
+
+// The commands that read a file. Each row is a payee, this text and an amount.
+table FileUser | command: Str     | header: Str                     | cells: Str {
+  load         | "load"           | "payee,territory,period,amount" | ",US,2026-11,"
+  start        | "start --card"   | "payee,set"                     | ","
+  preview      | "preview --card" | "payee,set"                     | ","
+}
+
+// Returns a file that takes several reads, with Ada's amount in the first and Cy's in the last.
+fn FileUser.file(self, amount: Str) -> Text {
+  payees: List<Text> = ["Ada"] + List.filled(20, "x".repeat(700)) + ["Cy"]
+  "{@header}\n{payees.map(payee => "\"{payee}\"{@cells}{amount}\n").join("")}"
+}
+
+type Saving = in_place | keeping_its_time | by_rename
+
+fn save_again(how: Saving, text: Str) {
+  main_host().run_function(() => {
+    if how is :by_rename { return io.save("in.csv", text) }
+    file = io.open_to_write("in.csv")
+    modified = file.stat().modified
+    file.write_at(0, text)
+    file.resize(text.size)
+    if how is :keeping_its_time { file_details.set_times("in.csv", modified, modified) }
+  })
+}
+
+test "whenever and however a file is saved again, a command uses one version of it or does nothing"
+    with scenarios {
+  set_time_limit(120s)
+  with_sample(() => {
+    (user, how) = (each(FileUser.all), each(Saving.all))
+    versions = [user.file("10.00"), user.file(each("7", "20.00", "3000.00"))]
+    untouched = ok("list")
+    var allowed = List<(CommandResult, Text)>()
+    for at, version in versions {
+      _ = run_command("quiet{at} init")
+      _ = run_command("quiet{at} load -", input: sample)
+      outcome = run_command("quiet{at} {user.command} -", input: version)
+      expect outcome.exit_code == 0
+      allowed.push((outcome, run_command("quiet{at} list").stdout))
+    }
+
+    // A rename leaves the file that's open as it was, so it's no reason to refuse.
+    if how is not :by_rename { allowed.push((file_changed, untouched)) }
+    write_file("in.csv", versions[0])
+    operation = each(1..=60)
+    (outcome, saved) = sim.pause_at_file_operation(
+      operation,
+      1m,
+      () => run_command("db {user.command} in.csv"),
+      _ => save_again(how, versions[1]),
+    )
+
+    if operation == 60 { expect saved is none }
+    expect allowed.has((outcome, ok("list")))
   })
 }
