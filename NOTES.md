@@ -24,6 +24,8 @@
 10. Every adjustment that succeeded counts once, even if several people adjust one line at the same
     time, and whether a job then finishes or is canceled.
 11. A refused adjustment changes nothing, not even the other fields that it gave.
+12. A load that succeeds adds exactly the lines of one version of its file, and a card is one
+    version of its file too. (README.md gives the changes that can't be noticed.)
 
 ## Other rules that a user would notice
 - The whole change happens at the moment that the job starts. A line qualifies by what it held then,
@@ -56,6 +58,9 @@
 - Ids count from 1 and are never reused. `load` ignores an `id` column, refuses an unknown one, and
   reads standard input for `-`. It adds at the end of the table, while `add` and moves fill gaps.
 - Counts in messages have commas, and ids don't. A missing file to load, or card, exits with 3.
+- A CSV file counts as changed if it's saved in place after its command has opened it and before it
+  has been read, even with the same contents. If it's renamed, replaced by a rename or removed, the
+  version that was opened is used.
 - The last line of a CSV file needs no line break, and a number's exponent is read exactly.
 - CSV output is exact, so that it loads again. Nothing is escaped for a spreadsheet.
 - Readers and writers wait for each other, apart from `status`, but never for anyone's pipe. `list`

@@ -33,8 +33,8 @@ Build it with `stet build -o tmp/rerate`, and put that on your PATH.
 
 `start`, `preview`, `list` and `total` choose lines by `--payee`, `--territory`, `--from` and `--to`
 (months), and `--min` and `--max` (amounts). The exit code is 1 if a command is refused, 2 for a
-wrong command line, and 3 if a file is damaged or can't be read or written. If a command can't print
-its message, it exits with 101, though its change has been saved.
+wrong command line, and 3 if a file is damaged, changes while it's in use or can't be read or
+written. If a command can't print its message, it exits with 101, though its change has been saved.
 
 ## Rate cards
     cat > card.csv <<END
@@ -72,6 +72,11 @@ So 10.00, halved to 5.00 and adjusted to 6.50, goes to 11.50. That sum has to fi
   middle of a change can leave them with no mark, and then a wrong journal is only noticed if a page
   differs from the one that it records. If someone puts such a journal in by hand, it's read as the
   table, and the next writer drops the later lines.
+- **Some changes to a CSV file can't be noticed.** A load or a card uses one whole version of its
+  file, or exits with 3 and does nothing. But a file whose writer has stopped halfway, for all the
+  time from when it's opened until it has been read, passes for a whole version. Nor is a change
+  noticed behind a pipe, or in a standard input that's partly read already or open for writing too.
+  It's always safe to write the new version under another name, and then rename it.
 - **A last line that's cut short is accepted,** since it needs no line break. One that's cut from
   `125.00` to `12` is read as 12.00.
 - **An exponent is read exactly,** so a number that a spreadsheet has rounded to `1.23E+11` is
@@ -94,6 +99,8 @@ So 10.00, halved to 5.00 and adjusted to 6.50, goes to 11.50. That sum has to fi
   `start` and `preview` share one scan of the table (src/preview.stet).
 - A step covers 128 pages. They're committed together with the cursor, by replacing a small journal
   (src/store.stet). Other commands get their turn between steps.
+- A CSV file is read twice, and is only used if its checksum, size and time have stayed the same
+  (src/input.stet).
 - The journal records each page's checksum, and each page file ends in a mark that names its
   journal, so files from different copies aren't read as one table (src/commit_mark.stet).
 

@@ -1,8 +1,8 @@
 // Rate cards as CSV. Each column means what the option of that name means.
 import decimal
-import io
 import time { YearMonth }
 import ./card { Card, Rate }
+import ./input { Input }
 import ./line { Cents, Filter }
 import ./line_csv { BadInput }
 import ./money { Money }
@@ -54,17 +54,19 @@ fn read_rate(columns: [Column], cells: [Text], line_number: Int) -> Rate {
 }
 
 // Reads the whole card, and stops at the first mistake.
-pub fn read(take input: io.Reader) -> Card {
+pub fn read(take source: Input) -> Card {
   var rates = List<Rate>()
-  header_line = line_csv.each_row(
-    () => input.next(),
-    read_columns,
-    (columns, cells, line_number) => rates.push(read_rate(columns, cells, line_number)),
-  )
+  source.read(next_chunk => {
+    header_line = line_csv.each_row(
+      next_chunk,
+      read_columns,
+      (columns, cells, line_number) => rates.push(read_rate(columns, cells, line_number)),
+    )
 
-  if rates.is_empty() {
-    fail BadInput { line_number: header_line, reason: "the card has no rows" }
-  }
+    if rates.is_empty() {
+      fail BadInput { line_number: header_line, reason: "the card has no rows" }
+    }
+  })
 
   Card.of(rates)
 }

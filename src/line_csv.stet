@@ -1,6 +1,5 @@
 // Statement lines as CSV.
 import csv
-import io
 import streams
 import time { YearMonth }
 import ./job { LineId }
@@ -70,7 +69,7 @@ fn Columns.read_line(self, cells: [Text], line_number: Int) -> Line {
   line
 }
 
-pub fn each_line<E>(next_chunk: fn() -> List<u8>? fails io.Error, visit: fn(Line) fails E) {
+pub fn each_line<E>(next_chunk: fn() -> List<u8>? fails E, visit: fn(Line) fails E) {
   _ = each_row(
     next_chunk,
     (names, _) => Columns.of(names),
@@ -81,7 +80,7 @@ pub fn each_line<E>(next_chunk: fn() -> List<u8>? fails io.Error, visit: fn(Line
 // Reads CSV that starts with a header, a row at a time, and stops at the first mistake. Both
 // functions get a row's cells and the number of its line. Returns the number of the header's.
 pub fn each_row<C: Owned, E>(
-  next_chunk: fn() -> List<u8>? fails io.Error,
+  next_chunk: fn() -> List<u8>? fails E,
   read_header: fn([Text], Int) -> C fails BadInput,
   visit: fn(C, [Text], Int) fails E,
 ) -> Int {

@@ -4,6 +4,7 @@ import io
 import system
 import tasks
 import ./card_csv
+import ./input { FileChanged, Input }
 import ./job { JobNumber, LineId }
 import ./ledger { Ledger, Refusal }
 import ./line { Filter, Line, Revision }
@@ -73,7 +74,7 @@ fn show(folder: Path, id: LineId) {
 
 fn load(folder: Path, file: Path?) {
   var count = 0
-  spooling.read_beforehand(io.reader_or_stdin(file), next_chunk => {
+  spooling.read_beforehand(Input.open(file), next_chunk => {
     var lines = Ledger.open(folder, :write)
     line_csv.each_line(next_chunk, line => {
       lines.append(line)
@@ -108,7 +109,7 @@ fn total(folder: Path, filter: Filter, by: GroupBy?) {
 fn read_rule(selection: Selection, how: Arithmetic) -> Rule {
   filter = selection.filter()
   file = how.card else return Rule { filter, terms: :single(how.change()) }
-  Rule { filter, terms: :card(card_csv.read(io.reader_or_stdin(file.path()))) }
+  Rule { filter, terms: :card(card_csv.read(Input.open(file.path()))) }
 }
 
 fn start(folder: Path, rule: Rule) {
@@ -250,6 +251,10 @@ fn main() -> u8 {
       FolderProblem(:no_table) => complain(exit_refused, "there's no table in {folder.text()}")
       FolderProblem(:already_used) => complain(exit_refused, "{folder.text()} already has a table")
       Damaged(damage) => complain(exit_storage_failed, "the table is damaged: {damage.reason}")
+      FileChanged(file) => complain(
+        exit_storage_failed,
+        "{file.name}: the file changed while this command was using it, so nothing was done",
+      )
       Unconfirmed(commit) => complain(
         exit_storage_failed,
         "{commit.cause.unquoted()}; the change may have been saved, so look before you repeat it",

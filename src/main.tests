@@ -1169,7 +1169,7 @@ fn run_after_waiting(command: Str, meanwhile: fn()) -> CommandResult {
 
 const file_changed = CommandResult {
   exit_code: 3,
-  stderr: "rerate: in.csv changed while this command was using it, so nothing was done\n",
+  stderr: "rerate: in.csv: the file changed while this command was using it, so nothing was done\n",
 }
 
 test "a file that's saved again while its load waits adds nothing" with scenarios {

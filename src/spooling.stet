@@ -2,6 +2,7 @@
 // through one is set aside, and the table is never locked while a command waits for it.
 import file_changes { Spool }
 import io
+import ./input { FileChanged, Input }
 
 // Anything longer goes to a temporary file that has no name.
 const held_in_memory = 1 << 20
@@ -21,14 +22,13 @@ pub fn print_afterward<E>(fill: fn(fn([u8]) fails io.Error) fails E) {
 
 // Waits for all of the input, and then gives `read` a source of its chunks.
 pub fn read_beforehand<E>(
-  take input: io.Reader,
-  read: fn(fn() -> List<u8>? fails io.Error) fails E,
+  take source: Input,
+  read: fn(fn() -> List<u8>? fails io.Error | FileChanged) fails E,
 ) {
-  is_plain_file = input.size() is not none
-  if is_plain_file { return read(() => input.next()) }
+  if source.is_file() { return source.read(read) }
 
   with_spool((edit spool) => {
-    while input.next() is some(chunk) { spool.add(chunk) }
+    source.read(next_chunk => while next_chunk() is some(chunk) { spool.add(chunk) })
     var at: Size = 0
     read(() => spool.next(edit at))
   })
