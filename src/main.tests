@@ -1241,3 +1241,34 @@ test "whenever and however a file is saved again, a command uses one version of 
     expect allowed.has((outcome, ok("list")))
   })
 }
+
+// Renames db to last-year, and makes a new db with one line.
+fn replace_folder() {
+  main_host().run_function(() => io.rename("db", "last-year"))
+  for command in ["init", add_ada] { _ = ok(command) }
+}
+
+test "a load whose folder is replaced goes into the table that it opened" with scenarios {
+  with_sample(() => {
+    write_file("in.csv", wide_lines(1500))
+    (outcome, replaced) = sim.pause_at_file_operation(
+      40,
+      1m,
+      () => run_command("db load in.csv"),
+      _ => replace_folder(),
+    )
+
+    expect replaced is not none and outcome == CommandResult { stdout: "loaded 1,500 lines\n" }
+    expect ok("total") == "lines,amount\n1,12.50\n"
+    expect run_command("last-year check").stdout == "ok: 1,504 lines\n"
+  })
+}
+
+test "a command that's waiting for its turn stays with its table" with scenarios {
+  with_sample(() => {
+    outcome = run_after_waiting("amend 1 --add 1", replace_folder)
+    expect outcome == CommandResult { stdout: "line 1 goes from 10.01 to 11.01\n" }
+    expect ok("total") == "lines,amount\n1,12.50\n"
+    expect run_command("last-year total").stdout == "lines,amount\n4,108.56\n"
+  })
+}
