@@ -1251,14 +1251,8 @@ fn replace_folder() {
 test "a load whose folder is replaced goes into the table that it opened" with scenarios {
   with_sample(() => {
     write_file("in.csv", wide_lines(1500))
-    (outcome, replaced) = sim.pause_at_file_operation(
-      40,
-      1m,
-      () => run_command("db load in.csv"),
-      _ => replace_folder(),
-    )
-
-    expect replaced is not none and outcome == CommandResult { stdout: "loaded 1,500 lines\n" }
+    outcome = run_interrupted("load in.csv", 40, replace_folder)
+    expect outcome == CommandResult { stdout: "loaded 1,500 lines\n" }
     expect ok("total") == "lines,amount\n1,12.50\n"
     expect run_command("last-year check").stdout == "ok: 1,504 lines\n"
   })
@@ -1270,5 +1264,109 @@ test "a command that's waiting for its turn stays with its table" with scenarios
     expect outcome == CommandResult { stdout: "line 1 goes from 10.01 to 11.01\n" }
     expect ok("total") == "lines,amount\n1,12.50\n"
     expect run_command("last-year total").stdout == "lines,amount\n4,108.56\n"
+  })
+}
+
+const table_names: List<Text> = ["journal", "lines.pages", "index.pages"]
+
+fn files_in(folder: Str) -> List<List<u8>?> {
+  table_names.map(name => read_file_bytes("{folder}/{name}"))
+}
+
+fn copy_table(to: Str) {
+  for name in table_names { write_file("{to}/{name}", table_file(name)) }
+}
+
+// Returns none if the command ended before that file operation.
+fn run_interrupted(command: Str, operation: Int, meanwhile: concurrent fn()) -> CommandResult? {
+  (outcome, interruption) =
+    sim.pause_at_file_operation(operation, 1m, () => run_command("db {command}"), _ => meanwhile())
+
+  if interruption is none { none } else { outcome }
+}
+
+// No mark or checksum tells a table from its copy, so that's the hardest one to leave alone.
+test "whenever its folder is replaced, a command does all its work on one table, or none"
+    with scenarios {
+  set_time_limit(120s)
+  with_job_under_way(_ => {
+    command =
+      each("run --pages 1", "load more.csv", "amend 19 --add 1", "cancel", "total", "status")
+    (is_copy, is_removed) = each((true, false), (false, false), (true, true))
+    for folder in ["next", "next-quiet"] {
+      copy_table(folder)
+      if not is_copy { expect run_command("{folder} remove 1").exit_code == 0 }
+    }
+
+    copy_table("quiet")
+    (first, next) = (files_in("db"), files_in("next"))
+    (on_first, on_next) = (run_command("quiet {command}"), run_command("next-quiet {command}"))
+    operation = each(1..=130)
+    outcome = run_interrupted(command, operation, () => main_host().run_function(() => {
+      if is_removed { io.remove_tree("db") } else { io.rename("db", "last-year") }
+      io.rename("next", "db")
+    })) else return
+
+    expect operation < 130
+    if outcome == on_next and files_in("db") == files_in("next-quiet") {
+      expect is_removed or files_in("last-year") == first
+    } else if is_removed {
+      expect files_in("db") == next and (outcome == on_first or outcome.exit_code == 3)
+    } else {
+      expect outcome == on_first
+      expect files_in("db") == next and files_in("last-year") == files_in("quiet")
+    }
+  })
+}
+
+test "a command that's waiting for a pipe stays with its table" with scenarios {
+  with_sample(() => {
+    user = each(FileUser.all)
+    copy_table("quiet")
+    expected = run_command("quiet {user.command} -", input: user.file("7"))
+    waiter = start_command("db {user.command} -")
+    waiter.type_text(user.file("7"))
+    expect waiter.wait_for_exit(1s) is none
+    replace_folder()
+    waiter.close_input()
+    expect waiter.wait_for_exit(10s) == 0 and waiter.stdout() == expected.stdout
+    expect listed(4) == "12.50" and files_in("last-year") == files_in("quiet")
+  })
+}
+
+test "a watcher stays with its table" with scenarios {
+  with_job_under_way(_ => {
+    watcher = start_command("db status --watch")
+    wait(1s)
+    replace_folder()
+    finished = run_command("last-year run").stdout
+    expect watcher.wait_for_exit(2s) == 0 and watcher.stdout().ends_with(finished)
+  })
+}
+
+// Like `replace_folder`, but db stays where it is, and its files move.
+fn replace_files() {
+  for command in ["init", add_ada] { expect run_command("next {command}").exit_code == 0 }
+  main_host().run_function(() => {
+    io.make_folders("last-year")
+    for name in table_names {
+      io.rename("db/{name}", "last-year/{name}")
+      io.rename("next/{name}", "db/{name}")
+    }
+  })
+}
+
+test "a command stops if its table's files are moved out of the folder" with scenarios {
+  with_sample(() => {
+    write_file("in.csv", wide_lines(1500))
+    outcome = if each(false, true) {
+      run_interrupted("load in.csv", 40, replace_files)
+    } else {
+      run_after_waiting("load in.csv", replace_files)
+    }
+
+    stderr = "rerate: db/lines.pages: another program changed it\n"
+    expect outcome == CommandResult { exit_code: 3, stderr }
+    expect listed(4) == "12.50" and run_command("last-year check").stdout == "ok: 4 lines\n"
   })
 }
