@@ -26,6 +26,8 @@
 11. A refused adjustment changes nothing, not even the other fields that it gave.
 12. A load that succeeds adds exactly the lines of one version of its file, and a card is one
     version of its file too. (README.md gives the changes that can't be noticed.)
+13. A command never harms a table other than the one that it opened, and a change that succeeded is
+    never lost. (README.md gives the one limit: files that are swapped singly during a commit.)
 
 ## Other rules that a user would notice
 - The whole change happens at the moment that the job starts. A line qualifies by what it held then,
@@ -73,5 +75,7 @@
 - Back up and restore the folder's three files together, while nothing is changing them. Every
   command refuses a mix of files from different copies, and leaves them as they are. All three from
   an earlier moment are a restored backup, and are read.
+- A command finds its table as it begins, before it waits for a pipe or for its turn. The folder may
+  be a symbolic link, but the three files in it may not.
 - A table from an earlier release gains that check with its next change. Once this release has
   changed a table, earlier ones may not open it.

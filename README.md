@@ -77,6 +77,10 @@ So 10.00, halved to 5.00 and adjusted to 6.50, goes to 11.50. That sum has to fi
   time from when it's opened until it has been read, passes for a whole version. Nor is a change
   noticed behind a pipe, or in a standard input that's partly read already or open for writing too.
   It's always safe to write the new version under another name, and then rename it.
+- **Move a table's folder, and not its files.** A command stays with the folder that it found when
+  it began, even if that's renamed or replaced. If the table is removed, or its files are moved out,
+  the command exits with 3. But one that's saving just as the files are moved still puts its journal
+  in the folder, over any other that's there by then.
 - **A last line that's cut short is accepted,** since it needs no line break. One that's cut from
   `125.00` to `12` is read as 12.00.
 - **An exponent is read exactly,** so a number that a spreadsheet has rounded to `1.23E+11` is

@@ -12,7 +12,7 @@ import ./placement { all_rows }
 import ./preview { Breakdown, Preview }
 import ./rows { Layout, Rows }
 import ./rule { Rule }
-import ./store { Access, Store }
+import ./store { Access, Store, TableFolder }
 import ./sweep { Sweep }
 import ./totals { GroupBy, Totals }
 
@@ -88,9 +88,11 @@ pub fn create(folder: Path) {
 }
 
 // This doesn't wait for a step or an edit that's under way.
-pub fn latest_sweep(folder: Path) -> Sweep? { decode_header(store.read_header(folder)).sweep }
+pub fn latest_sweep(folder: TableFolder) -> Sweep? {
+  decode_header(store.read_header(folder)).sweep
+}
 
-pub fn Ledger.open(folder: Path, access: Access) -> Ledger {
+pub fn Ledger.open(folder: TableFolder, access: Access) -> Ledger {
   opened = Store.open(folder, access)
   header = decode_header(opened.header)
   Ledger { rows: Rows.new(opened, header.layout), sweep: header.sweep }

@@ -4,7 +4,8 @@ import time { YearMonth }
 with Fs, Disk, FileInfo, FileControl = FakeDisk.new()
 
 fn change(action: fn(edit Ledger)) {
-  var ledger = Ledger.open("db", :write)
+  folder = TableFolder.find("db")
+  var ledger = Ledger.open(folder, :write)
   action(edit ledger)
   ledger.commit()
 }
@@ -25,11 +26,12 @@ fn resize_note(id: LineId, size: Size) {
   change((edit ledger) => { _ = ledger.revise(id, Revision { note }) })
 }
 
-fn page_of(id: LineId) -> Size? { Ledger.open("db", :read).rows.locate(id) }
+fn page_of(id: LineId) -> Size? { Ledger.open(TableFolder.find("db"), :read).rows.locate(id) }
 
 fn amounts() -> List<Int> {
   var found = List<Int>()
-  Ledger.open("db", :read).each_line(Filter {}, (_, line) => found.push(line.cents))
+  Ledger.open(TableFolder.find("db"), :read)
+    .each_line(Filter {}, (_, line) => found.push(line.cents))
   found
 }
 
@@ -70,7 +72,9 @@ fn step_once() {
   change((edit ledger) => { _ = ledger.step(1) })
 }
 
-fn latest() -> Sweep { latest_sweep("db") else panic("a job was started") }
+fn latest() -> Sweep {
+  latest_sweep(TableFolder.find("db")) else panic("a job was started")
+}
 
 fn run_to_end() {
   while latest().job.phase.is_active { step_once() }
@@ -146,18 +150,20 @@ test "a large load during a job is left alone, whether the job finishes or is ca
   expected = List.filled_by(7, at => first + at) + List.filled(2 * large_load, 7)
   expect amounts() == expected
   run_to_end()
-  expect amounts() == expected and Ledger.open("db", :read).verify() == expected.size
+  folder = TableFolder.find("db")
+  expect amounts() == expected and Ledger.open(folder, :read).verify() == expected.size
 }
 
 test "a job doesn't pick up the pages that an abandoned load wrote" {
   create_with(800, 0)
   start_job(Rule { filter: Filter {}, terms: :single(:add(1 << 50)) })
-  var abandoned = Ledger.open("db", :write)
+  folder = TableFolder.find("db")
+  var abandoned = Ledger.open(folder, :write)
   load_large(edit abandoned)
   _ = take abandoned
 
   run_to_end()
-  expect Ledger.open("db", :read).rows.page_count() > latest().end
+  expect Ledger.open(folder, :read).rows.page_count() > latest().end
   expect amounts() == List.filled_by(800, at => at + 1 + (1 << 50))
 }
 
@@ -172,7 +178,8 @@ fn expect_damage(ledger: Ledger, reason: Str) {
 
 test "a check finds a line that's stored twice, or not at all" {
   create_with(3, 2300)
-  var doubled = Ledger.open("db", :read), emptied = Ledger.open("db", :read)
+  folder = TableFolder.find("db")
+  var doubled = Ledger.open(folder, :read), emptied = Ledger.open(folder, :read)
   doubled.rows.place(Row { id: 1, line: line_of(1, "") })
   expect_damage(doubled, "page 0 of lines.pages has a stray copy of line 1")
   emptied.rows.rewrite(0, [])
@@ -182,7 +189,8 @@ test "a check finds a line that's stored twice, or not at all" {
 test "a job that has skipped a page is noticed, and doesn't finish" {
   create_with(6, 2300)
   start_job(Rule { filter: Filter {}, terms: :single(:add(100)) })
-  var ledger = Ledger.open("db", :write)
+  folder = TableFolder.find("db")
+  var ledger = Ledger.open(folder, :write)
   if edit ledger.sweep is some(active) { active.cursor = 1 }
   expect_damage(ledger, "line 1 is where the job won't reach it")
   expect ledger.step(1) fails Damaged { .. }

@@ -16,7 +16,7 @@ import ./report
 import ./rows
 import ./rule { Rule }
 import ./spooling
-import ./store { FolderProblem, Unconfirmed }
+import ./store { FolderProblem, TableFolder, Unconfirmed }
 import ./sweep { Sweep }
 import ./totals { GroupBy }
 
@@ -40,14 +40,14 @@ claim before Ledger.commit(_) {
 claim never uses rows.Rows.place except [Ledger.add, Ledger.revise, Ledger.remove, Ledger.step]
 claim never uses rows.Rows.rewrite except [Ledger.revise, Ledger.remove, Ledger.step]
 
-fn add(folder: Path, line: Line) {
+fn add(folder: TableFolder, line: Line) {
   var lines = Ledger.open(folder, :write)
   id = lines.add(line)
   lines.commit()
   Console.print("added line {id}")
 }
 
-fn amend(folder: Path, id: LineId, revision: Revision) {
+fn amend(folder: TableFolder, id: LineId, revision: Revision) {
   // The line is read and changed in one turn at the table, and the amounts are reported once saved.
   claim Ledger.open.calls.size == 1 and Ledger.revise.calls.size <= 1
   claim before report.adjustment_line(_, amounts) {
@@ -60,21 +60,21 @@ fn amend(folder: Path, id: LineId, revision: Revision) {
   if revision.amount is :add(_) { Console.print(report.adjustment_line(id, amended)) }
 }
 
-fn remove(folder: Path, id: LineId) {
+fn remove(folder: TableFolder, id: LineId) {
   var lines = Ledger.open(folder, :write)
   lines.remove(id)
   lines.commit()
 }
 
-fn show(folder: Path, id: LineId) {
+fn show(folder: TableFolder, id: LineId) {
   var text = ""
   Ledger.open(folder, :read).with_line(id, line => { text = line_csv.row_text(id, line) })
   io.with_stdout(print => print("{line_csv.header}{text}"))
 }
 
-fn load(folder: Path, file: Path?) {
+fn load(take source: Input, folder: TableFolder) {
   var count = 0
-  spooling.read_beforehand(Input.open(file), next_chunk => {
+  spooling.read_beforehand(source, next_chunk => {
     var lines = Ledger.open(folder, :write)
     line_csv.each_line(next_chunk, line => {
       lines.append(line)
@@ -87,14 +87,14 @@ fn load(folder: Path, file: Path?) {
   Console.print("loaded {count.with_noun("line", "lines")}")
 }
 
-fn list(folder: Path, filter: Filter) {
+fn list(folder: TableFolder, filter: Filter) {
   spooling.print_afterward(print => {
     print(line_csv.header)
     Ledger.open(folder, :read).each_line(filter, (id, line) => print(line_csv.row_text(id, line)))
   })
 }
 
-fn total(folder: Path, filter: Filter, by: GroupBy?) {
+fn total(folder: TableFolder, filter: Filter, by: GroupBy?) {
   claim if succeeds {
     any Ledger.total(_, chosen, grouped) returned sums {
       chosen == filter and grouped == by and io.printed() == sums.report()
@@ -105,14 +105,18 @@ fn total(folder: Path, filter: Filter, by: GroupBy?) {
   io.with_stdout(print => print(sums.report()))
 }
 
-// A card is read before the table is opened, since it may come through a pipe.
-fn read_rule(selection: Selection, how: Arithmetic) -> Rule {
+// A card may come through a slow pipe, so it's read after the table is found and before it's
+// locked.
+fn find_with_rule(path: Path, selection: Selection, how: Arithmetic) -> (TableFolder, Rule) {
   filter = selection.filter()
-  file = how.card else return Rule { filter, terms: :single(how.change()) }
-  Rule { filter, terms: :card(card_csv.read(Input.open(file.path()))) }
+  file =
+    how.card else return (TableFolder.find(path), Rule { filter, terms: :single(how.change()) })
+  source = Input.open(file.path())
+  folder = TableFolder.find(path)
+  (folder, Rule { filter, terms: :card(card_csv.read(source)) })
 }
 
-fn start(folder: Path, rule: Rule) {
+fn start(folder: TableFolder, rule: Rule) {
   var lines = Ledger.open(folder, :write)
   started = lines.start(rule)
   lines.commit()
@@ -121,7 +125,7 @@ fn start(folder: Path, rule: Rule) {
   if started.idle_rates > 0 { Console.print(report.idle_line(started.idle_rates, rule)) }
 }
 
-fn print_preview(folder: Path, rule: Rule, by: Breakdown?) {
+fn print_preview(folder: TableFolder, rule: Rule, by: Breakdown?) {
   // It changes nothing, and prints what the scan that `start` relies on has found.
   claim before Ledger.open(_, access) { access is :read }
   claim Ledger.commit never called
@@ -136,7 +140,7 @@ fn print_preview(folder: Path, rule: Rule, by: Breakdown?) {
 }
 
 // The table is unlocked between steps and before anything is printed, so that others can use it.
-fn run(folder: Path, pace: Pace) {
+fn run(folder: TableFolder, pace: Pace) {
   // It only ever works on one job, whatever others do between its steps.
   claim before Ledger.step(lines, _) {
     every Ledger.step(earlier, _) returned _ {
@@ -170,7 +174,7 @@ fn run(folder: Path, pace: Pace) {
   }
 }
 
-fn cancel(folder: Path) {
+fn cancel(folder: TableFolder) {
   var lines = Ledger.open(folder, :write)
   latest = lines.cancel()
   lines.commit()
@@ -178,7 +182,7 @@ fn cancel(folder: Path) {
 }
 
 // Prints each change in a job's progress, until it's over.
-fn watch(folder: Path, first: Sweep) {
+fn watch(folder: TableFolder, first: Sweep) {
   var shown = first
   while shown.job.phase.is_active and tasks.sleep(watch_interval) is :woke {
     latest = ledger.latest_sweep(folder) else fail Refusal.no_job
@@ -192,7 +196,7 @@ fn watch(folder: Path, first: Sweep) {
   }
 }
 
-fn status(folder: Path, watching: Watching) {
+fn status(folder: TableFolder, watching: Watching) {
   latest = ledger.latest_sweep(folder) else {
     Console.print(Refusal.no_job.message())
     return
@@ -204,12 +208,12 @@ fn status(folder: Path, watching: Watching) {
   if watching.watch { watch(folder, latest) }
 }
 
-fn check(folder: Path) {
+fn check(folder: TableFolder) {
   count = Ledger.open(folder, :read).verify()
   Console.print("ok: {count.with_noun("line", "lines")}")
 }
 
-fn perform(folder: Path, command: Command) {
+fn perform(path: Path, command: Command) {
   // A command only succeeds if its change has been committed, all in one commit.
   claim if succeeds
       and command is :load(_) | :add(_) | :amend(_, _) | :remove(_) | :start(_, _) | :cancel {
@@ -217,21 +221,26 @@ fn perform(folder: Path, command: Command) {
   }
 
   match command {
-    :init => ledger.create(folder)
-    :load(file) => load(folder, file.path())
-    :add(new) => add(folder, new.line())
-    :amend(id, amendment) => amend(folder, id, amendment.revision())
-    :remove(id) => remove(folder, id)
-    :show(id) => show(folder, id)
-    :list(selection) => list(folder, selection.filter())
-    :total(selection, grouping) => total(folder, selection.filter(), grouping.by)
-    :start(selection, how) => start(folder, read_rule(selection, how))
-    :preview(selection, how, splitting) =>
-      print_preview(folder, read_rule(selection, how), splitting.by)
-    :run(pace) => run(folder, pace)
-    :cancel => cancel(folder)
-    :status(watching) => status(folder, watching)
-    :check => check(folder)
+    :init => ledger.create(path)
+    :load(file) => load(Input.open(file.path()), TableFolder.find(path))
+    :add(new) => add(TableFolder.find(path), new.line())
+    :amend(id, amendment) => amend(TableFolder.find(path), id, amendment.revision())
+    :remove(id) => remove(TableFolder.find(path), id)
+    :show(id) => show(TableFolder.find(path), id)
+    :list(selection) => list(TableFolder.find(path), selection.filter())
+    :total(selection, grouping) => total(TableFolder.find(path), selection.filter(), grouping.by)
+    :start(selection, how) => {
+      (folder, rule) = find_with_rule(path, selection, how)
+      start(folder, rule)
+    }
+    :preview(selection, how, splitting) => {
+      (folder, rule) = find_with_rule(path, selection, how)
+      print_preview(folder, rule, splitting.by)
+    }
+    :run(pace) => run(TableFolder.find(path), pace)
+    :cancel => cancel(TableFolder.find(path))
+    :status(watching) => status(TableFolder.find(path), watching)
+    :check => check(TableFolder.find(path))
   }
 }
 

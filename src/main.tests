@@ -1229,7 +1229,7 @@ test "whenever and however a file is saved again, a command uses one version of 
     // A rename leaves the file that's open as it was, so it's no reason to refuse.
     if how is not :by_rename { allowed.push((file_changed, untouched)) }
     write_file("in.csv", versions[0])
-    operation = each(1..=60)
+    operation = each(1..=80)
     (outcome, saved) = sim.pause_at_file_operation(
       operation,
       1m,
@@ -1237,7 +1237,7 @@ test "whenever and however a file is saved again, a command uses one version of 
       _ => save_again(how, versions[1]),
     )
 
-    if operation == 60 { expect saved is none }
+    if operation == 80 { expect saved is none }
     expect allowed.has((outcome, ok("list")))
   })
 }
@@ -1365,8 +1365,19 @@ test "a command stops if its table's files are moved out of the folder" with sce
       run_after_waiting("load in.csv", replace_files)
     }
 
-    stderr = "rerate: db/lines.pages: another program changed it\n"
+    stderr = "rerate: db/lines.pages: it has changed since it was read\n"
     expect outcome == CommandResult { exit_code: 3, stderr }
     expect listed(4) == "12.50" and run_command("last-year check").stdout == "ok: 4 lines\n"
+  })
+}
+
+test "whenever its files are moved out, a table still opens, with a change that succeeded"
+    with scenarios {
+  with_sample(() => {
+    operation = each(1..=80)
+    outcome = run_interrupted("remove 4", operation, replace_files) else return
+    expect operation < 80
+    checked = run_command("last-year check").stdout
+    expect checked == "ok: 3 lines\n" or (outcome.exit_code != 0 and checked == "ok: 4 lines\n")
   })
 }

@@ -8,6 +8,7 @@ import ./ledger { Amended, Ledger }
 import ./line { Filter, Line, Revision }
 import ./preview { Breakdown }
 import ./rule { Change, Rule, Terms }
+import ./store { TableFolder }
 import ./sweep { Scope }
 import ./totals { GroupBy }
 
@@ -358,11 +359,12 @@ fn perform(action: Action, edit model: Model, edit engine: Ledger) {
 
 // Commits the action, and then reads everything back.
 fn perform_and_compare(action: Action, edit model: Model) {
-  var writer = Ledger.open("db", :write)
+  folder = TableFolder.find("db")
+  var writer = Ledger.open(folder, :write)
   perform(action, edit model, edit writer)
   writer.commit()
 
-  reader = Ledger.open("db", :read)
+  reader = Ledger.open(folder, :read)
   compare_reads(Choice {}, model, reader, [none])
   expect reader.verify() == model.now.size
 }
@@ -370,7 +372,8 @@ fn perform_and_compare(action: Action, edit model: Model) {
 // Starts with a few pages of lines, and ends by running any job to its end.
 fn compare_with_model(actions: [Action]) {
   ledger.create("db")
-  var model = Model {}, engine = Ledger.open("db", :write)
+  folder = TableFolder.find("db")
+  var model = Model {}, engine = Ledger.open(folder, :write)
   for number in 0..30 {
     note: NoteSize = if number % 10 == 9 { :long } else { :medium }
     draft = Draft {
@@ -386,7 +389,7 @@ fn compare_with_model(actions: [Action]) {
 
   engine.commit()
   for action in actions { perform_and_compare(action, edit model) }
-  while ledger.latest_sweep("db")?.job.phase is some(:applying | :canceling) {
+  while ledger.latest_sweep(folder)?.job.phase is some(:applying | :canceling) {
     perform_and_compare(:step, edit model)
   }
 }

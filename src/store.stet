@@ -5,6 +5,7 @@
 // files. So there's no separate recovery after a crash, and a reader never writes.
 import bytes { Bytes }
 import crc
+import file_details
 import io
 import ./commit_mark { JournalId }
 import ./page_file { Damaged, PageFile, Snapshot }
@@ -22,9 +23,13 @@ data Journal { header: List<u8>, lines: Snapshot, index: Snapshot, commits: Size
 
 Journal is Bytes { is_saved = true }
 
+// Someone may give a table's name to another at any moment. So a command looks its path up once,
+// and then works through this, which stays with the folder that was found.
+pub type TableFolder { opened: io.Folder, lines: io.File }
+
 // A store is locked for as long as it's open.
 pub type Store {
-  folder: Path,
+  folder: read TableFolder,
   commits: Size,
   pub readonly header: List<u8>,
   pub lines: PageFile,
@@ -39,10 +44,10 @@ fn Journal.encode(self) -> (List<u8>, JournalId) {
   (contents, JournalId { commits: @commits, checksum })
 }
 
-fn save_journal(folder: Path, contents: [u8]) { io.save("{folder}/journal", contents) }
+fn save_journal(folder: io.Folder, contents: [u8]) { folder.save("journal", contents) }
 
-fn read_journal(folder: Path) -> (Journal, JournalId) {
-  contents = io.read("{folder}/journal")
+fn read_journal(folder: io.Folder) -> (Journal, JournalId) {
+  contents = folder.read("journal")
   end = contents.size - 4
   if end < 0 or contents.load_le32(end) != crc.crc32c(0, contents[..end]) {
     fail Damaged { reason: "the journal fails its checksum" }
@@ -61,56 +66,73 @@ fn check_mark(file: io.File, name: Str, journal: JournalId) {
 }
 
 // Pages with no journal may be all that's left of someone's table.
-fn has_pages(folder: Path) -> Bool {
-  [lines_name, index_name].any(name => (io.stat("{folder}/{name}")?.size else 0) > 0)
+fn has_pages(folder: io.Folder) -> Bool {
+  [lines_name, index_name].any(name => (folder.stat(name)?.size else 0) > 0)
 }
 
-fn check_table_exists(folder: Path) {
+fn check_table_exists(folder: io.Folder) {
   // This comes first, so that a table that's created in between doesn't look damaged.
   was_used = has_pages(folder)
-  if io.exists("{folder}/journal") { return }
+  if folder.exists("journal") { return }
   if was_used { fail Damaged { reason: "the journal is missing" } }
+  was_removed = file_details.metadata_of(folder).links == 0
+  if was_removed { fail folder.error("", :changed) }
   fail FolderProblem.no_table
 }
 
+pub fn TableFolder.find(path: Path) -> TableFolder {
+  opened = io.Folder.open_to_edit(path) catch io.Error { reason: :missing | :not_folder, .. } {
+    fail FolderProblem.no_table
+  }
+
+  check_table_exists(opened)
+  TableFolder { lines: opened.open(lines_name), opened }
+}
+
+// If the table's files have been moved out or removed, any journal that's here is another table's.
+fn TableFolder.check_same_table(self) {
+  if @opened.stat(lines_name) is some(named) and named.is_same_file(@lines.stat()) { return }
+  fail @lines.error(:changed)
+}
+
 // This takes no lock and never waits, since the journal is replaced in one step.
-pub fn read_header(folder: Path) -> List<u8> {
-  check_table_exists(folder)
-  (journal, id) = read_journal(folder)
+pub fn read_header(folder: TableFolder) -> List<u8> {
+  (journal, id) = read_journal(folder.opened)
+  folder.check_same_table()
   for name in [lines_name, index_name] {
-    check_mark(io.open("{folder}/{name}"), name, id) catch Damaged(damage) {
+    check_mark(folder.opened.open(name), name, id) catch Damaged(damage) {
       // If there has been a commit since, the mark has moved on with it.
-      if read_journal(folder).1 == id { fail damage }
+      if read_journal(folder.opened).1 == id { fail damage }
     }
   }
 
   journal.header
 }
 
-pub fn create(folder: Path, header: [u8]) {
-  io.make_folders(folder)
-  _lock = io.lock("{folder}/")
-  if io.exists("{folder}/journal") or has_pages(folder) { fail FolderProblem.already_used }
-  for name in [lines_name, index_name] { _ = io.open_to_write("{folder}/{name}") }
+pub fn create(path: Path, header: [u8]) {
+  folder = io.Folder.open_or_create(path)
+  _lock = folder.lock()
+  if folder.exists("journal") or has_pages(folder) { fail FolderProblem.already_used }
+  for name in [lines_name, index_name] { _ = folder.open_to_write(name) }
   save_journal(folder, Journal { header, lines: Snapshot {}, index: Snapshot {} }.encode().0)
 }
 
-fn open_file(path: Path, access: Access) -> io.File {
-  if access is :write { io.open_to_write(path, create: false) } else { io.open(path) }
+fn open_file(folder: io.Folder, name: Str, access: Access) -> io.File {
+  if access is :write { folder.open_to_write(name, create: false) } else { folder.open(name) }
 }
 
-pub fn Store.open(folder: Path, access: Access) -> Store {
-  check_table_exists(folder)
-  lines = open_file("{folder}/{lines_name}", access)
-  index = open_file("{folder}/{index_name}", access)
+pub fn Store.open(folder: TableFolder, access: Access) -> Store {
+  lines = open_file(folder.opened, lines_name, access)
+  index = open_file(folder.opened, index_name, access)
 
   // Locks aren't served in order, so a job would take the file's lock back after each step before
   // anyone else saw it free. Whoever is waiting holds the folder's lock, which makes the job queue.
-  turn = io.lock("{folder}/", shared: access is :read)
+  turn = folder.opened.lock(shared: access is :read)
   lines.lock(shared: access is :read)
   _ = take turn
 
-  (journal, id) = read_journal(folder)
+  (journal, id) = read_journal(folder.opened)
+  folder.check_same_table()
   check_mark(lines, lines_name, id)
   check_mark(index, index_name, id)
   Journal { header, lines: saved_lines, index: saved_index, commits } = take journal
@@ -128,7 +150,7 @@ pub fn Store.open(folder: Path, access: Access) -> Store {
 
     // The last writer may have died before its journal's name was durable. If this one built on it,
     // a power cut could leave that journal's pages under the journal before it.
-    io.sync(folder)
+    folder.opened.sync()
     store.lines.cut_uncommitted_pages()
     store.index.cut_uncommitted_pages()
   }
@@ -152,7 +174,14 @@ pub fn Store.commit(take self, header: [u8]) {
   (contents, id) = Journal { header, lines, index, commits: @commits + 1 }.encode()
   @lines.prepare_commit(id)
   @index.prepare_commit(id)
-  save_journal(@folder, contents) catch cause { fail Unconfirmed { cause } }
+  @folder.check_same_table()
+  {
+    save_journal(@folder.opened, contents)
+    @folder.check_same_table()  // If the files left with the old journal, they mustn't shut it out.
+  } catch cause {
+    fail Unconfirmed { cause }
+  }
+
   @lines.finish_commit(id)
   @index.finish_commit(id)
 }

@@ -5,7 +5,8 @@ with Fs, Disk, FileInfo, FileControl = FakeDisk.new()
 
 // Fills the header, every old page and one new page in each file with the number of the commit.
 fn commit_number(number: u8) {
-  var store = Store.open("db", :write)
+  folder = TableFolder.find("db")
+  var store = Store.open(folder, :write)
   _ = store.lines.add_page()
   _ = store.index.add_page()
   for page in 0..store.lines.page_count {
@@ -18,7 +19,8 @@ fn commit_number(number: u8) {
 
 // Returns the number of the latest commit, and expects every page to be from it.
 fn whole_commit() -> u8 {
-  store = Store.open("db", :read)
+  folder = TableFolder.find("db")
+  store = Store.open(folder, :read)
   number = store.header[0]
   expect store.lines.page_count == number and store.index.page_count == number
   for page in 0..store.lines.page_count {
@@ -52,7 +54,8 @@ test "a power cut anywhere leaves one whole commit, and keeps those that succeed
 
 test "pages that were flushed and never committed are ignored, and then cut off" {
   create("db", [0])
-  var store = Store.open("db", :write)
+  folder = TableFolder.find("db")
+  var store = Store.open(folder, :write)
   for _ in 0..5 { _ = store.lines.add_page() }
   store.lines.flush_new_pages()
   _ = take store
@@ -88,7 +91,8 @@ test "a journal that's even one commit old is noticed, also after a writer that 
   commit_number(1)
   older = copy Fs.files["db/journal"]
   commit_number(2)
-  if each(false, true) { _ = Store.open("db", :write) }
+  folder = TableFolder.find("db")
+  if each(false, true) { _ = Store.open(folder, :write) }
   Fs.files["db/journal"] = older
   expect whole_commit() fails Damaged { .. }
 }
@@ -104,7 +108,7 @@ test "a table from the second release is still guarded by its count of commits" 
   Fs.files["db/index.pages"].put_le32(crc.crc32c(0, count))
 
   current = replace(edit Fs.files["db/journal"], older)
-  expect read_header("db") fails Damaged { .. }
+  expect read_header(TableFolder.find("db")) fails Damaged { .. }
   Fs.files["db/journal"] = current
   expect whole_commit() == 2
   commit_number(3)
@@ -115,7 +119,8 @@ test "a table from the second release is still guarded by its count of commits" 
 type Turn = commit_nothing | rewrite | grow | refuse | abandon
 type Turns = List<Turn> where it.size <= 4
 
-fn take_turns(folder: Path, turns: [Turn], label: u8) {
+fn take_turns(path: Path, turns: [Turn], label: u8) {
+  folder = TableFolder.find(path)
   for turn in turns {
     var store = Store.open(folder, :write)
     match turn {
@@ -152,7 +157,8 @@ test "a power cut among abandoned and committed changes never shuts out the righ
   Disk.restart(each(0..10))
 
   take_turns("db", [:commit_nothing], 3)
-  store = Store.open("db", :read)
+  folder = TableFolder.find("db")
+  store = Store.open(folder, :read)
   for page in 0..store.lines.page_count {
     expect store.lines.read(page).size == 1 and store.index.read(page).size == 1
   }
@@ -182,9 +188,9 @@ test "any mix of two tables' files is refused, and left as it is" (
   name = each(file_names)
   Fs.files["db/{name}"] = copy Fs.files["other/{name}"]
   mixed = copy Fs.files
-  expect Store.open("db", :write) fails Damaged { .. }
-  expect Store.open("db", :read) fails Damaged { .. }
-  expect read_header("db") fails Damaged { .. }
+  expect Store.open(TableFolder.find("db"), :write) fails Damaged { .. }
+  expect Store.open(TableFolder.find("db"), :read) fails Damaged { .. }
+  expect read_header(TableFolder.find("db")) fails Damaged { .. }
   expect Fs.files == mixed
 }
 
@@ -196,14 +202,15 @@ test "a page from an older copy is noticed, though its own checksum is right" {
 
   // The third commit leaves no page in the journal, so reads go to the files.
   commit_number(2)
-  Store.open("db", :write).commit([2])
+  folder = TableFolder.find("db")
+  Store.open(folder, :write).commit([2])
   expect whole_commit() == 2
   Fs.files[name][..page_size].copy_from(older)
   expect whole_commit() fails Damaged { .. }
 }
 
 test "a table is never created over another, even one that has lost its journal" {
-  expect Store.open("db", :read) fails FolderProblem.no_table
+  expect TableFolder.find("db") fails FolderProblem.no_table
   create("db", [0])
   commit_number(1)
   expect create("db", [0]) fails FolderProblem.already_used

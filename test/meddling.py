@@ -1,5 +1,5 @@
 #!/usr/bin/env python3
-"""Changes real files while the built program waits for its turn at the table."""
+"""Changes real files and folders while the built program waits for its turn at the table."""
 import fcntl
 import os
 import subprocess
@@ -54,3 +54,20 @@ for load in ["load day.csv", "load - < day.csv", "load /dev/stdin < day.csv"]:
     code, printed = run_after_waiting(load, lambda: write("day.csv", fixed))
     assert code == 3 and "the file changed" in printed, (load, printed)
     assert rerate("db", "total") == "lines,amount\n0,0.00\n"
+
+
+def replace_folder():
+    os.rename("db", "last-year")
+    rerate("db", "init")
+    rerate(*"db add --payee Bo --territory US --period 2027-01 --amount 5.00".split())
+
+
+write("year.csv", HEADER + "Ada,US,2026-10,1.00\n" * 2000)
+rerate("db", "load", "year.csv")
+rerate("db", "start", "--add", "1")
+assert run_after_waiting("run --pages 1", replace_folder) == (
+    0,
+    "finished: 2,000 lines rewritten, 0 old amounts saved\n",
+)
+assert rerate("last-year", "total") == "lines,amount\n2000,4000.00\n"
+assert rerate("db", "total") == "lines,amount\n1,5.00\n"
