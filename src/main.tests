@@ -1381,3 +1381,19 @@ test "whenever its files are moved out, a table still opens, with a change that 
     expect checked == "ok: 3 lines\n" or (outcome.exit_code != 0 and checked == "ok: 4 lines\n")
   })
 }
+
+test "check finds a page file that was cut short just after an add" with scenarios {
+  with_sample(() => {
+    for command in ["start --scale 0.9", add_ada] { _ = ok(command) }
+    name = each("lines.pages", "index.pages")
+    whole = table_file(name)
+    write_file("db/{name}", whole[..each(whole.size - 100, 0)])
+    stderr = "rerate: the table is damaged: page 0 of {name} is cut off\n"
+    for command in ["check", "run", "cancel"] {
+      expect run_command("db {command}") == CommandResult { exit_code: 3, stderr }
+    }
+
+    // The journal has that page, so the lines can still be rescued.
+    expect listed(4) == "9.01 0.05 -2.25 90.00 12.50"
+  })
+}
