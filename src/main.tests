@@ -1397,3 +1397,57 @@ test "check finds a page file that was cut short just after an add" with scenari
     expect listed(4) == "9.01 0.05 -2.25 90.00 12.50"
   })
 }
+
+// A place in a file, as a number of pages and then of bytes. It wraps around at the file's end.
+data Spot { pages: u8, bytes: i8 }
+
+type Mishap = cut(Spot) | flip(Spot) | lose_page(Spot) | lengthen(u8) | restore_older
+type TableFile = journal | lines | index
+type Mishaps = List<(TableFile, Mishap)> where 1 <= it.size <= 3
+
+fn Spot.within(self, size: Size) -> Size {
+  (Int(@pages) * page_file.page_size + @bytes).floor_mod(size)
+}
+
+fn Mishap.befall(self, edit contents: List<u8>, older: [u8]) {
+  size = contents.size
+  if size == 0 { return }
+  match self {
+    :cut(spot) => contents.truncate(spot.within(size))
+    :flip(spot) => contents[spot.within(size)] ^= 1
+    :lose_page(spot) =>
+      contents.remove_range(spot.within(size), min(spot.within(size) + page_file.page_size, size))
+    :lengthen(count) => contents.grow_by(count, 0)
+    :restore_older => contents = older
+  }
+}
+
+test "whatever has befallen a table that check passes, no command refuses it as damaged" (
+  latest: Rival,
+  mishaps: Mishaps,
+  next: Rival,
+) with scenarios {
+  set_time_limit(120s)
+  with_job_under_way(_ => {
+    older = table_names.map(name => table_file(name))
+    expect run_command(latest.command).exit_code == 0
+    for (file, mishap) in mishaps {
+      name = table_names[Int(file)]
+      var contents = table_file(name)
+      mishap.befall(edit contents, older[Int(file)])
+      write_file("db/{name}", contents)
+    }
+
+    before = files_in("db")
+    checked = run_command("db check")
+    expect files_in("db") == before
+    if checked.exit_code != 0 {
+      expect checked.exit_code == 3 and checked.stderr.starts_with("rerate: the table is damaged: ")
+      return
+    }
+
+    for command in [next.command, "db run", "db list", "db check"] {
+      expect run_command(command).stderr is "" | "rerate: there's no line 19\n"
+    }
+  })
+}
