@@ -28,6 +28,8 @@
     version of its file too. (README.md gives the changes that can't be noticed.)
 13. A command never harms a table other than the one that it opened, and a change that succeeded is
     never lost. (README.md gives the one limit: files that are swapped singly during a commit.)
+14. A table that `check` passes isn't refused as damaged by the next command, and one that was only
+    left by a kill or a power cut passes.
 
 ## Other rules that a user would notice
 - The whole change happens at the moment that the job starts. A line qualifies by what it held then,

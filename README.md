@@ -29,7 +29,7 @@ Build it with `stet build -o tmp/rerate`, and put that on your PATH.
 | `run [--steps N] [--pages N]` | Work through the pages, from wherever the job stopped |
 | `status [--watch]` | Print the job and its progress |
 | `cancel` | Take the job back. Every read shows the original amounts from now on, with any adjustments, and `run` restores the pages |
-| `check` | Verify the pages, the index and the job |
+| `check` | Verify the pages, the index and the job. It changes nothing, and finds any damage that would stop a change |
 
 `start`, `preview`, `list` and `total` choose lines by `--payee`, `--territory`, `--from` and `--to`
 (months), and `--min` and `--max` (amounts). The exit code is 1 if a command is refused, 2 for a

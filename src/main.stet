@@ -209,7 +209,7 @@ fn status(folder: TableFolder, watching: Watching) {
 }
 
 fn check(folder: TableFolder) {
-  count = Ledger.open(folder, :read).verify()
+  count = Ledger.open(folder, :check).verify()
   Console.print("ok: {count.with_noun("line", "lines")}")
 }
 

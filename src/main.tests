@@ -112,7 +112,7 @@ test "whatever fails, a table is created whole or not at all" with scenarios {
 test "whatever fails, a line is added whole or not at all" with scenarios {
   with_empty_table(() => {
     for _ in 0..2 { _ = ok(add_ada) }
-    check_all_or_nothing("db {add_ada}", reads: ["db show 2", "db show 3", "db show 4"])
+    check_all_or_nothing("db {add_ada}", reads: ["db show 2", "db show 3", "db show 4", "db check"])
   })
 }
 
@@ -173,7 +173,7 @@ test "whatever fails, a file is loaded whole or not at all" with scenarios {
   with_sample(() => {
     _ = ok(add_ada)
     write_file("in.csv", wide_lines(12))
-    check_all_or_nothing("db load in.csv", reads: ["db list"])
+    check_all_or_nothing("db load in.csv", reads: ["db list", "db check"])
   })
 }
 
@@ -1449,5 +1449,16 @@ test "whatever has befallen a table that check passes, no command refuses it as 
     for command in [next.command, "db run", "db list", "db check"] {
       expect run_command(command).stderr is "" | "rerate: there's no line 19\n"
     }
+  })
+}
+
+test "a backup that can't be written can still be checked" with scenarios {
+  with_sample(() => {
+    main_host().run_function(() => {
+      for name in table_names { file_details.chmod("db/{name}", 0o444) }
+      file_details.chmod("db", 0o555)
+    })
+
+    expect ok("check") == "ok: 4 lines\n" and run_command("db {add_ada}").exit_code == 3
   })
 }

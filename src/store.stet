@@ -13,7 +13,9 @@ import ./page_file { Damaged, PageFile, Snapshot }
 const lines_name = "lines.pages"
 const index_name = "index.pages"
 
-pub type Access = read | write
+// `check` only reads, but it refuses whatever `write` would.
+pub type Access = read | check | write
+
 pub type FolderProblem = no_table | already_used
 
 // Saving the journal failed, perhaps after it had taken the old one's place.
@@ -127,8 +129,8 @@ pub fn Store.open(folder: TableFolder, access: Access) -> Store {
 
   // Locks aren't served in order, so a job would take the file's lock back after each step before
   // anyone else saw it free. Whoever is waiting holds the folder's lock, which makes the job queue.
-  turn = folder.opened.lock(shared: access is :read)
-  lines.lock(shared: access is :read)
+  turn = folder.opened.lock(shared: access is not :write)
+  lines.lock(shared: access is not :write)
   _ = take turn
 
   (journal, id) = read_journal(folder.opened)
@@ -144,10 +146,12 @@ pub fn Store.open(folder: TableFolder, access: Access) -> Store {
     index: PageFile.new(index, index_name, id, saved_index),
   }
 
-  if access is :write {
+  if access is not :read {
     store.lines.check_unmarked_pages()
     store.index.check_unmarked_pages()
+  }
 
+  if access is :write {
     // The last writer may have died before its journal's name was durable. If this one built on it,
     // a power cut could leave that journal's pages under the journal before it.
     folder.opened.sync()
