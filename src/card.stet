@@ -65,6 +65,13 @@ fn Card.push(edit self, take rate: Rate) {
 // Returns the first of these positions that's below `end` and whose row the line meets, or `end`.
 fn first_among(rates: [Rate], positions: [Size], line: Line, end: Size) -> Size {
   proved require is_in_order(positions, rates.size), end <= rates.size
+
+  // No time is spent on a row for another payee or another territory.
+  proved require every at in positions {
+    (rates[at].filter.payee is none or rates[at].filter.payee == line.payee)
+      and (rates[at].filter.territory is none or rates[at].filter.territory == line.territory)
+  }
+
   claim result == end or (result < end and rates[result].filter.matches(line))
   claim every at in positions { at >= result or not rates[at].filter.matches(line) }
 
