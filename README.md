@@ -88,8 +88,11 @@ So 10.00, halved to 5.00 and adjusted to 6.50, goes to 11.50. That sum has to fi
 - **Cells that look like formulas aren't escaped,** so that a listing loads again. A spreadsheet
   would run a payee, a territory or a note that starts with `=`.
 - **A large card slows each command and each step,** by about 30 ms for 50,000 rows, until the next
-  job replaces it. So keep `--pages` large for one. Rows that name neither a payee nor a territory
-  are tried one by one for each line, so thousands of those are slow.
+  job replaces it. So keep `--pages` large for one.
+- **A card is slow if a thousand or more of its rows differ only in their months or amounts.** Rows
+  with the same `payee` and `territory` cells, whether filled or empty, are tried one by one for
+  each line that has those names. A thousand bands of amounts for all of five million lines take
+  about 6 s to start or total, and four times that to run.
 
 ## How it works
 - Rows vary in size, and live in checksummed pages of 8 KB. One that outgrows its page moves to any
@@ -99,7 +102,7 @@ So 10.00, halved to 5.00 and adjusted to 6.50, goes to 11.50. That sum has to fi
 - When a row is rewritten, the arithmetic is tried backward. Only if that misses is the old amount
   saved, in the row itself. Otherwise the row notes which row of the card took it, so a cancel
   doesn't depend on what the line holds by then. An adjustment moves both amounts, and tries again.
-- A card is kept in the journal, and indexed by payee and territory when it's read (src/card.stet).
+- A card is kept in the journal, and indexed by territory and payee when it's read (src/card.stet).
   `start` and `preview` share one scan of the table (src/preview.stet).
 - A step covers 128 pages. They're committed together with the cursor, by replacing a small journal
   (src/store.stet). Other commands get their turn between steps.
@@ -111,7 +114,8 @@ So 10.00, halved to 5.00 and adjusted to 6.50, goes to 11.50. That sum has to fi
 On five million lines (180 MB), one machine took about 1.2 s to load them, 0.2 s to total them or
 start a job, and 1.3 s to run a job that changes them all, in 10 MB of memory or less. With a card
 of 50,000 payees, a preview, a start or a total took 1 to 5 s and a run 8 to 13 s, in under 40 MB.
-Previewing one such card during another's job took up to 11 s.
+Previewing one such card during another's job took up to 11 s. A card with a row for each of 10
+payees, 200 territories and 25 months took about 1 s to preview, start or total, and 8 s to run.
 
 ## What's proved, and what isn't
 **Proved for a whole table** (src/ledger.stet), of any size and however its rows move:
@@ -141,7 +145,7 @@ it's proved that one that fails is never committed.
 - A filter matches just the lines that meet all its conditions, and an amendment changes just the
   fields that it gives.
 - A card's index finds the same row as trying each in order, so no line gets a rate that names
-  another payee or territory.
+  another payee or territory. It doesn't even try those rows.
 - A new amount is exact, rounded once to the nearest cent. Scaling never turns a payment into a
   debt, and a refund still cancels the line that it refunds, if both are scaled by one factor.
 - An old amount is saved only if running the arithmetic backward doesn't give it back. So

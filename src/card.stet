@@ -8,26 +8,41 @@ pub data Rate { filter: Filter, change: Change }
 
 pub Rate is Bytes
 
-// A card may have a row for every payee, so a line is only tried against those that could meet it.
-// Each row's position is filed, in order, under its payee, or else its territory, or else `others`.
+// A card may have a row for every payee in every territory, so a line is only tried against those
+// that could meet it. Each row's position is filed, in order, by its territory and then its payee.
 pub type Card {
   pub readonly rates: List<Rate> = [],
-  by_payee: Map<Text, List<Size>> = Map(),
-  by_territory: Map<Text, List<Size>> = Map(),
-  others: List<Size> = [],
+  by_territory: Map<Text, PayeeIndex> = Map(),
+  any_territory: PayeeIndex = PayeeIndex {},
 }
-  claim every _, filed in @by_payee { is_in_order(filed, @rates.size) }
-  claim every _, filed in @by_territory { is_in_order(filed, @rates.size) }
-  claim is_in_order(@others, @rates.size)
-  claim every at, rate in @rates {
-    if rate.filter.payee is some(payee) {
-      @by_payee.get(payee) is some(filed) and filed.has(at)
-    } else if rate.filter.territory is some(territory) {
-      @by_territory.get(territory) is some(filed) and filed.has(at)
-    } else {
-      @others.has(at)
-    }
+  claim every territory, index in @by_territory { index.files(@rates, territory) }
+  claim @any_territory.files(@rates, none)
+  claim every rate in @rates {
+    if rate.filter.territory is some(territory) { @by_territory.has(territory) }
   }
+
+type PayeeIndex { by_payee: Map<Text, List<Size>> = Map(), any_payee: List<Size> = [] }
+
+// It has all of this territory's rows, each under its own payee.
+spec fn PayeeIndex.files(self, rates: [Rate], territory: Text?) -> Bool {
+  (every payee, filed in @by_payee { are_rows_for(filed, rates, payee, territory) })
+    and are_rows_for(@any_payee, rates, none, territory)
+    and every at, rate in rates {
+      if rate.filter.territory == territory {
+        if rate.filter.payee is some(payee) {
+          @by_payee.get(payee) is some(filed) and filed.has(at)
+        } else {
+          @any_payee.has(at)
+        }
+      }
+    }
+}
+
+spec fn are_rows_for(positions: [Size], rates: [Rate], payee: Text?, territory: Text?) -> Bool {
+  is_in_order(positions, rates.size) and every at in positions {
+    rates[at].filter.payee == payee and rates[at].filter.territory == territory
+  }
+}
 
 spec fn is_in_order(positions: [Size], count: Int) -> Bool {
   positions.is_sorted() and every at in positions { at < count }
@@ -51,15 +66,21 @@ fn Card.push(edit self, take rate: Rate) {
   claim @rates == old @rates + [rate]
 
   at = @rates.size
-  if rate.filter.payee is some(payee) {
-    @by_payee.get_or_insert(payee, []).push(at)
-  } else if rate.filter.territory is some(territory) {
-    @by_territory.get_or_insert(territory, []).push(at)
+  if rate.filter.territory is some(territory) {
+    @by_territory.get_or_insert(territory, PayeeIndex {}).file(rate, at)
   } else {
-    @others.push(at)
+    @any_territory.file(rate, at)
   }
 
   @rates.push(rate)
+}
+
+fn PayeeIndex.file(edit self, rate: Rate, at: Size) {
+  if rate.filter.payee is some(payee) {
+    @by_payee.get_or_insert(payee, []).push(at)
+  } else {
+    @any_payee.push(at)
+  }
 }
 
 // Returns the first of these positions that's below `end` and whose row the line meets, or `end`.
@@ -87,12 +108,18 @@ fn first_among(rates: [Rate], positions: [Size], line: Line, end: Size) -> Size 
 pub fn Card.first_met(self, line: Line) -> Size? {
   claim result == @rates.find_where(rate => rate.filter.matches(line))
 
+  // The narrowest lists come first, since a row that's found cuts the longer ones short.
   var first = @rates.size
-  if @by_payee.get(line.payee) is some(filed) { first = first_among(@rates, filed, line, first) }
-  if @by_territory.get(line.territory) is some(filed) {
+  local = @by_territory.get(line.territory)
+  if local is some(index) and index.by_payee.get(line.payee) is some(filed) {
     first = first_among(@rates, filed, line, first)
   }
 
-  first = first_among(@rates, @others, line, first)
+  if @any_territory.by_payee.get(line.payee) is some(filed) {
+    first = first_among(@rates, filed, line, first)
+  }
+
+  if local is some(index) { first = first_among(@rates, index.any_payee, line, first) }
+  first = first_among(@rates, @any_territory.any_payee, line, first)
   if first < @rates.size { first } else { none }
 }
