@@ -1462,3 +1462,13 @@ test "a backup that can't be written can still be checked" with scenarios {
     expect ok("check") == "ok: 4 lines\n" and run_command("db {add_ada}").exit_code == 3
   })
 }
+
+test "a load counts the blank lines before its header" with scenarios {
+  with_empty_table(() => {
+    stderr = "rerate: line 3 of the input: unknown column \"bad\"\n"
+    expect run_command("db load -", input: "\n\npayee,bad\n")
+      == CommandResult { exit_code: 1, stderr }
+    write_file("short.csv", "\r\npayee,territory,amount\r\nAda,US,1.00\r\n")
+    expect_refusal("load short.csv", "line 2 of the input: there's no column named period")
+  })
+}
