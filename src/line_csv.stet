@@ -27,24 +27,24 @@ pub type BadInput { pub line_number: Int, pub reason: Text }
 
 type Columns { payee: Size, territory: Size, period: Size, amount: Size, note: Size? }
 
-fn required_column(names: [Text], name: Str) -> Size {
+fn required_column(names: [Text], name: Str, line_number: Int) -> Size {
   names.find_where(each => each == name)
-    else fail BadInput { line_number: 1, reason: "there's no column named {name}" }
+    else fail BadInput { line_number, reason: "there's no column named {name}" }
 }
 
 // An id column is allowed, so that a listing can be imported, but its lines get new ids.
-fn Columns.of(names: [Text]) -> Columns {
+fn Columns.of(names: [Text], line_number: Int) -> Columns {
   for name in names {
     if name is not "id" | "payee" | "territory" | "period" | "amount" | "note" {
-      fail BadInput { line_number: 1, reason: "unknown column \"{name}\"" }
+      fail BadInput { line_number, reason: "unknown column \"{name}\"" }
     }
   }
 
   Columns {
-    payee: required_column(names, "payee"),
-    territory: required_column(names, "territory"),
-    period: required_column(names, "period"),
-    amount: required_column(names, "amount"),
+    payee: required_column(names, "payee", line_number),
+    territory: required_column(names, "territory", line_number),
+    period: required_column(names, "period", line_number),
+    amount: required_column(names, "amount", line_number),
     note: names.find_where(name => name == "note"),
   }
 }
@@ -72,7 +72,7 @@ fn Columns.read_line(self, cells: [Text], line_number: Int) -> Line {
 pub fn each_line<E>(next_chunk: fn() -> List<u8>? fails E, visit: fn(Line) fails E) {
   _ = each_row(
     next_chunk,
-    (names, _) => Columns.of(names),
+    Columns.of,
     (columns, cells, line_number) => visit(columns.read_line(cells, line_number)),
   )
 }
