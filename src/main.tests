@@ -1499,3 +1499,55 @@ test "any mistake in a header is reported at the header's line" (are_crlf: List<
     }
   })
 }
+
+test "a line takes its first row, whether that names its payee, its territory, both or neither"
+    with scenarios {
+  with_empty_table(() => {
+    load_text(
+      "\n\n" + """
+        payee,territory,period,amount
+        Ada,US,2026-10,10.00
+        Ada,US,2026-11,20.00
+        Ada,DE,2026-10,30.00
+        Ada,DE,2026-11,40.00
+        Ada,JP,2026-10,50.00
+        Bo,US,2026-10,60.00
+
+        """
+    )
+    write_file(
+      "card.csv",
+      """
+        payee,territory,from,to,scale
+        Ada,US,2026-10,2026-10,0.9
+        ,DE,2026-11,2026-11,2
+        Ada,,2026-11,,0.5
+        Ada,US,2026-11,2026-11,3
+        Ada,DE,,,1.1
+        ,,,2026-10,1.01
+        Bo,US,2026-10,2026-10,4
+
+        """,
+    )
+    expect ok("preview --card card.csv --by row") == """
+      row,lines,before,after,change
+      1,1,10.00,9.00,-1.00
+      2,1,40.00,80.00,40.00
+      3,1,20.00,10.00,-10.00
+      4,0,0.00,0.00,0.00
+      5,1,30.00,33.00,3.00
+      6,2,110.00,111.10,1.10
+      7,0,0.00,0.00,0.00
+
+      """
+  })
+}
+
+test "check refuses a small table with no job whose page file was emptied" with scenarios {
+  with_sample(() => {
+    expect ok(add_ada) == "added line 5\n" and ok("check") == "ok: 5 lines\n"
+    write_file("db/lines.pages", "")
+    stderr = "rerate: the table is damaged: page 0 of lines.pages is cut off\n"
+    expect run_command("db check") == CommandResult { exit_code: 3, stderr }
+  })
+}
