@@ -1,10 +1,7 @@
 # Notes
 
 ## Open questions
-- **What should a cancel do to a line that was adjusted during the job?** The ticket for
-  `amend --add` doesn't say. For now it takes the rule back and keeps the adjustment: 10.00, halved
-  to 5.00 and adjusted to 6.50, goes to 11.50. Leaving 6.50, as for a typed amount, would keep a
-  canceled rate in the line (rule 3), and going back to 10.00 would lose a correction (rule 10).
+None.
 
 ## Rules that must always hold
 1. Each qualifying line is changed exactly once, and no other line is changed, even if it moves or

@@ -50,6 +50,8 @@ A card is CSV, from a file or `-` for standard input. Its header names any of `p
 cell is no condition, and each row fills exactly one of the last three. A line is taken by the first
 row that it meets, so put exceptions first. Filters on the command line narrow the whole card.
 
+**A card can't single out a blank payee or territory,** since an empty cell takes everyone.
+
 `preview` prints `lines,before,after,change` for the lines that would be taken, as readers see them,
 even during a job. `--by row` lists every row of the card, including those that take nothing.
 
@@ -64,9 +66,15 @@ and `--note`, but not with `--amount`. If it's refused, none of them changes.
 change may have been saved, look at the line before you repeat it.
 
 If a job is canceled, an adjustment that was made during it is added to the line's original amount.
-So 10.00, halved to 5.00 and adjusted to 6.50, goes to 11.50. That sum has to fit too.
+So 10.00, halved to 5.00 and adjusted to 6.50, goes to 11.50. That sum has to fit too. This holds even if
+the adjustment had brought the line to zero.
 
 ## Limits
+- **An amount that's typed during a job stays after a cancel,** even if it includes the job's rate.
+- **Repeating a finished job's `start` re-rates again.** Two runs of `--scale 0.9` scale by 0.81.
+- **A suspended `run`, as by Ctrl-Z, holds up other commands** until it's resumed or killed. Only
+  `status` answers.
+- **A copy by hard links (`cp -al`) isn't a separate table.** Changing either one damages the other.
 - **A wrong journal just after a crash may not be noticed.** Until the next change, a crash can
   leave the page files accepting the journal from just before the last commit. A power cut in the
   middle of a change can leave them with no mark, and then a wrong journal is only noticed if a page
@@ -81,8 +89,8 @@ So 10.00, halved to 5.00 and adjusted to 6.50, goes to 11.50. That sum has to fi
   it began, even if that's renamed or replaced. If the table is removed, or its files are moved out,
   the command exits with 3. But one that's saving just as the files are moved still puts its journal
   in the folder, over any other that's there by then.
-- **A last line that's cut short is accepted,** since it needs no line break. One that's cut from
-  `125.00` to `12` is read as 12.00.
+- **Input that ends early is loaded as far as it goes,** and a card's is used as far as it goes. The
+  last line needs no line break, so one that's cut from `125.00` to `12` is read as 12.00.
 - **An exponent is read exactly,** so a number that a spreadsheet has rounded to `1.23E+11` is
   accepted as 123000000000.00.
 - **Cells that look like formulas aren't escaped,** so that a listing loads again. A spreadsheet
@@ -161,7 +169,8 @@ that one `run` never works on two jobs.
 
 **Only tested:**
 - The assumptions above, and so all that concerns files, locks, pipes, kills, power cuts and damage.
-  That includes people who adjust one line at the same time.
+  That includes people who adjust one line at the same time, a CSV file or a folder that's replaced
+  during a command, and that `check` finds whatever a change would.
 - That each command hands the proved code what you gave it: that `load` adds every line of its file,
   for example, and that `remove` takes the line that you named.
 - That a valid command is accepted, that `run` commits its steps, and that a job keeps the count and
@@ -174,10 +183,11 @@ that one `run` never works on two jobs.
 
 The tests compare the engine with a plain model, and simulate kills, power cuts, disk faults and
 commands that run at once, including loads and adjustments during a job. They mix the files of
-different copies, and open tables that earlier releases saved in the middle of a job. One script
-kills the real program as it re-rates two million lines, and has eight people adjust one of them at
-once. Another pipes it into itself and stalls its input and output, and a third takes five million
-lines through a card of 50,000 payees.
+different copies, and open tables that earlier releases saved in the middle of a job. They save a
+command's file again, or replace its folder, before each of its file operations. One script kills
+the real program as it re-rates two million lines, and has eight people adjust one of them at once.
+Others pipe it into itself, stall its input and output, change its files as it waits, and take five
+million lines through two cards of 50,000 rows.
 
 **Checked at run time:** the checksum of each page and of the journal, that each page is the version
 that the journal records, that the page files' marks name the journal, that a page's rows fit in
