@@ -1,6 +1,6 @@
 // The table of statement lines, as accountants see it.
 import bytes { Bytes }
-import ./coverage { is_covered, may_hold }
+import ./coverage { is_covered, may_hold, may_move }
 import ./job { Job, JobNumber, LineId, Row }
 import ./line { Cents, Filter, Line, Revision }
 import ./listing {
@@ -172,6 +172,7 @@ pub fn Ledger.revise(edit self, id: LineId, revision: Revision) -> Amended {
   proof if (old self).is_sound() and pages_read_back() {
     prove stored == before[number].without(at) + [revised] and row == before[number][at]
     prove may_hold(old @sweep, number, row)
+    prove may_move(@sweep, revised)
     coverage.exchanging_a_row(@sweep, after, before, number, at, [revised], kept)
     listing.exchanging_a_row(@sweep?.job, after, before, number, at, [revised], kept)
     listing.exchanging_a_row(taken_back(@sweep?.job), after, before, number, at, [revised], kept)
