@@ -100,7 +100,7 @@ the adjustment had brought the line to zero.
 - **A card is slow if a thousand or more of its rows differ only in their months or amounts.** Rows
   with the same `payee` and `territory` cells, whether filled or empty, are tried one by one for
   each line that has those names. A thousand bands of amounts for all of five million lines take
-  about 6 s to start or total, and four times that to run.
+  about 6 s to start or total, and half a minute to run.
 
 ## How it works
 - Rows vary in size, and live in checksummed pages of 8 KB. One that outgrows its page moves to any

@@ -528,10 +528,9 @@ test "a cancel doesn't put a step's pages in an old lines.pages" with scenarios 
 
 test "a backup of the three files can be put back over a newer table" with scenarios {
   with_sample(() => {
-    names: List<Text> = ["journal", "lines.pages", "index.pages"]
-    (backup, listing) = (names.map(name => table_file(name)), ok("list"))
+    (backup, listing) = (table_names.map(name => table_file(name)), ok("list"))
     for command in ["start --add 1", "run", add_ada] { _ = ok(command) }
-    for at, name in names { write_file("db/{name}", backup[at]) }
+    for at, name in table_names { write_file("db/{name}", backup[at]) }
     expect ok("list") == listing and ok(add_ada) == "added line 5\n"
   })
 }
@@ -876,8 +875,7 @@ const preview_columns = "lines,before,after,change\n"
 
 test "a preview shows who gains and loses, and touches no file" with scenarios {
   with_sample_card(() => {
-    names: List<Text> = ["journal", "lines.pages", "index.pages"]
-    files = names.map(name => table_file(name))
+    files = table_names.map(name => table_file(name))
     expect ok("preview --card card.csv") == "{preview_columns}6,31.84,30.87,-0.97\n"
     expect ok("preview --card card.csv --by row") == """
       row,lines,before,after,change
@@ -893,7 +891,7 @@ test "a preview shows who gains and loses, and touches no file" with scenarios {
     expect ok("preview --card card.csv --by period --payee Bo")
       == "period,{preview_columns}2026-11,2,-1.55,-1.20,0.35\n2026-12,1,20.00,18.00,-2.00\n"
     expect ok("preview --add 1 --by row") == "row,{preview_columns}1,7,38.84,45.84,7.00\n"
-    expect names.map(name => table_file(name)) == files
+    expect table_names.map(name => table_file(name)) == files
     expect run_command("db total --by row").exit_code == 2
   })
 }

@@ -151,8 +151,8 @@ fn PageFile.write_to_disk(self, number: Size, contents: [u8]) -> u32 {
   checksum
 }
 
-// If no mark ties this file to the journal, a writer checks each page's version before it changes
-// anything. That also gives a table from the first release the checksums that its pages have now.
+// If no mark ties this file to the journal, a writer or a check first looks at each page's
+// version. That also gives a table from the first release the checksums that its pages have now.
 pub fn PageFile.check_unmarked_pages(edit self) {
   if commit_mark.read(@file) is some(:names(_, _)) and @checksums.size == @page_count { return }
   for number in 0..@page_count {
