@@ -66,8 +66,8 @@ and `--note`, but not with `--amount`. If it's refused, none of them changes.
 change may have been saved, look at the line before you repeat it.
 
 If a job is canceled, an adjustment that was made during it is added to the line's original amount.
-So 10.00, halved to 5.00 and adjusted to 6.50, goes to 11.50. That sum has to fit too. This holds even if
-the adjustment had brought the line to zero.
+So 10.00, halved to 5.00 and adjusted to 6.50, goes to 11.50. That sum has to fit too. This holds
+even if the adjustment had brought the line to zero.
 
 ## Limits
 - **An amount that's typed during a job stays after a cancel,** even if it includes the job's rate.
