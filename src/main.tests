@@ -3,22 +3,46 @@ import file_details
 import sim
 import tasks
 import server/scenarios {
-  CommandResult, check_all_or_nothing, check_concurrent, main_host, power_loss, read_file_bytes,
-  run_command, remove_file, start_command, wait, write_file,
+  CommandResult, HostProcess, check_all_or_nothing, check_concurrent, main_host, power_loss,
+  read_file_bytes, run_command, remove_file, start_command, wait, write_file,
 }
 
 const add_ada = "add --payee Ada --territory US --period 2026-11 --amount 12.50"
 
-// Runs a command on the table, expects it to succeed, and returns what it printed.
+// A command is written without its folder. That's db, unless a test names another.
+fn command_line(command: Str, folder: Str = "db") -> Text { "{folder} {command}" }
+
+fn attempt_on(folder: Str, command: Str, input: [u8] = []) -> CommandResult {
+  run_command(command_line(command, folder), input)
+}
+
+fn attempt(command: Str, input: [u8] = []) -> CommandResult {
+  run_command(command_line(command), input)
+}
+
+// Starts a command, and leaves it running.
+fn launch(command: Str) -> HostProcess { start_command(command_line(command)) }
+
+// Tries a kill, a power cut and a disk fault at each of the command's file operations.
+fn expect_all_or_nothing(command: Str, reads: [Text]) {
+  check_all_or_nothing(command_line(command), reads: reads.map(read => command_line(read)))
+}
+
+// Runs both at once, and expects what running one after the other would give.
+fn expect_as_if_in_turn(first: Str, second: Str, reads: [Text]) {
+  read_lines = reads.map(read => command_line(read))
+  check_concurrent(command_line(first), command_line(second), reads: read_lines)
+}
+
+// Runs a command, expects it to succeed, and returns what it printed.
 fn ok(command: Str) -> Text {
-  outcome = run_command("db {command}")
+  outcome = attempt("{command}")
   expect outcome.stderr == "" and outcome.exit_code == 0
   outcome.stdout
 }
 
 fn expect_refusal(command: Str, message: Str) {
-  expect run_command("db {command}")
-    == CommandResult { exit_code: 1, stderr: "rerate: {message}\n" }
+  expect attempt("{command}") == CommandResult { exit_code: 1, stderr: "rerate: {message}\n" }
 }
 
 fn with_empty_table(scene: fn()) {
@@ -80,8 +104,8 @@ test "mistakes are refused" with scenarios {
       "a line can have at most 8000 bytes of text",
     )
     expect ok("{add_ada} --note {"x".repeat(7995)}") == "added line 1\n"
-    expect run_command("db {add_ada}1").exit_code == 2
-    expect run_command("other show 1")
+    expect attempt("{add_ada}1").exit_code == 2
+    expect attempt_on("other", "show 1")
       == CommandResult { exit_code: 1, stderr: "rerate: there's no table in other\n" }
   })
 }
@@ -99,20 +123,20 @@ test "text that isn't UTF-8 is refused on the command line, as it is in a file" 
       "total --payee {latin1}",
       "total --territory {latin1}",
     ] {
-      outcome = run_command("db {command}")
+      outcome = attempt("{command}")
       expect outcome.exit_code == 2 and outcome.stderr.contains("UTF-8")
     }
   })
 }
 
 test "whatever fails, a table is created whole or not at all" with scenarios {
-  scenarios.run(main, autostart: false, () => check_all_or_nothing("db init", reads: ["db show 1"]))
+  scenarios.run(main, autostart: false, () => expect_all_or_nothing("init", reads: ["show 1"]))
 }
 
 test "whatever fails, a line is added whole or not at all" with scenarios {
   with_empty_table(() => {
     for _ in 0..2 { _ = ok(add_ada) }
-    check_all_or_nothing("db {add_ada}", reads: ["db show 2", "db show 3", "db show 4", "db check"])
+    expect_all_or_nothing("{add_ada}", reads: ["show 2", "show 3", "show 4", "check"])
   })
 }
 
@@ -132,7 +156,7 @@ test "CSV keeps its quotes and line breaks, and a listing loads again" with scen
       "\u{feff}note,amount,period,territory,payee\r\n\"a\r\n\"\"b\"\"\",1,2026-01,US,\"Bo, Jr\""
     )
     row = ",\"Bo, Jr\",US,2026-01,1.00,\"a\r\n\"\"b\"\"\"\n"
-    expect run_command("db load -", input: ok("list")).stdout == "loaded 1 line\n"
+    expect attempt("load -", input: ok("list")).stdout == "loaded 1 line\n"
     expect ok("list") == "{line_csv.header}1{row}2{row}"
   })
 }
@@ -161,7 +185,7 @@ test "a file with a mistake in it loads nothing" with scenarios {
       endless[..],
     ] {
       write_file("in.csv", "{sample}{row}\n")
-      outcome = run_command("db load in.csv")
+      outcome = attempt("load in.csv")
       expect outcome.exit_code == 1 and outcome.stderr.starts_with("rerate: line 6 of the input: ")
     }
 
@@ -173,7 +197,7 @@ test "whatever fails, a file is loaded whole or not at all" with scenarios {
   with_sample(() => {
     _ = ok(add_ada)
     write_file("in.csv", wide_lines(12))
-    check_all_or_nothing("db load in.csv", reads: ["db list", "db check"])
+    expect_all_or_nothing("load in.csv", reads: ["list", "check"])
   })
 }
 
@@ -218,7 +242,7 @@ test "lines can be amended and removed" with scenarios {
 test "whatever fails, a line that moves is in exactly one place" with scenarios {
   with_empty_table(() => {
     load_text(wide_lines(12))
-    check_all_or_nothing("db amend 1 --note {"y".repeat(3000)}", reads: ["db list", "db total"])
+    expect_all_or_nothing("amend 1 --note {"y".repeat(3000)}", reads: ["list", "total"])
   })
 }
 
@@ -261,7 +285,7 @@ test "a rule that can't be carried out doesn't start" with scenarios {
     expect_refusal("start --payee Nobody --add 1", "no line qualifies")
     expect_refusal("start --add 92233720368547700", "the new amount of line 4 would be too large")
     for options in ["", "--add 1 --set 1", "--scale 0", "--scale 1.0000000001", "--add 0.001"] {
-      expect run_command("db start {options}").exit_code == 2
+      expect attempt("start {options}").exit_code == 2
     }
 
     expect ok("status") == "no job has been started\n"
@@ -277,7 +301,7 @@ test "an option that's given twice is refused, so that neither value is ignored"
       "amend 1 --amount 1 --amount 2",
       "amend 1 --add 1 --add 2",
     ] {
-      outcome = run_command("db {command}")
+      outcome = attempt("{command}")
       expect outcome.exit_code == 2 and outcome.stderr.contains("was given twice")
     }
 
@@ -286,7 +310,7 @@ test "an option that's given twice is refused, so that neither value is ignored"
 }
 
 test "whatever fails, a job starts whole or not at all" with scenarios {
-  with_sample(() => check_all_or_nothing("db start --add 1", reads: ["db list", "db status"]))
+  with_sample(() => expect_all_or_nothing("start --add 1", reads: ["list", "status"]))
 }
 
 test "a job resumes step by step, and nothing that's read changes meanwhile" with scenarios {
@@ -317,7 +341,7 @@ test "progress can be watched until the job is over" with scenarios {
   with_empty_table(() => {
     load_text(wide_lines(18))
     _ = ok("start --add 1")
-    watcher = start_command("db status --watch")
+    watcher = launch("status --watch")
     for _ in 0..2 {
       wait(2s)
       _ = ok("run --steps 1 --pages 1")
@@ -376,7 +400,7 @@ test "a damaged page is reported, and no job goes past it" with scenarios {
     write_file("db/lines.pages", pages)
     stderr = "rerate: the table is damaged: page 1 of lines.pages fails its checksum\n"
     for command in ["check", "total", "show 10", "run"] {
-      expect run_command("db {command}") == CommandResult { exit_code: 3, stderr }
+      expect attempt("{command}") == CommandResult { exit_code: 3, stderr }
     }
   })
 }
@@ -405,7 +429,7 @@ test "pages that are older than the journal aren't read as money" with scenarios
     for command in ["start --scale 0.5", "run --pages 1"] { _ = ok(command) }
     write_file("db/lines.pages", older)
     for command in ["total", "show 1", "amend 1 --note x", "start --add 1", "check"] {
-      expect run_command("db {command}") == CommandResult { exit_code: 3, stderr }
+      expect attempt("{command}") == CommandResult { exit_code: 3, stderr }
     }
   })
 }
@@ -427,7 +451,7 @@ test "every command refuses an old journal, and the right one can still be put b
     reads: List<Text> = ["total", "list", "show 19000", "status", "check"]
     changes: List<Text> = ["start --add 1", "run", "cancel", add_ada, "load in.csv", "remove 19000"]
     for command in reads + changes {
-      expect run_command("db {command}") == CommandResult { exit_code: 3, stderr: wrong_copy }
+      expect attempt("{command}") == CommandResult { exit_code: 3, stderr: wrong_copy }
     }
 
     write_file("db/journal", current)
@@ -440,7 +464,7 @@ test "an old journal gives no mix of amounts even if a crash has lost the marks"
     write_file("db/journal", journal_from_before_a_job())
     for name in ["lines.pages", "index.pages"] { write_file("db/{name}", without_mark(name)) }
     for command in ["total", "show 1", "start --add 1", "cancel", add_ada, "check"] {
-      outcome = run_command("db {command}")
+      outcome = attempt("{command}")
       expect outcome.exit_code == 3 and outcome.stdout == ""
       expect outcome.stderr.ends_with("isn't the version that the journal records\n")
     }
@@ -451,7 +475,7 @@ test "a table that has lost its journal is damaged, and not absent" with scenari
   with_sample(() => {
     remove_file("db/journal")
     stderr = "rerate: the table is damaged: the journal is missing\n"
-    expect run_command("db check") == CommandResult { exit_code: 3, stderr }
+    expect attempt("check") == CommandResult { exit_code: 3, stderr }
   })
 }
 
@@ -468,7 +492,7 @@ test "a file that's missing, empty or cut short is reported, and can be put back
 
     commands: List<Text> = ["check", "list", "show 1", "start --add 1", "run", "cancel", add_ada]
     for command in commands {
-      outcome = run_command("db {command}")
+      outcome = attempt("{command}")
       expect outcome.exit_code == 3 and outcome.stdout == ""
     }
 
@@ -482,7 +506,7 @@ test "a file that's missing, empty or cut short is reported, and can be put back
 fn expect_mix_refused(wrong: [(Text, List<u8>)], command: Str) {
   right = wrong.map(((name, _)) => table_file(name))
   for (name, contents) in wrong { write_file("db/{name}", contents) }
-  outcome = run_command("db {command}")
+  outcome = attempt("{command}")
   expect outcome.exit_code == 3 and outcome.stderr.starts_with("rerate: the table is damaged: ")
   for at, (name, _) in wrong { write_file("db/{name}", right[at]) }
 }
@@ -494,7 +518,7 @@ test "an old journal is still refused after a long load was refused" with scenar
     load_text(wide_lines(20))
     listing = ok("list")
     write_file("in.csv", sample + "Ada,US,2026-11,1,\n".repeat(5000) + "a mistake\n")
-    expect run_command("db load in.csv").exit_code == 1
+    expect attempt("load in.csv").exit_code == 1
 
     expect_mix_refused([("journal", older)], each("total", "cancel"))
     expect ok("list") == listing
@@ -506,7 +530,7 @@ test "another table's journal doesn't cost this one its pages" with scenarios {
     load_text(wide_lines(20))
     listing = ok("list")
     for command in ["init", add_ada, add_ada] {
-      expect run_command("other {command}").exit_code == 0
+      expect attempt_on("other", "{command}").exit_code == 0
     }
 
     theirs = read_file_bytes("other/journal") else panic("the table has a journal")
@@ -551,7 +575,7 @@ test "a table from the first release is read, finishes its job and gains checksu
     expect ok("run") == "finished: 20 lines rewritten, 20 old amounts saved\n"
     expect ok("total --payee Ada") == "lines,amount\n20,105.20\n"
     write_file("db/lines.pages", older)
-    expect run_command("db total") == CommandResult { exit_code: 3, stderr: stale_page }
+    expect attempt("total") == CommandResult { exit_code: 3, stderr: stale_page }
   })
 }
 
@@ -599,7 +623,7 @@ test "whatever fails while a job runs, each line is changed once" with scenarios
   set_time_limit(120s)
   with_job_under_way(_ => {
     (listing, total) = (ok("list"), ok("total"))
-    _ = simulate(() => run_command("db run --pages 1"))
+    _ = simulate(() => attempt("run --pages 1"))
     expect ok("list") == listing and ok("total") == total and ok("check") == "ok: 20 lines\n"
 
     expect ok("run") == "finished: 20 lines rewritten, 20 old amounts saved\n"
@@ -614,7 +638,7 @@ test "whatever fails while a cancel runs, every amount is restored" with scenari
   with_job_under_way(original => {
     _ = ok("run --steps 1 --pages 1")
     _ = ok("cancel")
-    _ = simulate(() => run_command("db run --pages 1"))
+    _ = simulate(() => attempt("run --pages 1"))
     expect ok("list") == original and ok("check") == "ok: 20 lines\n"
 
     expect ok("run") == "canceled: 18 lines rewritten, 18 restored\n"
@@ -625,33 +649,33 @@ test "whatever fails while a cancel runs, every amount is restored" with scenari
 
 // A few of the commands that may meet a job that's under way.
 table Rival | command: Str {
-  step      | "db run --steps 1 --pages 1"
-  cancel    | "db cancel"
-  move      | "db amend 1 --note {"z".repeat(3000)}"
-  remove    | "db remove 19"
-  load      | "db load more.csv"
-  total     | "db total"
-  status    | "db status"
+  step      | "run --steps 1 --pages 1"
+  cancel    | "cancel"
+  move      | "amend 1 --note {"z".repeat(3000)}"
+  remove    | "remove 19"
+  load      | "load more.csv"
+  total     | "total"
+  status    | "status"
 }
 
-const state_reads: List<Text> = ["db list", "db status", "db check"]
+const state_reads: List<Text> = ["list", "status", "check"]
 
 test "whatever fails, a command that meets a job happens whole or not at all" with scenarios {
   set_time_limit(120s)
   rival = each(Rival.step, Rival.cancel, Rival.move, Rival.remove, Rival.load)
-  with_job_under_way(_ => check_all_or_nothing(rival.command, reads: state_reads))
+  with_job_under_way(_ => expect_all_or_nothing(rival.command, reads: state_reads))
 }
 
 test "two commands at once act as if one ran after the other" (first: Rival, second: Rival)
     with scenarios {
   set_time_limit(120s)
-  with_job_under_way(_ => check_concurrent(first.command, second.command, reads: state_reads))
+  with_job_under_way(_ => expect_as_if_in_turn(first.command, second.command, reads: state_reads))
 }
 
 test "whatever fails, a load that meets a cancel happens whole or not at all" with scenarios {
   with_job_under_way(_ => {
     _ = ok("cancel")
-    check_all_or_nothing(Rival.load.command, reads: state_reads)
+    expect_all_or_nothing(Rival.load.command, reads: state_reads)
   })
 }
 
@@ -686,12 +710,12 @@ test "a worker doesn't carry on into the job that replaces its own" with scenari
   with_empty_table(() => {
     load_text(wide_lines(60))
     _ = ok("start --min 60 --add 1")
-    worker = start_command("db run --pages 1")
+    worker = launch("run --pages 1")
     while ok("status").contains("applying: 0 of") {}
 
     // The pauses put a cancel ahead of the worker in the queue, and then let a start jump it too.
     worker.signal(:stop)
-    canceler = start_command("db cancel")
+    canceler = launch("cancel")
     wait(1s)
     canceler.signal(:stop)
     worker.signal(:cont)
@@ -711,7 +735,7 @@ test "a worker doesn't carry on into the job that replaces its own" with scenari
 test "a load that fails has changed nothing, unless it says that it may have" with scenarios {
   with_sample(() => {
     before = ok("total")
-    outcome = simulate(only: [:error], () => run_command("db load in.csv"))
+    outcome = simulate(only: [:error], () => attempt("load in.csv"))
     if outcome.exit_code == 0 {
       expect ok("total") == "lines,amount\n8,215.12\n"
     } else if not outcome.stderr.contains("may have been saved") {
@@ -817,13 +841,13 @@ test "a card with a mistake in it is refused, with the mistake's line" with scen
   with_sample_card(() => {
     command = each("start", "preview")
     for bad in BadCard.all {
-      outcome = run_command("db {command} --card -", input: bad.text)
+      outcome = attempt("{command} --card -", input: bad.text)
       expect outcome.exit_code == 1 and outcome.stdout == ""
       expect outcome.stderr.starts_with("rerate: line {bad.line} of the input: {bad.reason}")
     }
 
     for extra in ["--add 1", "--scale 2", "--set 1", "--card card.csv"] {
-      expect run_command("db {command} --card card.csv {extra}").exit_code == 2
+      expect attempt("{command} --card card.csv {extra}").exit_code == 2
     }
 
     expect ok("status") == "no job has been started\n"
@@ -867,7 +891,7 @@ test "a cancel restores lines that were amended to meet other rows of the card" 
 
 test "whatever fails, a card starts whole or not at all" with scenarios {
   with_sample_card(() => {
-    check_all_or_nothing("db start --card card.csv", reads: ["db list", "db status"])
+    expect_all_or_nothing("start --card card.csv", reads: ["list", "status"])
   })
 }
 
@@ -892,7 +916,7 @@ test "a preview shows who gains and loses, and touches no file" with scenarios {
       == "period,{preview_columns}2026-11,2,-1.55,-1.20,0.35\n2026-12,1,20.00,18.00,-2.00\n"
     expect ok("preview --add 1 --by row") == "row,{preview_columns}1,7,38.84,45.84,7.00\n"
     expect table_names.map(name => table_file(name)) == files
-    expect run_command("db total --by row").exit_code == 2
+    expect attempt("total --by row").exit_code == 2
   })
 }
 
@@ -923,7 +947,7 @@ test "a piped card is narrowed by a filter, and a preview builds on it" with sce
       1 of 5 rows took no line
 
       """
-    expect run_command("db start --card - --to 2026-11", input: sample_card)
+    expect attempt("start --card - --to 2026-11", input: sample_card)
       == CommandResult { exit_code: 0, stdout }
     expect ok("preview --territory US --scale 0.5 --by payee")
       == "payee,{preview_columns}Ada,1,11.01,5.51,-5.50\nBo,3,18.80,9.40,-9.40\n"
@@ -967,7 +991,7 @@ test "whatever fails while a card runs or is canceled, each line is changed once
       expected = original
     }
 
-    _ = simulate(() => run_command("db run --pages 1"))
+    _ = simulate(() => attempt("run --pages 1"))
     expect ok("list") == expected
     _ = ok("run")
     power_loss()
@@ -1003,7 +1027,7 @@ test "a line can be adjusted, along with its other fields, and twice adds twice"
     expect ok("amend 1 --add 1.50") == "line 1 goes from 11.51 to 13.01\n"
     expect ok("amend 2 --add -12 --territory JP --note overpaid")
       == "line 2 goes from 9.50 to -2.50\n"
-    both = run_command("db amend 3 --add 1.00 --amount 5.00")
+    both = attempt("amend 3 --add 1.00 --amount 5.00")
     expect both.exit_code == 2 and both.stdout == ""
     expect_refusal(
       "amend 3 --add 92233720368547758.00 --note typo",
@@ -1045,7 +1069,7 @@ test "a refused adjustment changes nothing, not even a job's progress" with scen
     }
 
     for wrong in ["0.001", "1.500", "lots", "92233720368547758.08", "0 --amount 0"] {
-      expect run_command("db amend 1 {fields} --add {wrong}").exit_code == 2
+      expect attempt("amend 1 {fields} --add {wrong}").exit_code == 2
     }
 
     expect (ok("list"), ok("status")) == before
@@ -1110,15 +1134,15 @@ test "an adjustment is refused if a cancel couldn't keep it" with scenarios {
 }
 
 // It also makes its line move.
-const adjust_pending: Text = "db amend 11 --add 1.50 --note {"z".repeat(3000)}"
+const adjust_pending: Text = "amend 11 --add 1.50 --note {"z".repeat(3000)}"
 
 test "whatever fails, an adjustment happens whole or not at all" with scenarios {
-  with_job_under_way(_ => check_all_or_nothing(adjust_pending, reads: state_reads))
+  with_job_under_way(_ => expect_all_or_nothing(adjust_pending, reads: state_reads))
 }
 
 test "an adjustment that fails has added nothing, unless it says that it may have" with scenarios {
   with_sample(() => {
-    outcome = simulate(only: [:error], () => run_command("db amend 1 --add 1.50"))
+    outcome = simulate(only: [:error], () => attempt("amend 1 --add 1.50"))
     if outcome.exit_code == 0 {
       expect listed(4) == "11.51 0.05 -2.50 100.00"
     } else if not outcome.stderr.contains("may have been saved") {
@@ -1129,8 +1153,8 @@ test "an adjustment that fails has added nothing, unless it says that it may hav
 
 test "an adjustment and a rival act as if one ran after the other" with scenarios {
   set_time_limit(120s)
-  rival = each("db amend 11 --add -12", "db amend 11 --amount 3", "db cancel", Rival.step.command)
-  with_job_under_way(_ => check_concurrent(adjust_pending, rival, reads: state_reads))
+  rival = each("amend 11 --add -12", "amend 11 --amount 3", "cancel", Rival.step.command)
+  with_job_under_way(_ => expect_as_if_in_turn(adjust_pending, rival, reads: state_reads))
 }
 
 test "adjustments to one line at the same time each count once, even beside a cancel"
@@ -1157,7 +1181,7 @@ fn run_after_waiting(command: Str, meanwhile: fn()) -> CommandResult {
     pages
   })
 
-  waiter = start_command("db {command}")
+  waiter = launch("{command}")
   expect waiter.wait_for_exit(1s) is none
   meanwhile()
   _ = take held
@@ -1217,11 +1241,11 @@ test "whenever and however a file is saved again, a command uses one version of 
     untouched = ok("list")
     var allowed = List<(CommandResult, Text)>()
     for at, version in versions {
-      _ = run_command("quiet{at} init")
-      _ = run_command("quiet{at} load -", input: sample)
-      outcome = run_command("quiet{at} {user.command} -", input: version)
+      _ = attempt_on("quiet{at}", "init")
+      _ = attempt_on("quiet{at}", "load -", input: sample)
+      outcome = attempt_on("quiet{at}", "{user.command} -", input: version)
       expect outcome.exit_code == 0
-      allowed.push((outcome, run_command("quiet{at} list").stdout))
+      allowed.push((outcome, attempt_on("quiet{at}", "list").stdout))
     }
 
     // A rename leaves the file that's open as it was, so it's no reason to refuse.
@@ -1231,7 +1255,7 @@ test "whenever and however a file is saved again, a command uses one version of 
     (outcome, saved) = sim.pause_at_file_operation(
       operation,
       1m,
-      () => run_command("db {user.command} in.csv"),
+      () => attempt("{user.command} in.csv"),
       _ => save_again(how, versions[1]),
     )
 
@@ -1252,7 +1276,7 @@ test "a load whose folder is replaced goes into the table that it opened" with s
     outcome = run_interrupted("load in.csv", 40, replace_folder)
     expect outcome == CommandResult { stdout: "loaded 1,500 lines\n" }
     expect ok("total") == "lines,amount\n1,12.50\n"
-    expect run_command("last-year check").stdout == "ok: 1,504 lines\n"
+    expect attempt_on("last-year", "check").stdout == "ok: 1,504 lines\n"
   })
 }
 
@@ -1261,7 +1285,7 @@ test "a command that's waiting for its turn stays with its table" with scenarios
     outcome = run_after_waiting("amend 1 --add 1", replace_folder)
     expect outcome == CommandResult { stdout: "line 1 goes from 10.01 to 11.01\n" }
     expect ok("total") == "lines,amount\n1,12.50\n"
-    expect run_command("last-year total").stdout == "lines,amount\n4,108.56\n"
+    expect attempt_on("last-year", "total").stdout == "lines,amount\n4,108.56\n"
   })
 }
 
@@ -1278,7 +1302,7 @@ fn copy_table(to: Str) {
 // Returns none if the command ended before that file operation.
 fn run_interrupted(command: Str, operation: Int, meanwhile: concurrent fn()) -> CommandResult? {
   (outcome, interruption) =
-    sim.pause_at_file_operation(operation, 1m, () => run_command("db {command}"), _ => meanwhile())
+    sim.pause_at_file_operation(operation, 1m, () => attempt("{command}"), _ => meanwhile())
 
   if interruption is none { none } else { outcome }
 }
@@ -1293,12 +1317,12 @@ test "whenever its folder is replaced, a command does all its work on one table,
     (is_copy, is_removed) = each((true, false), (false, false), (true, true))
     for folder in ["next", "next-quiet"] {
       copy_table(folder)
-      if not is_copy { expect run_command("{folder} remove 1").exit_code == 0 }
+      if not is_copy { expect attempt_on(folder, "remove 1").exit_code == 0 }
     }
 
     copy_table("quiet")
     (first, next) = (files_in("db"), files_in("next"))
-    (on_first, on_next) = (run_command("quiet {command}"), run_command("next-quiet {command}"))
+    (on_first, on_next) = (attempt_on("quiet", "{command}"), attempt_on("next-quiet", "{command}"))
     operation = each(1..=130)
     outcome = run_interrupted(command, operation, () => main_host().run_function(() => {
       if is_removed { io.remove_tree("db") } else { io.rename("db", "last-year") }
@@ -1321,8 +1345,8 @@ test "a command that's waiting for a pipe stays with its table" with scenarios {
   with_sample(() => {
     user = each(FileUser.all)
     copy_table("quiet")
-    expected = run_command("quiet {user.command} -", input: user.file("7"))
-    waiter = start_command("db {user.command} -")
+    expected = attempt_on("quiet", "{user.command} -", input: user.file("7"))
+    waiter = launch("{user.command} -")
     waiter.type_text(user.file("7"))
     expect waiter.wait_for_exit(1s) is none
     replace_folder()
@@ -1334,17 +1358,17 @@ test "a command that's waiting for a pipe stays with its table" with scenarios {
 
 test "a watcher stays with its table" with scenarios {
   with_job_under_way(_ => {
-    watcher = start_command("db status --watch")
+    watcher = launch("status --watch")
     wait(1s)
     replace_folder()
-    finished = run_command("last-year run").stdout
+    finished = attempt_on("last-year", "run").stdout
     expect watcher.wait_for_exit(2s) == 0 and watcher.stdout().ends_with(finished)
   })
 }
 
 // Like `replace_folder`, but db stays where it is, and its files move.
 fn replace_files() {
-  for command in ["init", add_ada] { expect run_command("next {command}").exit_code == 0 }
+  for command in ["init", add_ada] { expect attempt_on("next", "{command}").exit_code == 0 }
   main_host().run_function(() => {
     io.make_folders("last-year")
     for name in table_names {
@@ -1365,7 +1389,7 @@ test "a command stops if its table's files are moved out of the folder" with sce
 
     stderr = "rerate: db/lines.pages: it has changed since it was read\n"
     expect outcome == CommandResult { exit_code: 3, stderr }
-    expect listed(4) == "12.50" and run_command("last-year check").stdout == "ok: 4 lines\n"
+    expect listed(4) == "12.50" and attempt_on("last-year", "check").stdout == "ok: 4 lines\n"
   })
 }
 
@@ -1375,7 +1399,7 @@ test "whenever its files are moved out, a table still opens, with a change that 
     operation = each(1..=80)
     outcome = run_interrupted("remove 4", operation, replace_files) else return
     expect operation < 80
-    checked = run_command("last-year check").stdout
+    checked = attempt_on("last-year", "check").stdout
     expect checked == "ok: 3 lines\n" or (outcome.exit_code != 0 and checked == "ok: 4 lines\n")
   })
 }
@@ -1388,7 +1412,7 @@ test "check finds a page file that was cut short just after an add" with scenari
     write_file("db/{name}", whole[..each(whole.size - 100, 0)])
     stderr = "rerate: the table is damaged: page 0 of {name} is cut off\n"
     for command in ["check", "run", "cancel"] {
-      expect run_command("db {command}") == CommandResult { exit_code: 3, stderr }
+      expect attempt("{command}") == CommandResult { exit_code: 3, stderr }
     }
 
     // The journal has that page, so the lines can still be rescued.
@@ -1428,7 +1452,7 @@ test "whatever has befallen a table that check passes, no command refuses it as 
   set_time_limit(120s)
   with_job_under_way(_ => {
     older = table_names.map(name => table_file(name))
-    expect run_command(latest.command).exit_code == 0
+    expect attempt(latest.command).exit_code == 0
     for (file, mishap) in mishaps {
       name = table_names[Int(file)]
       var contents = table_file(name)
@@ -1437,15 +1461,15 @@ test "whatever has befallen a table that check passes, no command refuses it as 
     }
 
     before = files_in("db")
-    checked = run_command("db check")
+    checked = attempt("check")
     expect files_in("db") == before
     if checked.exit_code != 0 {
       expect checked.exit_code == 3 and checked.stderr.starts_with("rerate: the table is damaged: ")
       return
     }
 
-    for command in [next.command, "db run", "db list", "db check"] {
-      expect run_command(command).stderr is "" | "rerate: there's no line 19\n"
+    for command in [next.command, "run", "list", "check"] {
+      expect attempt(command).stderr is "" | "rerate: there's no line 19\n"
     }
   })
 }
@@ -1457,15 +1481,14 @@ test "a backup that can't be written can still be checked" with scenarios {
       file_details.chmod("db", 0o555)
     })
 
-    expect ok("check") == "ok: 4 lines\n" and run_command("db {add_ada}").exit_code == 3
+    expect ok("check") == "ok: 4 lines\n" and attempt("{add_ada}").exit_code == 3
   })
 }
 
 test "a load counts the blank lines before its header" with scenarios {
   with_empty_table(() => {
     stderr = "rerate: line 3 of the input: unknown column \"bad\"\n"
-    expect run_command("db load -", input: "\n\npayee,bad\n")
-      == CommandResult { exit_code: 1, stderr }
+    expect attempt("load -", input: "\n\npayee,bad\n") == CommandResult { exit_code: 1, stderr }
     write_file("short.csv", "\r\npayee,territory,amount\r\nAda,US,1.00\r\n")
     expect_refusal("load short.csv", "line 2 of the input: there's no column named period")
   })
@@ -1490,7 +1513,7 @@ test "any mistake in a header is reported at the header's line" (are_crlf: List<
     for user in FileUser.all {
       for header in BadHeader.all {
         text = concat([blank_lines, header.bytes, "\n"])
-        outcome = run_command("db {user.command} -", input: text)
+        outcome = attempt("{user.command} -", input: text)
         expect outcome.exit_code == 1
         expect outcome.stderr.starts_with("rerate: line {are_crlf.size + 1} of the input: ")
       }
@@ -1546,6 +1569,6 @@ test "check refuses a small table with no job whose page file was emptied" with 
     expect ok(add_ada) == "added line 5\n" and ok("check") == "ok: 5 lines\n"
     write_file("db/lines.pages", "")
     stderr = "rerate: the table is damaged: page 0 of lines.pages is cut off\n"
-    expect run_command("db check") == CommandResult { exit_code: 3, stderr }
+    expect attempt("check") == CommandResult { exit_code: 3, stderr }
   })
 }
