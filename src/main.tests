@@ -6,6 +6,7 @@ import server/scenarios {
   CommandResult, HostProcess, check_all_or_nothing, check_concurrent, main_host, power_loss,
   read_file_bytes, run_command, remove_file, start_command, wait, write_file,
 }
+import ./store { table_names }
 
 const add_ada = "add --payee Ada --territory US --period 2026-11 --amount 12.50"
 
@@ -214,7 +215,7 @@ test "totals can be filtered and grouped" with scenarios {
 
 test "a total can be larger than any amount" with scenarios {
   with_empty_table(() => {
-    for _ in 0..2 { _ = ok(add_ada.replace("12.50", "92233720368547758.07")) }
+    for _ in 0..2 { _ = ok(add_ada.replace("12.50", largest_amount)) }
     expect ok("total") == "lines,amount\n2,184467440737095516.14\n"
   })
 }
@@ -405,8 +406,8 @@ test "a damaged page is reported, and no job goes past it" with scenarios {
   })
 }
 
-fn table_file(name: Str) -> List<u8> {
-  read_file_bytes("db/{name}") else panic("the table has this file")
+fn table_file(name: Str, folder: Str = "db") -> List<u8> {
+  read_file_bytes("{folder}/{name}") else panic("the table has this file")
 }
 
 fn without_mark(name: Str) -> List<u8> {
@@ -482,7 +483,7 @@ test "a table that has lost its journal is damaged, and not absent" with scenari
 test "a file that's missing, empty or cut short is reported, and can be put back" with scenarios {
   with_sample(() => {
     listing = ok("list")
-    name = each("journal", "lines.pages", "index.pages")
+    name = each(table_names)
     whole = table_file(name)
     if each(none, some(0), some(whole.size / 2)) is some(size) {
       write_file("db/{name}", whole[..size])
@@ -533,7 +534,7 @@ test "another table's journal doesn't cost this one its pages" with scenarios {
       expect attempt_on("other", "{command}").exit_code == 0
     }
 
-    theirs = read_file_bytes("other/journal") else panic("the table has a journal")
+    theirs = table_file("journal", "other")
     expect_mix_refused([("journal", theirs)], each("total", "cancel"))
     expect ok("list") == listing
   })
@@ -552,7 +553,7 @@ test "a cancel doesn't put a step's pages in an old lines.pages" with scenarios 
 
 test "a backup of the three files can be put back over a newer table" with scenarios {
   with_sample(() => {
-    (backup, listing) = (table_names.map(name => table_file(name)), ok("list"))
+    (backup, listing) = (files_in("db"), ok("list"))
     for command in ["start --add 1", "run", add_ada] { _ = ok(command) }
     for at, name in table_names { write_file("db/{name}", backup[at]) }
     expect ok("list") == listing and ok(add_ada) == "added line 5\n"
@@ -607,12 +608,16 @@ test "a job from before cards can be finished or canceled" with scenarios {
 // and can't be reversed for these odd amounts. Amendments have filled the second page to within
 // a few bytes, so saving its old amounts pushes a row out. The scene gets the original listing,
 // and can load more.csv, which fills the job's last page and starts another.
-fn with_job_under_way(scene: fn(Str)) {
+//
+// With card.csv as the pricing, each full page has lines for several rows of the card, and a new
+// amount often meets another row.
+fn with_job_under_way(pricing: Str = "--scale 0.5", scene: fn(Str)) {
   with_empty_table(() => {
     load_text(wide_lines(20))
     _ = ok("amend 10 --note {"y".repeat(2020)}")
     original = ok("list")
-    _ = ok("start --scale 0.5")
+    write_file("card.csv", "min,max,add,scale\n5,13,,0.5\n,15,10,\n,,,1.5\n")
+    _ = ok("start {pricing}")
     _ = ok("run --steps 1 --pages 1")
     write_file("more.csv", wide_lines(8))
     scene(original)
@@ -899,7 +904,7 @@ const preview_columns = "lines,before,after,change\n"
 
 test "a preview shows who gains and loses, and touches no file" with scenarios {
   with_sample_card(() => {
-    files = table_names.map(name => table_file(name))
+    files = files_in("db")
     expect ok("preview --card card.csv") == "{preview_columns}6,31.84,30.87,-0.97\n"
     expect ok("preview --card card.csv --by row") == """
       row,lines,before,after,change
@@ -915,7 +920,7 @@ test "a preview shows who gains and loses, and touches no file" with scenarios {
     expect ok("preview --card card.csv --by period --payee Bo")
       == "period,{preview_columns}2026-11,2,-1.55,-1.20,0.35\n2026-12,1,20.00,18.00,-2.00\n"
     expect ok("preview --add 1 --by row") == "row,{preview_columns}1,7,38.84,45.84,7.00\n"
-    expect table_names.map(name => table_file(name)) == files
+    expect files_in("db") == files
     expect attempt("total --by row").exit_code == 2
   })
 }
@@ -932,7 +937,7 @@ test "a preview of no lines succeeds, and one of too large an amount doesn't" wi
 
 test "a preview quotes a name, and its change can be larger than any amount" with scenarios {
   with_empty_table(() => {
-    most = "92233720368547758.07"
+    most = largest_amount
     _ = ok(add_ada.replace("12.50", "-{most}").replace("Ada", "'Bo, Jr'"))
     expect ok("preview --set {most} --by payee")
       == "payee,{preview_columns}\"Bo, Jr\",1,-{most},{most},184467440737095516.14\n"
@@ -967,23 +972,9 @@ test "a piped card is narrowed by a filter, and a preview builds on it" with sce
   })
 }
 
-// As in `with_job_under_way`, but each full page has lines for several rows of a card, and a new
-// amount often meets another row.
-fn with_card_under_way(scene: fn(Str)) {
-  with_empty_table(() => {
-    load_text(wide_lines(20))
-    _ = ok("amend 10 --note {"y".repeat(2020)}")
-    original = ok("list")
-    write_file("card.csv", "min,max,add,scale\n5,13,,0.5\n,15,10,\n,,,1.5\n")
-    _ = ok("start --card card.csv")
-    _ = ok("run --steps 1 --pages 1")
-    scene(original)
-  })
-}
-
 test "whatever fails while a card runs or is canceled, each line is changed once" with scenarios {
   set_time_limit(120s)
-  with_card_under_way(original => {
+  with_job_under_way(pricing: "--card card.csv", original => {
     var expected = ok("list")
     if each(false, true) {
       _ = ok("run --steps 1 --pages 1")
@@ -1000,7 +991,7 @@ test "whatever fails while a card runs or is canceled, each line is changed once
 }
 
 test "a preview beside two workers and an editor sees the whole card" with scenarios {
-  with_card_under_way(_ => {
+  with_job_under_way(pricing: "--card card.csv", _ => {
     preview = "preview --card card.csv --by row"
     expected = ok(preview)
     commands: List<Text> = [
@@ -1252,14 +1243,10 @@ test "whenever and however a file is saved again, a command uses one version of 
     if how is not :by_rename { allowed.push((file_changed, untouched)) }
     write_file("in.csv", versions[0])
     operation = each(1..=80)
-    (outcome, saved) = sim.pause_at_file_operation(
-      operation,
-      1m,
-      () => attempt("{user.command} in.csv"),
-      _ => save_again(how, versions[1]),
-    )
+    (outcome, was_interrupted) =
+      run_interrupted("{user.command} in.csv", operation, () => save_again(how, versions[1]))
 
-    if operation == 80 { expect saved is none }
+    if operation == 80 { expect not was_interrupted }
     expect allowed.has((outcome, ok("list")))
   })
 }
@@ -1273,8 +1260,8 @@ fn replace_folder() {
 test "a load whose folder is replaced goes into the table that it opened" with scenarios {
   with_sample(() => {
     write_file("in.csv", wide_lines(1500))
-    outcome = run_interrupted("load in.csv", 40, replace_folder)
-    expect outcome == CommandResult { stdout: "loaded 1,500 lines\n" }
+    (outcome, was_interrupted) = run_interrupted("load in.csv", 40, replace_folder)
+    expect was_interrupted and outcome == CommandResult { stdout: "loaded 1,500 lines\n" }
     expect ok("total") == "lines,amount\n1,12.50\n"
     expect attempt_on("last-year", "check").stdout == "ok: 1,504 lines\n"
   })
@@ -1289,22 +1276,23 @@ test "a command that's waiting for its turn stays with its table" with scenarios
   })
 }
 
-const table_names: List<Text> = ["journal", "lines.pages", "index.pages"]
-
-fn files_in(folder: Str) -> List<List<u8>?> {
-  table_names.map(name => read_file_bytes("{folder}/{name}"))
-}
+fn files_in(folder: Str) -> List<List<u8>> { table_names.map(name => table_file(name, folder)) }
 
 fn copy_table(to: Str) {
   for name in table_names { write_file("{to}/{name}", table_file(name)) }
 }
 
-// Returns none if the command ended before that file operation.
-fn run_interrupted(command: Str, operation: Int, meanwhile: concurrent fn()) -> CommandResult? {
+// Pauses a command before that file operation until `meanwhile` has returned. Also returns whether
+// the command got that far.
+fn run_interrupted(
+  command: Str,
+  operation: Int,
+  meanwhile: concurrent fn(),
+) -> (CommandResult, Bool) {
   (outcome, interruption) =
-    sim.pause_at_file_operation(operation, 1m, () => attempt("{command}"), _ => meanwhile())
+    sim.pause_at_file_operation(operation, 1m, () => attempt(command), _ => meanwhile())
 
-  if interruption is none { none } else { outcome }
+  (outcome, interruption is not none)
 }
 
 // No mark or checksum tells a table from its copy, so that's the hardest one to leave alone.
@@ -1324,11 +1312,14 @@ test "whenever its folder is replaced, a command does all its work on one table,
     (first, next) = (files_in("db"), files_in("next"))
     (on_first, on_next) = (attempt_on("quiet", "{command}"), attempt_on("next-quiet", "{command}"))
     operation = each(1..=130)
-    outcome = run_interrupted(command, operation, () => main_host().run_function(() => {
-      if is_removed { io.remove_tree("db") } else { io.rename("db", "last-year") }
-      io.rename("next", "db")
-    })) else return
+    (outcome, was_interrupted) = run_interrupted(command, operation, () => {
+      main_host().run_function(() => {
+        if is_removed { io.remove_tree("db") } else { io.rename("db", "last-year") }
+        io.rename("next", "db")
+      })
+    })
 
+    if not was_interrupted { return }
     expect operation < 130
     if outcome == on_next and files_in("db") == files_in("next-quiet") {
       expect is_removed or files_in("last-year") == first
@@ -1381,14 +1372,14 @@ fn replace_files() {
 test "a command stops if its table's files are moved out of the folder" with scenarios {
   with_sample(() => {
     write_file("in.csv", wide_lines(1500))
-    outcome = if each(false, true) {
+    (outcome, was_interrupted) = if each(false, true) {
       run_interrupted("load in.csv", 40, replace_files)
     } else {
-      run_after_waiting("load in.csv", replace_files)
+      (run_after_waiting("load in.csv", replace_files), true)
     }
 
     stderr = "rerate: db/lines.pages: it has changed since it was read\n"
-    expect outcome == CommandResult { exit_code: 3, stderr }
+    expect was_interrupted and outcome == CommandResult { exit_code: 3, stderr }
     expect listed(4) == "12.50" and attempt_on("last-year", "check").stdout == "ok: 4 lines\n"
   })
 }
@@ -1397,7 +1388,8 @@ test "whenever its files are moved out, a table still opens, with a change that 
     with scenarios {
   with_sample(() => {
     operation = each(1..=80)
-    outcome = run_interrupted("remove 4", operation, replace_files) else return
+    (outcome, was_interrupted) = run_interrupted("remove 4", operation, replace_files)
+    if not was_interrupted { return }
     expect operation < 80
     checked = attempt_on("last-year", "check").stdout
     expect checked == "ok: 3 lines\n" or (outcome.exit_code != 0 and checked == "ok: 4 lines\n")
@@ -1451,7 +1443,7 @@ test "whatever has befallen a table that check passes, no command refuses it as 
 ) with scenarios {
   set_time_limit(120s)
   with_job_under_way(_ => {
-    older = table_names.map(name => table_file(name))
+    older = files_in("db")
     expect attempt(latest.command).exit_code == 0
     for (file, mishap) in mishaps {
       name = table_names[Int(file)]

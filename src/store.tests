@@ -3,6 +3,8 @@ import ./page_file { page_size }
 
 with Fs, Disk, FileInfo, FileControl = FakeDisk.new()
 
+pub const table_names: List<Text> = ["journal", "lines.pages", "index.pages"]
+
 // Fills the header, every old page and one new page in each file with the number of the commit.
 fn commit_number(number: u8) {
   folder = TableFolder.find("db")
@@ -164,8 +166,6 @@ test "a power cut among abandoned and committed changes never shuts out the righ
   }
 }
 
-const file_names: List<Text> = ["journal", "lines.pages", "index.pages"]
-
 // The other table is an older copy, a newer one, one that went its own way, or no relation.
 test "any mix of two tables' files is refused, and left as it is" (
   is_related: Bool,
@@ -185,7 +185,7 @@ test "any mix of two tables' files is refused, and left as it is" (
   if Fs.files["db/journal"] == Fs.files["other/journal"] { return }
 
   // Two of our files with one of theirs is the same as two of theirs with one of ours.
-  name = each(file_names)
+  name = each(table_names)
   Fs.files["db/{name}"] = copy Fs.files["other/{name}"]
   mixed = copy Fs.files
   expect Store.open(TableFolder.find("db"), :write) fails Damaged { .. }
