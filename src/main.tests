@@ -1,90 +1,15 @@
 // These tests run the real main on a simulated machine.
 import file_details
-import sim
-import tasks
-import server/scenarios {
-  CommandResult, HostProcess, check_all_or_nothing, check_concurrent, main_host, power_loss,
-  read_file_bytes, run_command, remove_file, start_command, wait, write_file,
-}
+import server/scenarios { CommandResult, main_host, power_loss, remove_file, wait, write_file }
 import ./store { table_names }
-
-const add_ada = "add --payee Ada --territory US --period 2026-11 --amount 12.50"
-
-// A command is written without its folder. That's db, unless a test names another.
-fn command_line(command: Str, folder: Str = "db") -> Text { "{folder} {command}" }
-
-fn attempt_on(folder: Str, command: Str, input: [u8] = []) -> CommandResult {
-  run_command(command_line(command, folder), input)
+import ./commands/helpers {
+  FileUser, Rival, add_ada, attempt, attempt_on, copy_table, expect_all_or_nothing,
+  expect_as_if_in_turn, expect_refusal, files_in, largest_amount, launch, listed, load_text, ok,
+  run_after_waiting, run_interrupted, sample, sample_card, state_reads, table_file, wide_lines,
+  with_empty_table, with_job_under_way, with_sample, with_sample_card,
 }
 
-fn attempt(command: Str, input: [u8] = []) -> CommandResult {
-  run_command(command_line(command), input)
-}
-
-// Starts a command, and leaves it running.
-fn launch(command: Str) -> HostProcess { start_command(command_line(command)) }
-
-// Tries a kill, a power cut and a disk fault at each of the command's file operations.
-fn expect_all_or_nothing(command: Str, reads: [Text]) {
-  check_all_or_nothing(command_line(command), reads: reads.map(read => command_line(read)))
-}
-
-// Runs both at once, and expects what running one after the other would give.
-fn expect_as_if_in_turn(first: Str, second: Str, reads: [Text]) {
-  read_lines = reads.map(read => command_line(read))
-  check_concurrent(command_line(first), command_line(second), reads: read_lines)
-}
-
-// Runs a command, expects it to succeed, and returns what it printed.
-fn ok(command: Str) -> Text {
-  outcome = attempt("{command}")
-  expect outcome.stderr == "" and outcome.exit_code == 0
-  outcome.stdout
-}
-
-fn expect_refusal(command: Str, message: Str) {
-  expect attempt("{command}") == CommandResult { exit_code: 1, stderr: "rerate: {message}\n" }
-}
-
-fn with_empty_table(scene: fn()) {
-  scenarios.run(main, autostart: false, () => {
-    _ = ok("init")
-    scene()
-  })
-}
-
-const sample = """
-  payee,territory,period,amount,note
-  Ada,US,2026-10,10.01,
-  Ada,DE,2026-11,0.05,
-  Bo,US,2026-11,-2.50,refund
-  Cy,US,2026-12,100.00,
-
-  """
-
-fn load_text(text: Str) {
-  write_file("in.csv", text)
-  _ = ok("load in.csv")
-}
-
-fn with_sample(scene: fn()) {
-  with_empty_table(() => {
-    load_text(sample)
-    scene()
-  })
-}
-
-// Returns CSV for lines that take about a tenth of a page each.
-fn wide_lines(count: Size) -> Text {
-  var text = "payee,territory,period,amount,note\n"
-  for number in 1..=count { text += "Ada,US,2026-11,{number}.01,{"x".repeat(750)}\n" }
-  text
-}
-
-// Returns one column of the listing, with spaces between its cells.
-fn listed(column: Size, options: Str = "") -> Text {
-  ok("list {options}").lines()[1..].map(row => row.split(',').get(column) else "?").join(" ")
-}
+pub fn with_no_table(scene: fn()) { scenarios.run(main, autostart: false, scene) }
 
 test "a line that's added can be shown" with scenarios {
   with_empty_table(() => {
@@ -124,14 +49,14 @@ test "text that isn't UTF-8 is refused on the command line, as it is in a file" 
       "total --payee {latin1}",
       "total --territory {latin1}",
     ] {
-      outcome = attempt("{command}")
+      outcome = attempt(command)
       expect outcome.exit_code == 2 and outcome.stderr.contains("UTF-8")
     }
   })
 }
 
 test "whatever fails, a table is created whole or not at all" with scenarios {
-  scenarios.run(main, autostart: false, () => expect_all_or_nothing("init", reads: ["show 1"]))
+  with_no_table(() => expect_all_or_nothing("init", reads: ["show 1"]))
 }
 
 test "whatever fails, a line is added whole or not at all" with scenarios {
@@ -302,7 +227,7 @@ test "an option that's given twice is refused, so that neither value is ignored"
       "amend 1 --amount 1 --amount 2",
       "amend 1 --add 1 --add 2",
     ] {
-      outcome = attempt("{command}")
+      outcome = attempt(command)
       expect outcome.exit_code == 2 and outcome.stderr.contains("was given twice")
     }
 
@@ -401,13 +326,9 @@ test "a damaged page is reported, and no job goes past it" with scenarios {
     write_file("db/lines.pages", pages)
     stderr = "rerate: the table is damaged: page 1 of lines.pages fails its checksum\n"
     for command in ["check", "total", "show 10", "run"] {
-      expect attempt("{command}") == CommandResult { exit_code: 3, stderr }
+      expect attempt(command) == CommandResult { exit_code: 3, stderr }
     }
   })
-}
-
-fn table_file(name: Str, folder: Str = "db") -> List<u8> {
-  read_file_bytes("{folder}/{name}") else panic("the table has this file")
 }
 
 fn without_mark(name: Str) -> List<u8> {
@@ -430,7 +351,7 @@ test "pages that are older than the journal aren't read as money" with scenarios
     for command in ["start --scale 0.5", "run --pages 1"] { _ = ok(command) }
     write_file("db/lines.pages", older)
     for command in ["total", "show 1", "amend 1 --note x", "start --add 1", "check"] {
-      expect attempt("{command}") == CommandResult { exit_code: 3, stderr }
+      expect attempt(command) == CommandResult { exit_code: 3, stderr }
     }
   })
 }
@@ -452,7 +373,7 @@ test "every command refuses an old journal, and the right one can still be put b
     reads: List<Text> = ["total", "list", "show 19000", "status", "check"]
     changes: List<Text> = ["start --add 1", "run", "cancel", add_ada, "load in.csv", "remove 19000"]
     for command in reads + changes {
-      expect attempt("{command}") == CommandResult { exit_code: 3, stderr: wrong_copy }
+      expect attempt(command) == CommandResult { exit_code: 3, stderr: wrong_copy }
     }
 
     write_file("db/journal", current)
@@ -465,7 +386,7 @@ test "an old journal gives no mix of amounts even if a crash has lost the marks"
     write_file("db/journal", journal_from_before_a_job())
     for name in ["lines.pages", "index.pages"] { write_file("db/{name}", without_mark(name)) }
     for command in ["total", "show 1", "start --add 1", "cancel", add_ada, "check"] {
-      outcome = attempt("{command}")
+      outcome = attempt(command)
       expect outcome.exit_code == 3 and outcome.stdout == ""
       expect outcome.stderr.ends_with("isn't the version that the journal records\n")
     }
@@ -493,7 +414,7 @@ test "a file that's missing, empty or cut short is reported, and can be put back
 
     commands: List<Text> = ["check", "list", "show 1", "start --add 1", "run", "cancel", add_ada]
     for command in commands {
-      outcome = attempt("{command}")
+      outcome = attempt(command)
       expect outcome.exit_code == 3 and outcome.stdout == ""
     }
 
@@ -507,7 +428,7 @@ test "a file that's missing, empty or cut short is reported, and can be put back
 fn expect_mix_refused(wrong: [(Text, List<u8>)], command: Str) {
   right = wrong.map(((name, _)) => table_file(name))
   for (name, contents) in wrong { write_file("db/{name}", contents) }
-  outcome = attempt("{command}")
+  outcome = attempt(command)
   expect outcome.exit_code == 3 and outcome.stderr.starts_with("rerate: the table is damaged: ")
   for at, (name, _) in wrong { write_file("db/{name}", right[at]) }
 }
@@ -604,26 +525,6 @@ test "a job from before cards can be finished or canceled" with scenarios {
   })
 }
 
-// The job has done the first of three pages. Halving changes each amount again if it's repeated,
-// and can't be reversed for these odd amounts. Amendments have filled the second page to within
-// a few bytes, so saving its old amounts pushes a row out. The scene gets the original listing,
-// and can load more.csv, which fills the job's last page and starts another.
-//
-// With card.csv as the pricing, each full page has lines for several rows of the card, and a new
-// amount often meets another row.
-fn with_job_under_way(pricing: Str = "--scale 0.5", scene: fn(Str)) {
-  with_empty_table(() => {
-    load_text(wide_lines(20))
-    _ = ok("amend 10 --note {"y".repeat(2020)}")
-    original = ok("list")
-    write_file("card.csv", "min,max,add,scale\n5,13,,0.5\n,15,10,\n,,,1.5\n")
-    _ = ok("start {pricing}")
-    _ = ok("run --steps 1 --pages 1")
-    write_file("more.csv", wide_lines(8))
-    scene(original)
-  })
-}
-
 test "whatever fails while a job runs, each line is changed once" with scenarios {
   set_time_limit(120s)
   with_job_under_way(_ => {
@@ -651,19 +552,6 @@ test "whatever fails while a cancel runs, every amount is restored" with scenari
     expect ok("list") == original and ok("check") == "ok: 20 lines\n"
   })
 }
-
-// A few of the commands that may meet a job that's under way.
-table Rival | command: Str {
-  step      | "run --steps 1 --pages 1"
-  cancel    | "cancel"
-  move      | "amend 1 --note {"z".repeat(3000)}"
-  remove    | "remove 19"
-  load      | "load more.csv"
-  total     | "total"
-  status    | "status"
-}
-
-const state_reads: List<Text> = ["list", "status", "check"]
 
 test "whatever fails, a command that meets a job happens whole or not at all" with scenarios {
   set_time_limit(120s)
@@ -753,37 +641,6 @@ test "the help says what each option takes" with scenarios {
   with_empty_table(() => {
     help = ok("start --help")
     expect help.contains("--from MONTH") and help.contains("--scale FACTOR")
-  })
-}
-
-const card_lines = """
-  payee,territory,period,amount,note
-  Ada,US,2026-10,10.01,
-  Ada,DE,2026-11,0.05,
-  Bo,US,2026-11,-2.50,refund
-  Bo,US,2026-11,0.95,
-  Bo,US,2026-12,20.00,
-  Cy,DE,2026-11,3.33,
-  Cy,JP,2026-11,7.00,
-
-  """
-
-// The first row shadows the fourth, and the second takes its line out of its own range.
-const sample_card = """
-  payee,territory,min,max,add,scale,set
-  Ada,,,,,1.1,
-  ,US,0.00,0.99,0.10,,
-  ,US,,,,0.9,
-  Ada,DE,,,,2,
-  ,DE,,,,,3.00
-
-  """
-
-fn with_sample_card(scene: fn()) {
-  with_empty_table(() => {
-    load_text(card_lines)
-    write_file("card.csv", sample_card)
-    scene()
   })
 }
 
@@ -1038,8 +895,6 @@ test "a line can be adjusted, along with its other fields, and twice adds twice"
   })
 }
 
-const largest_amount = "92233720368547758.07"
-
 test "a refused adjustment changes nothing, not even a job's progress" with scenarios {
   with_sample(() => {
     _ = ok("remove 2")
@@ -1164,22 +1019,6 @@ test "adjustments to one line at the same time each count once, even beside a ca
   })
 }
 
-// Keeps a command waiting for its turn at the table until `meanwhile` has returned.
-fn run_after_waiting(command: Str, meanwhile: fn()) -> CommandResult {
-  held = main_host().run_function(() => {
-    pages = io.open_to_write("db/lines.pages")
-    pages.lock()
-    pages
-  })
-
-  waiter = launch("{command}")
-  expect waiter.wait_for_exit(1s) is none
-  meanwhile()
-  _ = take held
-  exit_code = waiter.wait_for_exit(10s) else panic("the table is free")
-  CommandResult { exit_code, stdout: waiter.stdout(), stderr: waiter.stderr() }
-}
-
 const file_changed = CommandResult {
   exit_code: 3,
   stderr: "rerate: in.csv: the file changed while this command was using it, so nothing was done\n",
@@ -1195,19 +1034,6 @@ test "a file that's saved again while its load waits adds nothing" with scenario
 
     expect listed(4) == "" and outcome == file_changed
   })
-}
-
-// The commands that read a file. Each row is a payee, this text and an amount.
-table FileUser | command: Str     | header: Str                     | cells: Str {
-  load         | "load"           | "payee,territory,period,amount" | ",US,2026-11,"
-  start        | "start --card"   | "payee,set"                     | ","
-  preview      | "preview --card" | "payee,set"                     | ","
-}
-
-// Returns a file that takes several reads, with Ada's amount in the first and Cy's in the last.
-fn FileUser.file(self, amount: Str) -> Text {
-  payees: List<Text> = ["Ada"] + List.filled(20, "x".repeat(700)) + ["Cy"]
-  "{@header}\n{payees.map(payee => "\"{payee}\"{@cells}{amount}\n").join("")}"
 }
 
 type Saving = in_place | keeping_its_time | by_rename
@@ -1274,25 +1100,6 @@ test "a command that's waiting for its turn stays with its table" with scenarios
     expect ok("total") == "lines,amount\n1,12.50\n"
     expect attempt_on("last-year", "total").stdout == "lines,amount\n4,108.56\n"
   })
-}
-
-fn files_in(folder: Str) -> List<List<u8>> { table_names.map(name => table_file(name, folder)) }
-
-fn copy_table(to: Str) {
-  for name in table_names { write_file("{to}/{name}", table_file(name)) }
-}
-
-// Pauses a command before that file operation until `meanwhile` has returned. Also returns whether
-// the command got that far.
-fn run_interrupted(
-  command: Str,
-  operation: Int,
-  meanwhile: concurrent fn(),
-) -> (CommandResult, Bool) {
-  (outcome, interruption) =
-    sim.pause_at_file_operation(operation, 1m, () => attempt(command), _ => meanwhile())
-
-  (outcome, interruption is not none)
 }
 
 // No mark or checksum tells a table from its copy, so that's the hardest one to leave alone.
@@ -1404,7 +1211,7 @@ test "check finds a page file that was cut short just after an add" with scenari
     write_file("db/{name}", whole[..each(whole.size - 100, 0)])
     stderr = "rerate: the table is damaged: page 0 of {name} is cut off\n"
     for command in ["check", "run", "cancel"] {
-      expect attempt("{command}") == CommandResult { exit_code: 3, stderr }
+      expect attempt(command) == CommandResult { exit_code: 3, stderr }
     }
 
     // The journal has that page, so the lines can still be rescued.
