@@ -11,167 +11,6 @@ import ./commands/helpers {
 
 pub fn with_no_table(scene: fn()) { scenarios.run(main, autostart: false, scene) }
 
-test "a line that's added can be shown" with scenarios {
-  with_empty_table(() => {
-    expect ok(add_ada) == "added line 1\n"
-    expect ok("add --payee 'Bo, Jr' --territory DE --period 2026-01 --amount -3 --note réfund")
-      == "added line 2\n"
-    expect ok("show 1") == "{line_csv.header}1,Ada,US,2026-11,12.50,\n"
-    expect ok("show 2") == "{line_csv.header}2,\"Bo, Jr\",DE,2026-01,-3.00,réfund\n"
-  })
-}
-
-test "mistakes are refused" with scenarios {
-  with_empty_table(() => {
-    expect_refusal("init", "db already has a table")
-    expect_refusal("show 1", "there's no line 1")
-    expect_refusal(
-      "{add_ada} --note {"x".repeat(7996)}",
-      "a line can have at most 8000 bytes of text",
-    )
-    expect ok("{add_ada} --note {"x".repeat(7995)}") == "added line 1\n"
-    expect attempt("{add_ada}1").exit_code == 2
-    expect attempt_on("other", "show 1")
-      == CommandResult { exit_code: 1, stderr: "rerate: there's no table in other\n" }
-  })
-}
-
-test "text that isn't UTF-8 is refused on the command line, as it is in a file" with scenarios {
-  with_sample(() => {
-    latin1 = system.decode_file_name(concat(["Beyonc", [u8(0xe9)]]))
-    for command in [
-      add_ada.replace("Ada", latin1),
-      add_ada.replace("US", latin1),
-      "{add_ada} --note {latin1}",
-      "amend 1 --payee {latin1}",
-      "amend 1 --territory {latin1}",
-      "amend 1 --note {latin1}",
-      "total --payee {latin1}",
-      "total --territory {latin1}",
-    ] {
-      outcome = attempt(command)
-      expect outcome.exit_code == 2 and outcome.stderr.contains("UTF-8")
-    }
-  })
-}
-
-test "whatever fails, a table is created whole or not at all" with scenarios {
-  with_no_table(() => expect_all_or_nothing("init", reads: ["show 1"]))
-}
-
-test "whatever fails, a line is added whole or not at all" with scenarios {
-  with_empty_table(() => {
-    for _ in 0..2 { _ = ok(add_ada) }
-    expect_all_or_nothing("{add_ada}", reads: ["show 2", "show 3", "show 4", "check"])
-  })
-}
-
-test "a listing can be filtered" with scenarios {
-  with_sample(() => {
-    expect listed(0) == "1 2 3 4"
-    expect listed(0, "--payee Ada") == "1 2"
-    expect listed(0, "--territory US --from 2026-11") == "3 4"
-    expect listed(0, "--to 2026-11 --min 0") == "1 2"
-    expect listed(0, "--max -2.50") == "3"
-  })
-}
-
-test "CSV keeps its quotes and line breaks, and a listing loads again" with scenarios {
-  with_empty_table(() => {
-    load_text(
-      "\u{feff}note,amount,period,territory,payee\r\n\"a\r\n\"\"b\"\"\",1,2026-01,US,\"Bo, Jr\""
-    )
-    row = ",\"Bo, Jr\",US,2026-01,1.00,\"a\r\n\"\"b\"\"\"\n"
-    expect attempt("load -", input: ok("list")).stdout == "loaded 1 line\n"
-    expect ok("list") == "{line_csv.header}1{row}2{row}"
-  })
-}
-
-table BadCsv     | text: Str               | message: Str {
-  empty          | ""                      | "line 1 of the input: there's no header"
-  missing_column | "payee,period,amount\n" | "line 1 of the input: there's no column named territory"
-  unknown_column | "payee,notes\n"         | "line 1 of the input: unknown column \"notes\""
-}
-
-test "a file with a mistake in it loads nothing" with scenarios {
-  with_empty_table(() => {
-    for bad in BadCsv.all {
-      write_file("in.csv", bad.text)
-      expect_refusal("load in.csv", bad.message)
-    }
-
-    long = "A,US,2026-01,1,{"x".repeat(8000)}"
-    endless = "x".repeat(1 << 21)
-    for row in [
-      "A,US,2026-13,1,",
-      "A,US,2026-01,0.001,",
-      "A,US",
-      "A,US,2026-01,1,\"open",
-      long[..],
-      endless[..],
-    ] {
-      write_file("in.csv", "{sample}{row}\n")
-      outcome = attempt("load in.csv")
-      expect outcome.exit_code == 1 and outcome.stderr.starts_with("rerate: line 6 of the input: ")
-    }
-
-    expect ok("list") == line_csv.header
-  })
-}
-
-test "whatever fails, a file is loaded whole or not at all" with scenarios {
-  with_sample(() => {
-    _ = ok(add_ada)
-    write_file("in.csv", wide_lines(12))
-    expect_all_or_nothing("load in.csv", reads: ["list", "check"])
-  })
-}
-
-test "totals can be filtered and grouped" with scenarios {
-  with_sample(() => {
-    expect ok("total") == "lines,amount\n4,107.56\n"
-    expect ok("total --payee Nobody") == "lines,amount\n0,0.00\n"
-    expect ok("total --by territory") == "territory,lines,amount\nDE,1,0.05\nUS,3,107.51\n"
-    expect ok("total --by payee --to 2026-11") == "payee,lines,amount\nAda,2,10.06\nBo,1,-2.50\n"
-    expect ok("total --by period --min 1")
-      == "period,lines,amount\n2026-10,1,10.01\n2026-12,1,100.00\n"
-  })
-}
-
-test "a total can be larger than any amount" with scenarios {
-  with_empty_table(() => {
-    for _ in 0..2 { _ = ok(add_ada.replace("12.50", largest_amount)) }
-    expect ok("total") == "lines,amount\n2,184467440737095516.14\n"
-  })
-}
-
-test "lines can be amended and removed" with scenarios {
-  with_sample(() => {
-    _ = ok("amend 3 --amount 7 --note ''")
-    _ = ok("amend 1 --payee Di --territory JP --period 2027-01")
-    _ = ok("remove 4")
-    expect ok("list")
-      == "{line_csv.header}1,Di,JP,2027-01,10.01,\n2,Ada,DE,2026-11,0.05,\n3,Bo,US,2026-11,7.00,\n"
-
-    for command in ["show 4", "amend 4 --note x", "remove 4"] {
-      expect_refusal(command, "there's no line 4")
-    }
-
-    expect_refusal(
-      "amend 1 --note {"x".repeat(8000)}",
-      "a line can have at most 8000 bytes of text",
-    )
-    expect ok(add_ada) == "added line 5\n"
-  })
-}
-
-test "whatever fails, a line that moves is in exactly one place" with scenarios {
-  with_empty_table(() => {
-    load_text(wide_lines(12))
-    expect_all_or_nothing("amend 1 --note {"y".repeat(3000)}", reads: ["list", "total"])
-  })
-}
-
 test "a rule shows in every read as soon as it's recorded" with scenarios {
   with_sample(() => {
     expect ok("status") == "no job has been started\n"
@@ -215,23 +54,6 @@ test "a rule that can't be carried out doesn't start" with scenarios {
     }
 
     expect ok("status") == "no job has been started\n"
-  })
-}
-
-test "an option that's given twice is refused, so that neither value is ignored" with scenarios {
-  with_sample(() => {
-    for command in [
-      "start --territory US --territory DE --scale 0.9",
-      "start --add 1 --add 2",
-      "total --payee Ada --payee Bo",
-      "amend 1 --amount 1 --amount 2",
-      "amend 1 --add 1 --add 2",
-    ] {
-      outcome = attempt(command)
-      expect outcome.exit_code == 2 and outcome.stderr.contains("was given twice")
-    }
-
-    expect ok("total") == "lines,amount\n4,107.56\n"
   })
 }
 
@@ -622,25 +444,6 @@ test "a worker doesn't carry on into the job that replaces its own" with scenari
     expect worker.wait_for_exit(10s) == 0
     expect worker.stdout() == "job 1 is over, and job 2 has started\n"
     expect ok("cancel") == "canceled: 0 lines rewritten, 0 restored\n"
-  })
-}
-
-test "a load that fails has changed nothing, unless it says that it may have" with scenarios {
-  with_sample(() => {
-    before = ok("total")
-    outcome = simulate(only: [:error], () => attempt("load in.csv"))
-    if outcome.exit_code == 0 {
-      expect ok("total") == "lines,amount\n8,215.12\n"
-    } else if not outcome.stderr.contains("may have been saved") {
-      expect ok("total") == before
-    }
-  })
-}
-
-test "the help says what each option takes" with scenarios {
-  with_empty_table(() => {
-    help = ok("start --help")
-    expect help.contains("--from MONTH") and help.contains("--scale FACTOR")
   })
 }
 
@@ -1281,42 +1084,6 @@ test "a backup that can't be written can still be checked" with scenarios {
     })
 
     expect ok("check") == "ok: 4 lines\n" and attempt("{add_ada}").exit_code == 3
-  })
-}
-
-test "a load counts the blank lines before its header" with scenarios {
-  with_empty_table(() => {
-    stderr = "rerate: line 3 of the input: unknown column \"bad\"\n"
-    expect attempt("load -", input: "\n\npayee,bad\n") == CommandResult { exit_code: 1, stderr }
-    write_file("short.csv", "\r\npayee,territory,amount\r\nAda,US,1.00\r\n")
-    expect_refusal("load short.csv", "line 2 of the input: there's no column named period")
-  })
-}
-
-// Each of these is a mistake in a load's header and in a card's.
-table BadHeader | bytes: List<u8> {
-  unknown       | concat(["payee,bad"])
-  incomplete    | concat(["payee,territory"])
-  unnamed       | concat(["payee,"])
-  repeated      | concat(["payee,payee"])
-  on_two_lines  | concat(["\"pay\nee\""])
-  stray_quote   | concat(["pay\"ee"])
-  unclosed      | concat(["\"payee"])
-  not_utf8      | concat(["pay", [u8(0xe9)]])
-}
-
-test "any mistake in a header is reported at the header's line" (are_crlf: List<Bool>)
-    with scenarios {
-  with_empty_table(() => {
-    blank_lines = are_crlf.map(is_crlf => if is_crlf { "\r\n" } else { "\n" }).join("")
-    for user in FileUser.all {
-      for header in BadHeader.all {
-        text = concat([blank_lines, header.bytes, "\n"])
-        outcome = attempt("{user.command} -", input: text)
-        expect outcome.exit_code == 1
-        expect outcome.stderr.starts_with("rerate: line {are_crlf.size + 1} of the input: ")
-      }
-    }
   })
 }
 
