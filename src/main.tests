@@ -6,136 +6,10 @@ import ./commands/helpers {
   FileUser, Rival, add_ada, attempt, attempt_on, copy_table, expect_all_or_nothing,
   expect_as_if_in_turn, expect_refusal, files_in, largest_amount, launch, listed, load_text, ok,
   run_after_waiting, run_interrupted, sample, sample_card, state_reads, table_file, wide_lines,
-  with_empty_table, with_job_under_way, with_sample, with_sample_card,
+  with_empty_table, with_job_under_way, with_sample, with_sample_card, without_mark,
 }
 
 pub fn with_no_table(scene: fn()) { scenarios.run(main, autostart: false, scene) }
-
-test "a rule shows in every read as soon as it's recorded" with scenarios {
-  with_sample(() => {
-    expect ok("status") == "no job has been started\n"
-    pages = without_mark("lines.pages")
-    started = "job 1: scale by 1.05 where territory is US\nit takes 3 lines from 107.51 to 112.88\n"
-    expect ok("start --territory US --scale 1.05") == started
-    expect without_mark("lines.pages") == pages
-
-    expect listed(4) == "10.51 0.05 -2.63 105.00"
-    expect listed(0, "--min 101") == "4"
-    expect ok("show 4") == "{line_csv.header}4,Cy,US,2026-12,105.00,\n"
-    expect ok("total") == "lines,amount\n4,112.93\n"
-    expect ok("status")
-      == "{started}applying: 0 of 1 page, 0 lines rewritten, 0 old amounts saved\n"
-    expect_refusal("start --add 1", "job 1 isn't over, so run it to its end first")
-  })
-}
-
-test "edits during a job come after its change" with scenarios {
-  with_sample(() => {
-    _ = ok("start --territory US --add 1")
-    for command in [
-      "amend 1 --territory DE",
-      "amend 2 --territory US",
-      "amend 3 --amount 3",
-      add_ada,
-    ] {
-      _ = ok(command)
-    }
-
-    expect listed(4) == "11.01 0.05 3.00 101.00 12.50"
-  })
-}
-
-test "a rule that can't be carried out doesn't start" with scenarios {
-  with_sample(() => {
-    expect_refusal("start --payee Nobody --add 1", "no line qualifies")
-    expect_refusal("start --add 92233720368547700", "the new amount of line 4 would be too large")
-    for options in ["", "--add 1 --set 1", "--scale 0", "--scale 1.0000000001", "--add 0.001"] {
-      expect attempt("start {options}").exit_code == 2
-    }
-
-    expect ok("status") == "no job has been started\n"
-  })
-}
-
-test "whatever fails, a job starts whole or not at all" with scenarios {
-  with_sample(() => expect_all_or_nothing("start --add 1", reads: ["list", "status"]))
-}
-
-test "a job resumes step by step, and nothing that's read changes meanwhile" with scenarios {
-  with_empty_table(() => {
-    expect_refusal("run", "no job has been started")
-    load_text(wide_lines(27))
-    _ = ok("start --scale 0.5")
-    (listing, total) = (ok("list"), ok("total"))
-    expect total == "lines,amount\n27,189.27\n"
-
-    for progress in [
-      "applying: 1 of 3 pages, 9 lines rewritten, 9 old amounts saved",
-      "applying: 2 of 3 pages, 18 lines rewritten, 18 old amounts saved",
-      "finished: 27 lines rewritten, 27 old amounts saved",
-      "finished: 27 lines rewritten, 27 old amounts saved",
-    ] {
-      expect ok("run --steps 1 --pages 1") == "{progress}\n"
-      expect ok("list") == listing and ok("total") == total
-    }
-
-    _ = ok("start --scale 2")
-    expect ok("run") == "finished: 27 lines rewritten, 0 old amounts saved\n"
-    expect ok("total") == "lines,amount\n27,378.54\n"
-  })
-}
-
-test "progress can be watched until the job is over" with scenarios {
-  with_empty_table(() => {
-    load_text(wide_lines(18))
-    _ = ok("start --add 1")
-    watcher = launch("status --watch")
-    for _ in 0..2 {
-      wait(2s)
-      _ = ok("run --steps 1 --pages 1")
-    }
-
-    expect watcher.wait_for_exit(2s) == 0
-    expect watcher.stdout().lines()[2..].map(line => line.cut(',').0).join("; ")
-      == "applying: 0 of 2 pages; applying: 1 of 2 pages; finished: 18 lines rewritten"
-  })
-}
-
-test "a cancel restores every amount at once, and stays so while the pages are restored"
-    with scenarios {
-  with_empty_table(() => {
-    load_text(wide_lines(27))
-    original = ok("list")
-    _ = ok("start {each("--scale 0.333", "--scale 1.07", "--add -5", "--set 1")}")
-    _ = ok("run --steps 2 --pages 1")
-    expect ok("list") != original
-
-    for _ in 0..2 {
-      expect ok("cancel") == "canceling: 0 of 3 pages, 18 lines rewritten, 0 restored\n"
-    }
-
-    expect_refusal("start --add 1", "job 1 isn't over, so run it to its end first")
-    for _ in 0..3 {
-      expect ok("list") == original
-      _ = ok("run --steps 1 --pages 1")
-    }
-
-    expect ok("status").ends_with("canceled: 18 lines rewritten, 18 restored\n")
-    expect ok("list") == original
-  })
-}
-
-test "a job can be canceled from its start until it has finished" with scenarios {
-  with_sample(() => {
-    expect_refusal("cancel", "no job has been started")
-    _ = ok("start --add 1")
-    expect ok("cancel") == "canceled: 0 lines rewritten, 0 restored\n"
-    _ = ok("start --add 2")
-    _ = ok("run")
-    expect_refusal("cancel", "job 2 has finished, so it's too late to cancel it")
-    expect listed(4) == "12.01 2.05 -0.50 102.00"
-  })
-}
 
 test "a damaged page is reported, and no job goes past it" with scenarios {
   with_empty_table(() => {
@@ -151,11 +25,6 @@ test "a damaged page is reported, and no job goes past it" with scenarios {
       expect attempt(command) == CommandResult { exit_code: 3, stderr }
     }
   })
-}
-
-fn without_mark(name: Str) -> List<u8> {
-  contents = table_file(name)
-  copy contents[..contents.size - contents.size % page_file.page_size]
 }
 
 const wrong_copy =
@@ -344,106 +213,6 @@ test "a job from before cards can be finished or canceled" with scenarios {
     }
 
     expect ok("check") == "ok: 12 lines\n"
-  })
-}
-
-test "whatever fails while a job runs, each line is changed once" with scenarios {
-  set_time_limit(120s)
-  with_job_under_way(_ => {
-    (listing, total) = (ok("list"), ok("total"))
-    _ = simulate(() => attempt("run --pages 1"))
-    expect ok("list") == listing and ok("total") == total and ok("check") == "ok: 20 lines\n"
-
-    expect ok("run") == "finished: 20 lines rewritten, 20 old amounts saved\n"
-    power_loss()
-    expect ok("status").contains("finished")
-    expect ok("list") == listing and ok("total") == total and ok("check") == "ok: 20 lines\n"
-  })
-}
-
-test "whatever fails while a cancel runs, every amount is restored" with scenarios {
-  set_time_limit(120s)
-  with_job_under_way(original => {
-    _ = ok("run --steps 1 --pages 1")
-    _ = ok("cancel")
-    _ = simulate(() => attempt("run --pages 1"))
-    expect ok("list") == original and ok("check") == "ok: 20 lines\n"
-
-    expect ok("run") == "canceled: 18 lines rewritten, 18 restored\n"
-    power_loss()
-    expect ok("list") == original and ok("check") == "ok: 20 lines\n"
-  })
-}
-
-test "whatever fails, a command that meets a job happens whole or not at all" with scenarios {
-  set_time_limit(120s)
-  rival = each(Rival.step, Rival.cancel, Rival.move, Rival.remove, Rival.load)
-  with_job_under_way(_ => expect_all_or_nothing(rival.command, reads: state_reads))
-}
-
-test "two commands at once act as if one ran after the other" (first: Rival, second: Rival)
-    with scenarios {
-  set_time_limit(120s)
-  with_job_under_way(_ => expect_as_if_in_turn(first.command, second.command, reads: state_reads))
-}
-
-test "whatever fails, a load that meets a cancel happens whole or not at all" with scenarios {
-  with_job_under_way(_ => {
-    _ = ok("cancel")
-    expect_all_or_nothing(Rival.load.command, reads: state_reads)
-  })
-}
-
-test "a load beside a worker is neither re-rated nor restored" with scenarios {
-  with_job_under_way(_ => {
-    if each(false, true) { _ = ok("cancel") }
-    expected = "{listed(4)} 1.01 2.01 3.01 4.01 5.01 6.01 7.01 8.01"
-    commands: List<Text> = ["run --pages 1", "load more.csv"]
-    outputs = simulate(only: [], () => tasks.map_index(2, at => ok(commands[at])))
-    expect outputs[1] == "loaded 8 lines\n"
-    expect listed(4) == expected and ok("check") == "ok: 28 lines\n"
-  })
-}
-
-test "two workers, an editor and a reader can all be at work together" with scenarios {
-  with_job_under_way(_ => {
-    total = ok("total")
-    commands: List<Text> = [
-      "run --pages 1",
-      "run --pages 1",
-      "amend 2 --note {"z".repeat(3000)}",
-      "total",
-    ]
-    outputs = simulate(only: [], () => tasks.map_index(4, at => ok(commands[at])))
-    finished = "finished: 20 lines rewritten, 20 old amounts saved\n"
-    expect outputs[0] == finished and outputs[1] == finished and outputs[3] == total
-    expect ok("total") == total and ok("check") == "ok: 20 lines\n"
-  })
-}
-
-test "a worker doesn't carry on into the job that replaces its own" with scenarios {
-  with_empty_table(() => {
-    load_text(wide_lines(60))
-    _ = ok("start --min 60 --add 1")
-    worker = launch("run --pages 1")
-    while ok("status").contains("applying: 0 of") {}
-
-    // The pauses put a cancel ahead of the worker in the queue, and then let a start jump it too.
-    worker.signal(:stop)
-    canceler = launch("cancel")
-    wait(1s)
-    canceler.signal(:stop)
-    worker.signal(:cont)
-    wait(1s)
-    worker.signal(:stop)
-    canceler.signal(:cont)
-    expect canceler.wait_for_exit(1s) == 0
-    _ = ok("start --add 5")
-    worker.signal(:cont)
-
-    expect worker.wait_for_exit(10s) == 0
-    expect worker.stdout() == "job 1 is over, and job 2 has started\n"
-    expect ok("cancel") == "canceled: 0 lines rewritten, 0 restored\n"
   })
 }
 
@@ -647,21 +416,6 @@ test "whatever fails while a card runs or is canceled, each line is changed once
     _ = ok("run")
     power_loss()
     expect ok("list") == expected and ok("check") == "ok: 20 lines\n"
-  })
-}
-
-test "a preview beside two workers and an editor sees the whole card" with scenarios {
-  with_job_under_way(pricing: "--card card.csv", _ => {
-    preview = "preview --card card.csv --by row"
-    expected = ok(preview)
-    commands: List<Text> = [
-      "run --pages 1",
-      "run --pages 1",
-      "amend 14 --payee Bo --note {"z".repeat(3000)}",
-      preview,
-    ]
-    outputs = simulate(only: [], () => tasks.map_index(4, at => ok(commands[at])))
-    expect outputs[3] == expected and ok(preview) == expected and ok("check") == "ok: 20 lines\n"
   })
 }
 

@@ -6,6 +6,7 @@ import server/scenarios {
   run_command, start_command, write_file,
 }
 import ../main { with_no_table }
+import ../page_file
 import ../store { table_names }
 
 // Running a command
@@ -207,6 +208,11 @@ pub fn with_job_under_way(pricing: Str = "--scale 0.5", scene: fn(Str)) {
 
 pub fn table_file(name: Str, folder: Str = "db") -> List<u8> {
   read_file_bytes("{folder}/{name}") else panic("the table has this file")
+}
+
+pub fn without_mark(name: Str) -> List<u8> {
+  contents = table_file(name)
+  copy contents[..contents.size - contents.size % page_file.page_size]
 }
 
 pub fn files_in(folder: Str) -> List<List<u8>> { table_names.map(name => table_file(name, folder)) }
