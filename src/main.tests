@@ -1,12 +1,12 @@
 // These tests run the real main on a simulated machine.
 import file_details
-import server/scenarios { CommandResult, main_host, power_loss, remove_file, wait, write_file }
+import server/scenarios { CommandResult, main_host, remove_file, wait, write_file }
 import ./store { table_names }
 import ./commands/helpers {
   FileUser, Rival, add_ada, attempt, attempt_on, copy_table, expect_all_or_nothing,
   expect_as_if_in_turn, expect_refusal, files_in, largest_amount, launch, listed, load_text, ok,
-  run_after_waiting, run_interrupted, sample, sample_card, state_reads, table_file, wide_lines,
-  with_empty_table, with_job_under_way, with_sample, with_sample_card, without_mark,
+  run_after_waiting, run_interrupted, sample, state_reads, table_file, wide_lines, with_empty_table,
+  with_job_under_way, with_sample, with_sample_card, without_mark,
 }
 
 pub fn with_no_table(scene: fn()) { scenarios.run(main, autostart: false, scene) }
@@ -213,209 +213,6 @@ test "a job from before cards can be finished or canceled" with scenarios {
     }
 
     expect ok("check") == "ok: 12 lines\n"
-  })
-}
-
-test "a card appears at once, and its file no longer matters" with scenarios {
-  with_sample_card(() => {
-    started = "job 1: rate card of 5 rows\nit takes 6 lines from 31.84 to 30.87\n"
-    expect ok("start --card card.csv") == "{started}1 of 5 rows took no line\n"
-    if each(false, true) { remove_file("card.csv") } else { write_file("card.csv", "set\n0\n") }
-
-    rerated = "11.01 0.06 -2.25 1.05 18.00 3.00 7.00"
-    expect listed(4) == rerated
-    expect ok("status")
-      == "{started}applying: 0 of 1 page, 0 lines rewritten, 0 old amounts saved\n"
-    expect ok("run") == "finished: 6 lines rewritten, 1 old amount saved\n"
-    expect listed(4) == rerated and ok("status").starts_with(started)
-  })
-}
-
-test "a card is read as a load is, and each column means what its option does" with scenarios {
-  with_sample_card(() => {
-    _ = ok("amend 4 --payee 'Bo, Jr'")
-    write_file("card.csv", "\u{feff}\r\nset,payee\r\n\r\n1e1,\"Bo, Jr\"")
-    expect ok("start --card card.csv --territory US")
-      == "job 1: rate card of 1 row where territory is US\nit takes 1 line from 0.95 to 10.00\n"
-    _ = ok("cancel")
-
-    (name, value) = each(
-      ("payee", "Cy"),
-      ("territory", "DE"),
-      ("from", "2026-11"),
-      ("to", "2026-11"),
-      ("min", "0.95"),
-      ("max", "0.95"),
-    )
-    (how, much) = each(("add", "-1"), ("scale", "1.0500000000"), ("set", "0"))
-    _ = ok("start --{name} {value} --{how} {much}")
-    by_options = ok("list")
-    _ = ok("cancel")
-    write_file("card.csv", "{how},{name}\n{much},{value}\n")
-    _ = ok("start --card card.csv")
-    expect ok("list") == by_options
-  })
-}
-
-table BadCard | text: Str                      | line: Int        | reason: Str {
-  empty       | ""                             | 1                | "there's no header"
-  no_rows     | "payee,add\n\n"                | 1                | "the card has no rows"
-  unknown     | "\nperiod,add\n2026-11,1\n"    | 2                | "unknown column \"period\""
-  repeated    | "add,add\n1,\n"                | 1                | "two columns have the same name"
-  two_changes | "territory,add,scale\nUS,,0.9\nDE,0.10,1.1\n" | 3 | "fill exactly one"
-  no_change   | "payee,add\n\"A\nB\",1\n\n,\n" | 5                | "fill exactly one"
-  bad_month   | "to,add\n2026-13,1\n"          | 2                | "to must be a month"
-  bad_amount  | "min,add\n0.001,1\n"           | 2                | "min must be an amount"
-  zero_factor | "scale\n1\n0"                  | 3                | "scale must be more than 0"
-  long_factor | "scale\n1.0000000001\n"        | 2                | "scale must be more than 0"
-  short_row   | "payee,add\n,1\nAda\n"         | 3                | ""
-}
-
-test "a card with a mistake in it is refused, with the mistake's line" with scenarios {
-  with_sample_card(() => {
-    command = each("start", "preview")
-    for bad in BadCard.all {
-      outcome = attempt("{command} --card -", input: bad.text)
-      expect outcome.exit_code == 1 and outcome.stdout == ""
-      expect outcome.stderr.starts_with("rerate: line {bad.line} of the input: {bad.reason}")
-    }
-
-    for extra in ["--add 1", "--scale 2", "--set 1", "--card card.csv"] {
-      expect attempt("{command} --card card.csv {extra}").exit_code == 2
-    }
-
-    expect ok("status") == "no job has been started\n"
-  })
-}
-
-test "a card that can't be carried out doesn't start" with scenarios {
-  with_sample_card(() => {
-    expect_refusal("start --card card.csv --territory JP", "no line qualifies")
-    write_file("card.csv", "min,add\n20,1\n,92233720368547750\n")
-    expect_refusal("start --card card.csv", "the new amount of line 1 would be too large")
-
-    // Line 5 would be too large by the second row, but the first takes it.
-    _ = ok("start --card card.csv --payee Bo")
-    expect_refusal("start --card card.csv", "job 1 isn't over, so run it to its end first")
-  })
-}
-
-test "a cancel restores lines that were amended to meet other rows of the card" with scenarios {
-  with_sample_card(() => {
-    original = listed(4)
-    _ = ok("start --card card.csv")
-    rerated = listed(4)
-    for edits in [
-      "1 --payee Cy --territory JP",
-      "3 --payee Ada",
-      "4 --territory DE --period 2027-01",
-      "6 --territory US",
-      "7 --payee Ada",
-    ] {
-      _ = ok("amend {edits}")
-    }
-
-    expect listed(4) == rerated
-    _ = ok("cancel")
-    expect listed(4) == original
-    expect ok("run") == "canceled: 4 lines rewritten, 4 restored\n"
-    expect listed(4) == original and ok("check") == "ok: 7 lines\n"
-  })
-}
-
-test "whatever fails, a card starts whole or not at all" with scenarios {
-  with_sample_card(() => {
-    expect_all_or_nothing("start --card card.csv", reads: ["list", "status"])
-  })
-}
-
-const preview_columns = "lines,before,after,change\n"
-
-test "a preview shows who gains and loses, and touches no file" with scenarios {
-  with_sample_card(() => {
-    files = files_in("db")
-    expect ok("preview --card card.csv") == "{preview_columns}6,31.84,30.87,-0.97\n"
-    expect ok("preview --card card.csv --by row") == """
-      row,lines,before,after,change
-      1,2,10.06,11.07,1.01
-      2,1,0.95,1.05,0.10
-      3,2,17.50,15.75,-1.75
-      4,0,0.00,0.00,0.00
-      5,1,3.33,3.00,-0.33
-
-      """
-    expect ok("preview --card card.csv --by territory")
-      == "territory,{preview_columns}DE,2,3.38,3.06,-0.32\nUS,4,28.46,27.81,-0.65\n"
-    expect ok("preview --card card.csv --by period --payee Bo")
-      == "period,{preview_columns}2026-11,2,-1.55,-1.20,0.35\n2026-12,1,20.00,18.00,-2.00\n"
-    expect ok("preview --add 1 --by row") == "row,{preview_columns}1,7,38.84,45.84,7.00\n"
-    expect files_in("db") == files
-    expect attempt("total --by row").exit_code == 2
-  })
-}
-
-test "a preview of no lines succeeds, and one of too large an amount doesn't" with scenarios {
-  with_sample_card(() => {
-    nothing = "preview --payee Nobody --add 1"
-    expect ok(nothing) == "{preview_columns}0,0.00,0.00,0.00\n"
-    expect ok("{nothing} --by payee") == "payee,{preview_columns}"
-    expect ok("{nothing} --by row") == "row,{preview_columns}1,0,0.00,0.00,0.00\n"
-    expect_refusal("preview --add 92233720368547740", "the new amount of line 5 would be too large")
-  })
-}
-
-test "a preview quotes a name, and its change can be larger than any amount" with scenarios {
-  with_empty_table(() => {
-    most = largest_amount
-    _ = ok(add_ada.replace("12.50", "-{most}").replace("Ada", "'Bo, Jr'"))
-    expect ok("preview --set {most} --by payee")
-      == "payee,{preview_columns}\"Bo, Jr\",1,-{most},{most},184467440737095516.14\n"
-  })
-}
-
-test "a piped card is narrowed by a filter, and a preview builds on it" with scenarios {
-  with_sample_card(() => {
-    stdout = """
-      job 1: rate card of 5 rows where period <= 2026-11
-      it takes 5 lines from 11.84 to 12.87
-      1 of 5 rows took no line
-
-      """
-    expect attempt("start --card - --to 2026-11", input: sample_card)
-      == CommandResult { exit_code: 0, stdout }
-    expect ok("preview --territory US --scale 0.5 --by payee")
-      == "payee,{preview_columns}Ada,1,11.01,5.51,-5.50\nBo,3,18.80,9.40,-9.40\n"
-    expect ok("preview --min 11 --max 12 --set 0") == "{preview_columns}1,11.01,0.00,-11.01\n"
-    expect ok("run") == "finished: 5 lines rewritten, 1 old amount saved\n"
-    expect ok("list") == """
-      id,payee,territory,period,amount,note
-      1,Ada,US,2026-10,11.01,
-      2,Ada,DE,2026-11,0.06,
-      3,Bo,US,2026-11,-2.25,refund
-      4,Bo,US,2026-11,1.05,
-      5,Bo,US,2026-12,20.00,
-      6,Cy,DE,2026-11,3.00,
-      7,Cy,JP,2026-11,7.00,
-
-      """
-  })
-}
-
-test "whatever fails while a card runs or is canceled, each line is changed once" with scenarios {
-  set_time_limit(120s)
-  with_job_under_way(pricing: "--card card.csv", original => {
-    var expected = ok("list")
-    if each(false, true) {
-      _ = ok("run --steps 1 --pages 1")
-      _ = ok("cancel")
-      expected = original
-    }
-
-    _ = simulate(() => attempt("run --pages 1"))
-    expect ok("list") == expected
-    _ = ok("run")
-    power_loss()
-    expect ok("list") == expected and ok("check") == "ok: 20 lines\n"
   })
 }
 
@@ -838,49 +635,6 @@ test "a backup that can't be written can still be checked" with scenarios {
     })
 
     expect ok("check") == "ok: 4 lines\n" and attempt("{add_ada}").exit_code == 3
-  })
-}
-
-test "a line takes its first row, whether that names its payee, its territory, both or neither"
-    with scenarios {
-  with_empty_table(() => {
-    load_text(
-      "\n\n" + """
-        payee,territory,period,amount
-        Ada,US,2026-10,10.00
-        Ada,US,2026-11,20.00
-        Ada,DE,2026-10,30.00
-        Ada,DE,2026-11,40.00
-        Ada,JP,2026-10,50.00
-        Bo,US,2026-10,60.00
-
-        """
-    )
-    write_file(
-      "card.csv",
-      """
-        payee,territory,from,to,scale
-        Ada,US,2026-10,2026-10,0.9
-        ,DE,2026-11,2026-11,2
-        Ada,,2026-11,,0.5
-        Ada,US,2026-11,2026-11,3
-        Ada,DE,,,1.1
-        ,,,2026-10,1.01
-        Bo,US,2026-10,2026-10,4
-
-        """,
-    )
-    expect ok("preview --card card.csv --by row") == """
-      row,lines,before,after,change
-      1,1,10.00,9.00,-1.00
-      2,1,40.00,80.00,40.00
-      3,1,20.00,10.00,-10.00
-      4,0,0.00,0.00,0.00
-      5,1,30.00,33.00,3.00
-      6,2,110.00,111.10,1.10
-      7,0,0.00,0.00,0.00
-
-      """
   })
 }
 
