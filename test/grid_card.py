@@ -1,23 +1,12 @@
 #!/usr/bin/env python3
 """Re-rates five million lines by a card with a row for each payee, territory and month."""
 import itertools
-import os
-import subprocess
-import time
+
+from support import timed
 
 ROUNDS = 100  # Each row has one line in each.
-PATIENCE = 60  # Seconds. Each command takes a few.
 MONTHS = [f"{2025 + month // 12}-{month % 12 + 1:02}" for month in range(25)]
 GRID = list(itertools.product(range(10), range(200), MONTHS))
-
-
-def rerate(*arguments):
-    began = time.monotonic()
-    command = [os.environ["PROGRAM"], "db", *arguments]
-    done = subprocess.run(command, check=True, stdout=subprocess.PIPE, text=True, timeout=PATIENCE)
-    print(f"{time.monotonic() - began:5.1f} s  {' '.join(arguments)}")
-    return done.stdout
-
 
 # Each row adds its own number to its lines' 1.00.
 one_round = "".join(f"Label{payee},T{land:03},{month},1\n" for payee, land, month in GRID)
@@ -32,12 +21,12 @@ rows = range(1, len(GRID) + 1)
 lines = ROUNDS * len(GRID)
 total = f"lines,amount\n{lines},{lines + ROUNDS * sum(rows)}.00\n"
 
-rerate("init")
-rerate("load", "lines.csv")
-assert rerate("preview", "--card", "card.csv", "--by", "row").splitlines()[1:] == [
+timed("init")
+timed("load", "lines.csv")
+assert timed("preview", "--card", "card.csv", "--by", "row").splitlines()[1:] == [
     f"{row},{ROUNDS},{ROUNDS}.00,{ROUNDS * (row + 1)}.00,{ROUNDS * row}.00" for row in rows
 ], "the preview is wrong"
-rerate("start", "--card", "card.csv")
-assert rerate("total") == total
-assert rerate("run") == f"finished: {lines:,} lines rewritten, 0 old amounts saved\n"
-assert rerate("total") == total
+timed("start", "--card", "card.csv")
+assert timed("total") == total
+assert timed("run") == f"finished: {lines:,} lines rewritten, 0 old amounts saved\n"
+assert timed("total") == total

@@ -1,24 +1,9 @@
 #!/usr/bin/env python3
 """Re-rates five million lines by a card with a row for each of 50,000 payees, and times it."""
-import os
-import subprocess
-import time
+from support import money, timed
 
 PAYEES = 50_000
 ROUNDS = 100  # Each payee has one line in each, so no two lines in a page share a payee.
-PATIENCE = 60  # Seconds. Each command takes a few, and would take many minutes with no index.
-
-
-def rerate(*arguments):
-    began = time.monotonic()
-    command = [os.environ["PROGRAM"], "db", *arguments]
-    done = subprocess.run(command, check=True, stdout=subprocess.PIPE, text=True, timeout=PATIENCE)
-    print(f"{time.monotonic() - began:5.1f} s  {' '.join(arguments)}")
-    return done.stdout
-
-
-def money(cents):
-    return f"{'-' if cents < 0 else ''}{abs(cents) // 100}.{abs(cents) % 100:02}"
 
 
 def original(payee):
@@ -57,25 +42,25 @@ for payee in range(PAYEES):
 rows.append((0, 0, 0))
 lines, before, after = map(sum, zip(*rows))
 
-rerate("init")
-rerate("load", "lines.csv")
-assert rerate("preview", "--card", "card.csv", "--by", "row") == (
+timed("init")
+timed("load", "lines.csv")
+assert timed("preview", "--card", "card.csv", "--by", "row") == (
     "row,lines,before,after,change\n"
     + "".join(f"{number},{sums(*row)}" for number, row in enumerate(rows, 1))
 ), "the preview is wrong"
 
 # The first job is canceled partway, and the second runs to its end.
 for number, is_canceled in [(1, True), (2, False)]:
-    assert rerate("start", "--card=card.csv") == (
+    assert timed("start", "--card=card.csv") == (
         f"job {number}: rate card of 50,002 rows\n"
         f"it takes {lines:,} lines from {money(before)} to {money(after)}\n"
         "1 of 50,002 rows took no line\n"
     )
-    assert rerate("run", "--steps", "20").startswith("applying")
-    assert rerate("total") == f"lines,amount\n{lines},{money(after)}\n"
+    assert timed("run", "--steps", "20").startswith("applying")
+    assert timed("total") == f"lines,amount\n{lines},{money(after)}\n"
     if is_canceled:
-        rerate("cancel")
-    assert rerate("run").startswith("canceled" if is_canceled else f"finished: {lines:,} lines")
-    assert rerate("total") == f"lines,amount\n{lines},{money(before if is_canceled else after)}\n"
+        timed("cancel")
+    assert timed("run").startswith("canceled" if is_canceled else f"finished: {lines:,} lines")
+    assert timed("total") == f"lines,amount\n{lines},{money(before if is_canceled else after)}\n"
 
-assert rerate("check") == f"ok: {lines:,} lines\n"
+assert timed("check") == f"ok: {lines:,} lines\n"

@@ -5,18 +5,9 @@ import os
 import subprocess
 import time
 
-PATIENCE = 30  # Seconds. Each of these takes a fraction of one, unless it's stuck.
+from support import PATIENCE, rerate, write
+
 HEADER = "payee,territory,period,amount\n"
-
-
-def rerate(*arguments):
-    command = [os.environ["PROGRAM"], *arguments]
-    return subprocess.check_output(command, text=True, timeout=PATIENCE)
-
-
-def write(name, text):
-    with open(name, "w") as file:
-        file.write(text)
 
 
 def has_waiter():
@@ -47,27 +38,27 @@ def run_after_waiting(command, meanwhile):
 
 
 # The simulated machine can't redirect standard input from a file.
-rerate("db", "init")
+rerate("init")
 for load in ["load day.csv", "load - < day.csv", "load /dev/stdin < day.csv"]:
     write("day.csv", HEADER + "Bo,US,2026-10,5.00\n")
     fixed = HEADER + "Adele,US,2026-10,125.00\nCy,US,2026-10,7.00\n"
     code, printed = run_after_waiting(load, lambda: write("day.csv", fixed))
     assert code == 3 and "the file changed" in printed, (load, printed)
-    assert rerate("db", "total") == "lines,amount\n0,0.00\n"
+    assert rerate("total") == "lines,amount\n0,0.00\n"
 
 
 def replace_folder():
     os.rename("db", "last-year")
-    rerate("db", "init")
-    rerate(*"db add --payee Bo --territory US --period 2027-01 --amount 5.00".split())
+    rerate("init")
+    rerate(*"add --payee Bo --territory US --period 2027-01 --amount 5.00".split())
 
 
 write("year.csv", HEADER + "Ada,US,2026-10,1.00\n" * 2000)
-rerate("db", "load", "year.csv")
-rerate("db", "start", "--add", "1")
+rerate("load", "year.csv")
+rerate("start", "--add", "1")
 assert run_after_waiting("run --pages 1", replace_folder) == (
     0,
     "finished: 2,000 lines rewritten, 0 old amounts saved\n",
 )
-assert rerate("last-year", "total") == "lines,amount\n2000,4000.00\n"
-assert rerate("db", "total") == "lines,amount\n1,5.00\n"
+assert rerate("total", folder="last-year") == "lines,amount\n2000,4000.00\n"
+assert rerate("total") == "lines,amount\n1,5.00\n"

@@ -6,22 +6,14 @@ import subprocess
 import time
 from concurrent.futures import ThreadPoolExecutor
 
+from support import PROGRAM, money, rerate, write
+
 LINES = 2_000_000
-COMMAND = [os.environ["PROGRAM"], "db"]
 rng = random.Random(1)
 
 territories = [rng.choice(["US", "DE", "JP"]) for _ in range(LINES)]
 original = [rng.randrange(-500, 50_000) for _ in range(LINES)]
 notes = {}
-
-
-def rerate(*arguments):
-    done = subprocess.run([*COMMAND, *arguments], check=True, stdout=subprocess.PIPE, text=True)
-    return done.stdout
-
-
-def money(cents):
-    return f"{'-' if cents < 0 else ''}{abs(cents) // 100}.{abs(cents) % 100:02}"
 
 
 def listing(amounts, first=0):
@@ -47,8 +39,7 @@ def load_more(*tables):
     territories.extend(["US"] * len(added))
     for amounts in tables:
         amounts.extend(added)
-    with open("more.csv", "w") as file:
-        file.write(listing(tables[0], first))
+    write("more.csv", listing(tables[0], first))
     rerate("load", "more.csv")
 
 
@@ -76,7 +67,7 @@ def harass(amounts, phase, rounds):
 
         # The limit on steps keeps even a fast machine from finishing the job.
         worker = subprocess.Popen(
-            [*COMMAND, "run", "--pages", "16", "--steps", "20"], stdout=subprocess.DEVNULL
+            [PROGRAM, "db", "run", "--pages", "16", "--steps", "20"], stdout=subprocess.DEVNULL
         )
         try:
             while progress() == before and worker.poll() is None:
@@ -92,8 +83,7 @@ def harass(amounts, phase, rounds):
         assert progress().startswith(phase)
 
 
-with open("lines.csv", "w") as file:
-    file.write(listing(original))
+write("lines.csv", listing(original))
 rerate("init")
 rerate("load", "lines.csv")
 

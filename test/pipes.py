@@ -5,8 +5,9 @@ import signal
 import subprocess
 import time
 
+from support import PATIENCE, PROGRAM, write
+
 LINES = 40_000
-PATIENCE = 30  # Seconds. Each of these takes a fraction of one, unless it's stuck.
 LINES_START = b"payee,territory,period,amount\nBo,US,2026-11,1\n"
 CARD_START = b"payee,add\nBo,1\n"
 
@@ -28,10 +29,8 @@ def shell(script):
     return printed
 
 
-with open("lines.csv", "w") as file:
-    file.write("payee,territory,period,amount\n" + "Ada Lovelace,US,2026-11,1\n" * LINES)
-with open("card.csv", "w") as file:
-    file.write("payee,add\nBo,1\n")
+write("lines.csv", "payee,territory,period,amount\n" + "Ada Lovelace,US,2026-11,1\n" * LINES)
+write("card.csv", "payee,add\nBo,1\n")
 shell("rerate db init; rerate db load lines.csv")
 
 # A listing can be loaded back into its own table, and can drive edits to it.
@@ -63,7 +62,7 @@ def full_pipe():
 def expect_table_free(command):
     """Gives a command input that never ends and output that's never read, and edits beside it."""
     output = full_pipe()
-    arguments = [os.environ["PROGRAM"], "db", *command.split()]
+    arguments = [PROGRAM, "db", *command.split()]
     with subprocess.Popen(arguments, stdin=subprocess.PIPE, stdout=output[1]) as stalled:
         try:
             stalled.stdin.write(CARD_START if "--card" in command else LINES_START)
