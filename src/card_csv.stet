@@ -2,9 +2,9 @@
 import decimal
 import time { YearMonth }
 import ./card { Card, Rate }
-import ./input { Input }
+import ./csv_rows
+import ./input { BadInput, Input }
 import ./line { Cents, Filter }
-import ./line_csv { BadInput }
 import ./money { Money }
 import ./rule { Change, Factor, factor_places }
 
@@ -57,7 +57,7 @@ fn read_rate(columns: [Column], cells: [Text], line_number: Int) -> Rate {
 pub fn read(take source: Input) -> Card {
   var rates = List<Rate>()
   source.read(next_chunk => {
-    header_line = line_csv.each_row(
+    header_line = csv_rows.each_row(
       next_chunk,
       read_columns,
       (columns, cells, line_number) => rates.push(read_rate(columns, cells, line_number)),

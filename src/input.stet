@@ -2,7 +2,9 @@
 // is only reported once what was read is known to be one whole version of it.
 import crc
 import io
-import ./line_csv { BadInput }
+
+// A mistake in what was read.
+pub type BadInput { pub line_number: Int, pub reason: Text }
 
 pub type FileChanged { pub name: Text }
 

@@ -4,11 +4,11 @@ import io
 import system
 import tasks
 import ./card_csv
-import ./input { FileChanged, Input }
+import ./input { BadInput, FileChanged, Input }
 import ./job { JobNumber, LineId }
 import ./ledger { Ledger, Refusal }
 import ./line { Filter, Line, Revision }
-import ./line_csv { BadInput }
+import ./line_csv
 import ./options { Arithmetic, Command, Options, Pace, Selection, Watching }
 import ./page_file { Damaged }
 import ./preview { Breakdown }
