@@ -9,7 +9,7 @@ import ./job { JobNumber, LineId }
 import ./ledger { Ledger, Refusal }
 import ./line { Filter, Line, Revision }
 import ./line_csv
-import ./options { Arithmetic, Command, Options, Pace, Selection, Watching }
+import ./options { Command, Options, Pace, Pricing, Selection, Watching }
 import ./page_file { Damaged }
 import ./preview { Breakdown }
 import ./report
@@ -72,7 +72,7 @@ fn show(folder: TableFolder, id: LineId) {
   io.with_stdout(print => print("{line_csv.header}{text}"))
 }
 
-fn load(take source: Input, folder: TableFolder) {
+fn load(folder: TableFolder, take source: Input) {
   var count = 0
   spooling.read_beforehand(source, next_chunk => {
     var lines = Ledger.open(folder, :write)
@@ -105,15 +105,13 @@ fn total(folder: TableFolder, filter: Filter, by: GroupBy?) {
   io.with_stdout(print => print(sums.report()))
 }
 
-// A card may come through a slow pipe, so it's read after the table is found and before it's
-// locked.
-fn find_with_rule(path: Path, selection: Selection, how: Arithmetic) -> (TableFolder, Rule) {
+// A card may come through a slow pipe, so this comes before the table is locked.
+fn read_rule(selection: Selection, pricing: Pricing, take card: Input?) -> Rule {
+  proved require (card is none) == (pricing.card is none)
+
   filter = selection.filter()
-  file =
-    how.card else return (TableFolder.find(path), Rule { filter, terms: :single(how.change()) })
-  source = Input.open(file.path())
-  folder = TableFolder.find(path)
-  (folder, Rule { filter, terms: :card(card_csv.read(source)) })
+  if pricing.change() is some(change) { return Rule { filter, terms: :single(change) } }
+  Rule { filter, terms: :card(card_csv.read(take card else never)) }
 }
 
 fn start(folder: TableFolder, rule: Rule) {
@@ -220,27 +218,28 @@ fn perform(path: Path, command: Command) {
     Ledger.commit returned _ and Ledger.commit.calls.size == 1
   }
 
+  if command is :init { return ledger.create(path) }
+
+  // A file that can't be opened is reported ahead of a missing table. But nothing is read from it
+  // until the folder has been found, since that may be replaced while the command waits for a pipe.
+  source: Input? = if command.file() is some(file) { Input.open(file.path()) } else { none }
+  folder = TableFolder.find(path)
   match command {
-    :init => ledger.create(path)
-    :load(file) => load(Input.open(file.path()), TableFolder.find(path))
-    :add(new) => add(TableFolder.find(path), new.line())
-    :amend(id, amendment) => amend(TableFolder.find(path), id, amendment.revision())
-    :remove(id) => remove(TableFolder.find(path), id)
-    :show(id) => show(TableFolder.find(path), id)
-    :list(selection) => list(TableFolder.find(path), selection.filter())
-    :total(selection, grouping) => total(TableFolder.find(path), selection.filter(), grouping.by)
-    :start(selection, how) => {
-      (folder, rule) = find_with_rule(path, selection, how)
-      start(folder, rule)
-    }
-    :preview(selection, how, splitting) => {
-      (folder, rule) = find_with_rule(path, selection, how)
-      print_preview(folder, rule, splitting.by)
-    }
-    :run(pace) => run(TableFolder.find(path), pace)
-    :cancel => cancel(TableFolder.find(path))
-    :status(watching) => status(TableFolder.find(path), watching)
-    :check => check(TableFolder.find(path))
+    :init => never
+    :load(_) => load(folder, take source else never)
+    :add(new) => add(folder, new.line())
+    :amend(id, amendment) => amend(folder, id, amendment.revision())
+    :remove(id) => remove(folder, id)
+    :show(id) => show(folder, id)
+    :list(selection) => list(folder, selection.filter())
+    :total(selection, grouping) => total(folder, selection.filter(), grouping.by)
+    :start(selection, pricing) => start(folder, read_rule(selection, pricing, source))
+    :preview(selection, pricing, splitting) =>
+      print_preview(folder, read_rule(selection, pricing, source), splitting.by)
+    :run(pace) => run(folder, pace)
+    :cancel => cancel(folder)
+    :status(watching) => status(folder, watching)
+    :check => check(folder)
   }
 }
 

@@ -23,12 +23,21 @@ pub type Command =
   | show(id: LineId)  // print a line
   | list(Selection)  // print lines as CSV
   | total(Selection, Grouping)  // count lines and add up their amounts
-  | start(Selection, Arithmetic)  // record a rule, which takes effect at once
-  | preview(Selection, Arithmetic, Splitting)  // print what a rule would do, and change nothing
+  | start(Selection, Pricing)  // record a rule, which takes effect at once
+  | preview(Selection, Pricing, Splitting)  // print what a rule would do, and change nothing
   | run(Pace)  // work through the job, from wherever it stopped
   | cancel  // take the job back at once; run then restores the pages
   | status(Watching)  // print the latest job and its progress
   | check  // read the whole table, and report any damage
+
+// Returns the CSV file that the command reads, if it has one.
+pub fn Command.file(self) -> cli.FileOrDash? {
+  match self {
+    :load(file) => file
+    :start(_, pricing) | :preview(_, pricing, _) => pricing.card
+    else => none
+  }
+}
 
 // Text as it was typed. A plain Text would take any bytes, and escape those that aren't UTF-8.
 pub data Words { typed: Text }
@@ -129,7 +138,7 @@ pub Splitting is cli.Cli { by as "--by" }
 
 pub type Multiplier = Decimal(9) where it > 0, "must be more than 0"
 
-pub data Arithmetic {
+pub data Pricing {
   add: Money?,            // add this to each amount
   scale: Multiplier?,     // multiply each amount by this, such as 1.05
   set: Money?,            // replace each amount with this
@@ -138,16 +147,17 @@ pub data Arithmetic {
   where Int(add is not none) + Int(scale is not none) + Int(set is not none) + Int(card is not none)
       == 1, "give exactly one of --add, --scale, --set and --card"
 
-pub Arithmetic is cli.Cli {
+pub Pricing is cli.Cli {
   add as "--add AMOUNT", scale as "--scale FACTOR", set as "--set AMOUNT", card as "--card FILE"
 }
 
-pub fn Arithmetic.change(self) -> Change {
-  require @card is none
+pub fn Pricing.change(self) -> Change? {
+  claim (result is none) == (@card is not none)
 
   if @add is some(extra) { return :add(extra.cents) }
   if @scale is some(factor) { return :scale(factor.units) }
-  :set((@set else panic("one of the three is given")).cents)
+  if @set is some(amount) { return :set(amount.cents) }
+  none
 }
 
 pub type Count = Int where it >= 1, "must be at least 1"

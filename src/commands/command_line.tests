@@ -1,7 +1,9 @@
 // What the command line accepts, and what it refuses.
 import system
 import server/scenarios { CommandResult }
-import ./helpers { add_ada, attempt, attempt_on, expect_refusal, ok, with_empty_table, with_sample }
+import ./helpers {
+  FileUser, add_ada, attempt, attempt_on, expect_refusal, ok, with_empty_table, with_sample,
+}
 
 test "the help says what each option takes" with scenarios {
   with_empty_table(() => {
@@ -58,5 +60,16 @@ test "an option that's given twice is refused, so that neither value is ignored"
     }
 
     expect ok("total") == "lines,amount\n4,107.56\n"
+  })
+}
+
+test "a missing file is reported ahead of a missing table, and a mistake in one isn't"
+    with scenarios {
+  with_empty_table(() => {
+    user = each(FileUser.all)
+    expect attempt_on("other", "{user.command} in.csv")
+      == CommandResult { exit_code: 3, stderr: "rerate: in.csv: no such file or folder\n" }
+    expect attempt_on("other", "{user.command} -", input: "bad\n")
+      == CommandResult { exit_code: 1, stderr: "rerate: there's no table in other\n" }
   })
 }
