@@ -125,6 +125,20 @@ of 50,000 payees, a preview, a start or a total took 1 to 5 s and a run 8 to 13 
 Previewing one such card during another's job took up to 11 s. A card with a row for each of 10
 payees, 200 territories and 25 months took about 1 s to preview, start or total, and 8 s to run.
 
+## Older tables
+A table has been saved in four layouts. All of them still open, even in the middle of a job, and a
+table's next change saves it in the latest.
+
+| Layout | What it has | How it's read today |
+|-|-|-|
+| 1 | Each page holds its own checksum, but nothing ties the page files to the journal. | A writer records the checksums that the pages have now (src/page_file.stet). |
+| 2 | The journal also holds each page's checksum and a count of commits, and index.pages ends in that count. | A journal with a lower count is refused, and a writer checks every page's version (src/commit_mark.stet). |
+| 3 | Both page files end in a mark that names their journal, in place of the count. | Its rule, like those of layouts 1 and 2, is read as a single change (src/rule.stet). |
+| 4 | A rule may hold a card, and a rewritten row says which row of the card took it. | This is today's layout. The card's first row keeps the tag that the older ones use (src/page.stet). |
+
+The tests open real tables in layouts 1 and 3, which are beside src/commands/copies.tests, and build
+one in layout 2 (src/store.tests).
+
 ## What's proved, and what isn't
 **Proved for a whole table** (src/ledger.stet), of any size and however its rows move:
 - Starting a job shows every qualifying line changed exactly once, by the first row of the card that

@@ -13,7 +13,7 @@ pub data JournalId { commits: Size, checksum: u32 }
 
 pub type Mark =
   | names(current: u32, next: u32)  // These differ only while a commit is under way.
-  | counts(commits: u64)            // The second release wrote this, in index.pages alone.
+  | counts(commits: u64)            // Layout 2 has this, in index.pages alone (README.md).
 
 // Eight bytes, and their checksum. Where the checksum starts tells the two kinds apart.
 pub const mark_size = 12

@@ -23,6 +23,8 @@ spec fn int_bytes(number: Int) -> List<u8> {
 
 spec fn text_bytes(text: Str) -> List<u8> { leb128.encoding(text.size) + text.bytes }
 
+// Tag 1 has no rate after it, because before cards a rule only had one (README.md, layouts 1 to 3).
+// It still stands for the first rate, which also saves a byte in each row of a job with no card.
 spec fn undo_bytes(undo: Undo) -> List<u8> {
   match undo {
     :not_needed => [0]
@@ -74,7 +76,7 @@ pub fn put_row(edit out: List<u8>, row: Row) {
   put_int(edit out, row.stamp)
   match row.undo {
     :not_needed => out.push(0)
-    :reverse(0) => out.push(1)
+    :reverse(0) => out.push(1)  // See `undo_bytes` for why this has a tag of its own.
     :reverse(rate) => {
       out.push(3)
       put_int(edit out, rate)

@@ -21,7 +21,7 @@ pub data Snapshot {
   pages: Map<Size, List<u8>> = Map(),
 
   // The checksum that each page in the file should have. An older or a newer copy of a page passes
-  // its own checksum, and only this gives it away. It's empty in a table from an earlier release.
+  // its own checksum, and only this gives it away. It's empty in layout 1 (README.md).
   checksums: List<u32> = [],
 }
 
@@ -72,6 +72,8 @@ fn PageFile.checksum(self, number: Size, block: [u8]) -> u32 {
 fn PageFile.read_block(self, number: Size) -> List<u8> {
   @file.read_exact(number * page_size, page_size) else fail @damaged(number, "is cut off")
 }
+
+fn PageFile.stored_checksum(self, number: Size) -> u32 { @read_block(number).load_le32(0) }
 
 fn PageFile.check_version(self, number: Size, checksum: u32) {
   if @checksums.get(number) is some(recorded) and checksum != recorded {
@@ -151,15 +153,18 @@ fn PageFile.write_to_disk(self, number: Size, contents: [u8]) -> u32 {
   checksum
 }
 
-// If no mark ties this file to the journal, a writer or a check first looks at each page's
-// version. That also gives a table from the first release the checksums that its pages have now.
-pub fn PageFile.check_unmarked_pages(edit self) {
-  if commit_mark.read(@file) is some(:names(_, _)) and @checksums.size == @page_count { return }
-  for number in 0..@page_count {
-    checksum = @read_block(number).load_le32(0)
-    if number == @checksums.size { @checksums.push(checksum) }
+// If no mark ties this file to the journal, a writer or a check first looks at each page's version.
+pub fn PageFile.check_unmarked_pages(self) {
+  if commit_mark.read(@file) is some(:names(_, _)) { return }
+  for number in 0..@checksums.size {
+    checksum = @stored_checksum(number)
     if not @committed.pages.has(number) { @check_version(number, checksum) }
   }
+}
+
+// Gives a table in layout 1 the checksums that its pages have now, for its next commit to save.
+pub fn PageFile.fill_in_missing_checksums(edit self) {
+  for number in @checksums.size..@page_count { @checksums.push(@stored_checksum(number)) }
 }
 
 // A writer starts with this. Writing over what a failed commit left isn't enough, since space that

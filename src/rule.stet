@@ -22,7 +22,7 @@ pub Rule is Bytes {
   fn upgrade(take old: RuleV1) -> Rule { Rule { filter: old.filter, terms: :single(old.change) } }
 }
 
-// A rule as it was saved before there were cards.
+// A rule in layouts 1 to 3, from before there were cards (README.md).
 data RuleV1 { filter: Filter, change: Change }
 
 pub RuleV1 is Bytes

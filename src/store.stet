@@ -3,6 +3,8 @@
 // The journal holds the caller's header and the pages of the latest commit, and saving it is the
 // commit. Readers take those pages from the journal, and the next writer copies them into the page
 // files. So there's no separate recovery after a crash, and a reader never writes.
+//
+// README.md lists the layouts that earlier releases saved, all of which still open.
 import bytes { Bytes }
 import crc
 import file_details
@@ -10,6 +12,7 @@ import io
 import ./commit_mark { JournalId }
 import ./page_file { Damaged, PageFile, Snapshot }
 
+const journal_name = "journal"
 const lines_name = "lines.pages"
 const index_name = "index.pages"
 
@@ -21,6 +24,7 @@ pub type FolderProblem = no_table | already_used
 // Saving the journal failed, perhaps after it had taken the old one's place.
 pub type Unconfirmed { pub cause: io.Error }
 
+// Layout 1 has no count of commits.
 data Journal { header: List<u8>, lines: Snapshot, index: Snapshot, commits: Size = 0 }
 
 Journal is Bytes { is_saved = true }
@@ -46,10 +50,10 @@ fn Journal.encode(self) -> (List<u8>, JournalId) {
   (contents, JournalId { commits: @commits, checksum })
 }
 
-fn save_journal(folder: io.Folder, contents: [u8]) { folder.save("journal", contents) }
+fn save_journal(folder: io.Folder, contents: [u8]) { folder.save(journal_name, contents) }
 
 fn read_journal(folder: io.Folder) -> (Journal, JournalId) {
-  contents = folder.read("journal")
+  contents = folder.read(journal_name)
   end = contents.size - 4
   if end < 0 or contents.load_le32(end) != crc.crc32c(0, contents[..end]) {
     fail Damaged { reason: "the journal fails its checksum" }
@@ -75,7 +79,7 @@ fn has_pages(folder: io.Folder) -> Bool {
 fn check_table_exists(folder: io.Folder) {
   // This comes first, so that a table that's created in between doesn't look damaged.
   was_used = has_pages(folder)
-  if folder.exists("journal") { return }
+  if folder.exists(journal_name) { return }
   if was_used { fail Damaged { reason: "the journal is missing" } }
   was_removed = file_details.metadata_of(folder).links == 0
   if was_removed { fail folder.error("", :changed) }
@@ -114,7 +118,7 @@ pub fn read_header(folder: TableFolder) -> List<u8> {
 pub fn create(path: Path, header: [u8]) {
   folder = io.Folder.open_or_create(path)
   _lock = folder.lock()
-  if folder.exists("journal") or has_pages(folder) { fail FolderProblem.already_used }
+  if folder.exists(journal_name) or has_pages(folder) { fail FolderProblem.already_used }
   for name in [lines_name, index_name] { _ = folder.open_to_write(name) }
   save_journal(folder, Journal { header, lines: Snapshot {}, index: Snapshot {} }.encode().0)
 }
@@ -149,6 +153,8 @@ pub fn Store.open(folder: TableFolder, access: Access) -> Store {
   if access is not :read {
     store.lines.check_unmarked_pages()
     store.index.check_unmarked_pages()
+    store.lines.fill_in_missing_checksums()
+    store.index.fill_in_missing_checksums()
   }
 
   if access is :write {

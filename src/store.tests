@@ -99,7 +99,7 @@ test "a journal that's even one commit old is noticed, also after a writer that 
   expect whole_commit() fails Damaged { .. }
 }
 
-test "a table from the second release is still guarded by its count of commits" {
+test "a table in layout 2 is still guarded by its count of commits" {
   create("db", [0])
   commit_number(1)
   older = copy Fs.files["db/journal"]

@@ -1,4 +1,4 @@
-// Files from another moment, another table or an earlier release.
+// Files from another moment, another table or an earlier layout.
 import server/scenarios { CommandResult, write_file }
 import ../store { table_names }
 import ./helpers {
@@ -12,11 +12,11 @@ const wrong_copy =
 const stale_page =
   "rerate: the table is damaged: page 0 of lines.pages isn't the version that the journal records\n"
 
-// The first release saved this: `wide_lines(20)`, and one page of a job that halves them.
+// A table in layout 1 (README.md): `wide_lines(20)`, and one page of a job that halves them.
 const first_layout = embed "first_layout/"
 
-// The last release before cards saved this: 1.01, 2.00, 3.01 and so on to 12.00, and the first of
-// two pages of a job that halves them. It saved the odd amounts, and can reverse the others.
+// A table in layout 3: 1.01, 2.00, 3.01 and so on to 12.00, and the first of two pages of a job
+// that halves them. It saved the odd amounts, and can reverse the others.
 const before_cards = embed "before_cards/"
 
 // Returns the journal from before a job, which has since rewritten 20 pages and moved many rows.
@@ -127,7 +127,7 @@ test "a backup of the three files can be put back over a newer table" with scena
   })
 }
 
-test "a table from the first release is read, finishes its job and gains checksums" with scenarios {
+test "a table in layout 1 is read, finishes its job and gains checksums" with scenarios {
   with_empty_table(() => {
     for (name, contents) in first_layout { write_file("db/{name}", contents) }
     older = table_file("lines.pages")
@@ -144,7 +144,7 @@ test "a table from the first release is read, finishes its job and gains checksu
   })
 }
 
-test "a job from before cards can be finished or canceled" with scenarios {
+test "a job in layout 3, from before cards, can be finished or canceled" with scenarios {
   with_empty_table(() => {
     for (name, contents) in before_cards { write_file("db/{name}", contents) }
     expect ok("status").starts_with("job 1: scale by 0.5 where territory is US\n")
