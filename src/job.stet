@@ -27,11 +27,21 @@ pub table Phase | is_active: Bool {
 
 pub data Job { number: JobNumber, rule: Rule, phase: Phase = :applying }
 
+// Returns true if the row is stored with this job's change in it.
+fn Job.has_rewritten(self, row: Row) -> Bool {
+  row.stamp == @number and row.undo is not :not_needed
+}
+
+// Returns true if the row holds an old amount for this job to go back to, should it be canceled.
+pub fn Job.has_saved(self, row: Row) -> Bool {
+  @phase is :applying and row.stamp == @number and row.undo is :restore(_)
+}
+
 // Returns true if the job has yet to rewrite this row, or to restore it.
 pub fn Job.is_pending(self, row: Row) -> Bool {
   match @phase {
     :applying => row.stamp != @number and @rule.rate_for(row.line) is not none
-    :canceling => row.stamp == @number and row.undo is not :not_needed
+    :canceling => @has_rewritten(row)
     :finished | :canceled => false
   }
 }
@@ -82,11 +92,7 @@ pub spec fn Job.settles_to(self, row: Row, settled: Row) -> Bool {
 // Returns the row with what readers already see stored in it.
 pub fn Job.settle(self, row: Row) -> Row {
   from row
-  claim @settles_to(row, result) and not @is_pending(result)
-  claim if not @is_pending(row) { result == row }
-  claim result.id == row.id and result.line == @view(row)
-  claim @visible_cents(result) == @visible_cents(row)
-  claim @original_cents(result) == @original_cents(row)
+  claim @settles_to(row, result) and result.line == @view(row)
 
   // An old amount is saved only if the arithmetic doesn't give it back.
   claim if @is_pending(row) and result.undo is :restore(_) {
@@ -113,8 +119,8 @@ pub fn Job.exempt(self, id: LineId, line: Line) -> Row {
   Row { id, line, stamp: if @phase.is_active { @number } else { 0 } }
 }
 
-// An adjustment moves both of a row's amounts, so its undo has to be worked out again. A row that
-// has saved its old amount no longer says which rate took it, but any that gives it back will do.
+// A row that has saved its old amount no longer says which rate took it, but any that gives it back
+// will do.
 fn Job.undo_between(self, original: Cents, cents: Cents) -> Undo {
   for rate in 0..@rule.rate_count() {
     if @rule.unapply_rate(rate, cents) == original { return :reverse(rate) }
@@ -123,11 +129,14 @@ fn Job.undo_between(self, original: Cents, cents: Cents) -> Undo {
   :restore(original)
 }
 
-// Returns the row after an edit by hand. An edit can't bring a row under the rule or take it out.
-// A cancel leaves its amount as if the edit had been made with no job, so a typed amount stays, and
-// an adjustment is added to the original. Returns none if either amount would be too large.
+// Returns the row after an edit by hand. It has to be settled first, so that an edit can't bring it
+// under the rule or take it out. A cancel leaves its amount as if the edit had been made with no
+// job, so a typed amount stays, and an adjustment is added to the original. Returns none if either
+// amount would be too large.
 pub fn Job.revise(self, row: Row, revision: Revision) -> Row? {
   from row, revision
+  proved require not @is_pending(row)
+
   claim if result is some(revised) {
     not @is_pending(revised)
       and revised.id == row.id
@@ -157,17 +166,17 @@ pub fn Job.revise(self, row: Row, revision: Revision) -> Row? {
     every rate in 0..@rule.rate_count() { @rule.unapply_rate(rate, revised.line.cents) != saved }
   }
 
-  settled = @settle(row)
-  line = try settled.line.revised(revision)
-  is_rerated = @phase is :applying and settled.stamp == @number and settled.undo is not :not_needed
-  if not is_rerated { return @exempt(row.id, line) }
+  line = try row.line.revised(revision)
+  can_be_taken_back = @phase is :applying and @has_rewritten(row)
+  if not can_be_taken_back { return @exempt(row.id, line) }
 
   match revision.amount {
-    :keep => Row { ..settled, line }
+    :keep => Row { ..row, line }
     :set(_) => @exempt(row.id, line)
     :add(extra) => {
-      original = @original_cents(settled) else panic("an undo is checked when it's recorded")
-      Row { ..settled, line, undo: @undo_between(try original.checked_add(extra), line.cents) }
+      // Both of the row's amounts move, so its undo has to be worked out again.
+      original = @original_cents(row) else panic("an undo is checked when it's recorded")
+      Row { ..row, line, undo: @undo_between(try original.checked_add(extra), line.cents) }
     }
   }
 }
@@ -177,8 +186,8 @@ pub fn Job.revise(self, row: Row, revision: Revision) -> Row? {
 pub proof fn adjustments_add_up(job: Job, row: Row, first: Cents, second: Cents) {
   require job.phase is :applying, row.stamp < job.number
 
-  claim if job.revise(row, Revision { amount: :add(first) }) is some(once)
-      and job.revise(once, Revision { amount: :add(second) }) is some(twice) {
+  claim if job.revise(job.settle(row), Revision { amount: :add(first) }) is some(once)
+      and job.revise(job.settle(once), Revision { amount: :add(second) }) is some(twice) {
     job.view(twice).cents == job.rule.exact(row.line) + first + second
       and Job { ..job, phase: :canceling }.view(twice).cents == row.line.cents + first + second
   }
@@ -186,6 +195,9 @@ pub proof fn adjustments_add_up(job: Job, row: Row, first: Cents, second: Cents)
 
 // However often the cursor comes across a row, the rule changes it once if it qualifies, and
 // otherwise not at all. A cancel after any number of those visits gives back the exact line.
+//
+// This isn't a `proof fn`, because `settle` has a panic in it. A lemma may suppose that the calls
+// in its own claim return, but not any number of them in a loop, as ordinary code may.
 pub fn is_changed_once_and_restored(job: Job, row: Row, visits: Size) -> ProofOnly<Bool> {
   require job.phase is :applying, row.stamp < job.number
   claim result

@@ -53,18 +53,22 @@ pub fn Sweep.settle(edit self, row: Row) -> Row {
   if not @job.is_pending(row) { return row }
   settled = @job.settle(row)
   if @job.phase is :canceling { @restored += 1 } else { @rewritten += 1 }
-  if settled.undo is :restore(_) { @saved += 1 }
+  if @job.has_saved(settled) { @saved += 1 }
   settled
 }
 
-// Counts a row that's about to be stored after an edit by hand.
+// Settles a row and counts it, and returns it after an edit by hand.
 pub fn Sweep.revise(edit self, row: Row, revision: Revision) -> Row? {
   from row, revision
+  claim result == @job.revise(@job.settle(row), revision) and @has_only_counted_since(old self)
 
   settled = @settle(row)
   revised = try @job.revise(settled, revision)
-  if @job.phase is :applying and settled.stamp == @job.number and revision.amount is :add(_) {
-    @saved += Int(revised.undo is :restore(_)) - Int(settled.undo is :restore(_))
+
+  // An adjustment can make the row need its old amount, or stop needing it. A typed amount drops it
+  // too, but the count has never followed that, or a removal (NOTES.md).
+  if revision.amount is :add(_) {
+    @saved += Int(@job.has_saved(revised)) - Int(@job.has_saved(settled))
   }
 
   revised

@@ -118,6 +118,43 @@ test "the count of old amounts saved follows an adjustment" with scenarios {
   })
 }
 
+test "the count of old amounts saved includes lines that were removed or retyped" with scenarios {
+  with_sample(() => {
+    for command in ["start --payee Ada --set 1", "remove 1", "amend 2 --amount 5"] {
+      _ = ok(command)
+    }
+
+    expect ok("run") == "finished: 2 lines rewritten, 2 old amounts saved\n"
+  })
+}
+
+test "a job that's adjusted, totaled and canceled gives these answers" with scenarios {
+  with_empty_table(() => {
+    load_text("""
+      payee,territory,period,amount,note
+      Ada,US,2026-10,10.00,
+      "Bo, Jr",US,2026-11,0.05,
+      Ada,DE,2026-11,3.33,
+      "Bo, Jr",US,2026-12,-2.51,refund
+
+      """)
+    started = "job 1: scale by 0.5 where territory is US\nit takes 3 lines from 7.54 to 3.77\n"
+    expect ok("start --territory US --scale 0.5") == started
+    expect ok("amend 1 --add 1.50") == "line 1 goes from 5.00 to 6.50\n"
+    expect ok("status") == "{started}applying: 0 of 1 page, 1 line rewritten, 1 old amount saved\n"
+    expect ok("total --by payee") == "payee,lines,amount\nAda,2,9.83\n\"Bo, Jr\",2,-1.23\n"
+    expect ok("cancel") == "canceling: 0 of 1 page, 1 line rewritten, 0 restored\n"
+    expect ok("list") == """
+      id,payee,territory,period,amount,note
+      1,Ada,US,2026-10,11.50,
+      2,"Bo, Jr",US,2026-11,0.05,
+      3,Ada,DE,2026-11,3.33,
+      4,"Bo, Jr",US,2026-12,-2.51,refund
+
+      """
+  })
+}
+
 test "an adjustment is refused if a cancel couldn't keep it" with scenarios {
   with_sample(() => {
     _ = ok("amend 1 --amount {largest_amount}")
