@@ -1,9 +1,7 @@
 // Why the cursor misses no row: the rule that ties every stored row to the job, and its lemmas.
 // None of this is built into the program.
 import ./job { Row }
-import ./page { page_bytes }
-import ./page_file { capacity }
-import ./placement { has_gained }
+import ./placement { has_exchanged, has_gained }
 import ./sweep { Sweep }
 
 // Whether this row may be stored in page `number`.
@@ -33,32 +31,20 @@ pub spec fn is_covered(sweep: Sweep?, pages: [List<Row>]) -> Bool {
 // No page is at -1, so this row needs nothing from the cursor, and can go anywhere.
 pub spec fn may_move(sweep: Sweep?, row: Row) -> Bool { may_hold(sweep, -1, row) }
 
-// One row leaves its page, and `added` goes after the others. The others fitted before, so they fit
-// now, and stay where the cursor will find them.
+// The rows that an edit leaves alone stay where the cursor will find them.
 pub proof fn exchanging_a_row(
-  sweep: Sweep?,
+  later: Sweep?,
+  earlier: Sweep?,
   after: [List<Row>],
   before: [List<Row>],
-  number: Int,
-  at: Int,
+  removed: Row,
   added: [Row],
-  kept: Int,
 ) {
-  require 0 <= number < before.size, 0 <= at < before[number].size
-
-  spec others = before[number].without(at)
-  spec rows = others + added
-
-  require 0 <= kept <= rows.size, page_bytes(before[number]).size <= capacity
-  require every count in kept + 1..=rows.size { page_bytes(rows[..count]).size > capacity }
-  require has_gained(after, before.with_item_at(number, rows[..kept]), rows[kept..])
-  require is_covered(sweep, before), every row in added { may_move(sweep, row) }
-
-  claim is_covered(sweep, after)
-
-  // So only `added` can be past `kept`.
-  page.removing_a_row_frees_space(before[number], at)
-  prove rows[..others.size] == others
+  require (later is none and earlier is none)
+    or (later is some(now) and earlier is some(was) and now.has_only_counted_since(was))
+  require has_exchanged(after, before, removed, added), is_covered(earlier, before)
+  require every row in added { may_move(later, row) }
+  claim is_covered(later, after)
 }
 
 // Rows that have been settled can go anywhere, and leave nothing pending in their page.

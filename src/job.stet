@@ -204,7 +204,7 @@ pub fn is_changed_once_and_restored(job: Job, row: Row, visits: Size) -> ProofOn
 
   var stored = row
   for _ in 0..visits {
-    invariant stored == row or stored == job.settle(row)
+    invariant stored == row or job.settles_to(row, stored)
 
     stored = job.settle(stored)
   }

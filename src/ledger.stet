@@ -10,7 +10,7 @@ import ./page
 import ./page_file { Damaged, capacity, pages_read_back }
 import ./placement { all_rows }
 import ./preview { Breakdown, Preview }
-import ./rows { Layout, Rows }
+import ./rows { Layout, Page, Rows }
 import ./rule { Rule }
 import ./store { Access, Store, TableFolder }
 import ./sweep { Sweep }
@@ -134,6 +134,12 @@ pub fn Ledger.append(edit self, line: Line) {
   if id % lines_per_flush == 0 { @rows.flush_new_pages() }
 }
 
+fn Ledger.page_with(self, id: LineId) -> Page {
+  claim if succeeds and pages_read_back() { result.is_among(@rows.pages) }
+
+  @rows.read_page(@rows.locate(id) else fail Refusal.no_such_line(id))
+}
+
 // A line's amount on either side of an edit, as readers see it.
 pub data Amended { before: Cents, after: Cents }
 
@@ -149,11 +155,8 @@ pub fn Ledger.revise(edit self, id: LineId, revision: Revision) -> Amended {
     }
   }
 
-  number = @rows.locate(id) else fail Refusal.no_such_line(id)
-  contents = @rows.read_page(number)
-  var stored = @rows.decode_page(number, contents)
-  at = @rows.position_in(number, stored, id)
-  row = stored.remove(at)
+  found = @page_with(id).find(id)
+  row = found.row
   cents_before = @view(row).cents
   revised = if edit @sweep is some(latest) {
     latest.revise(row, revision) else fail Refusal.out_of_range(id)
@@ -162,24 +165,11 @@ pub fn Ledger.revise(edit self, id: LineId, revision: Revision) -> Amended {
   }
 
   if not page.fits_in_page(revised.line) { fail Refusal.too_much_text }
-
-  // It goes last, so that it's the only row that can move. The others may be pending, and one
-  // that moved behind the cursor would be missed.
-  stored.push(revised)
-  @rows.rewrite(number, stored)
-
-  spec (after, before, kept) = (@rows.pages, old @rows.pages, page.pack(stored, capacity).1)
+  @rows.exchange(found, [revised])
   proof if (old self).is_sound() and pages_read_back() {
-    prove stored == before[number].without(at) + [revised] and row == before[number][at]
-    prove may_hold(old @sweep, number, row)
-    prove may_move(@sweep, revised)
-    coverage.exchanging_a_row(@sweep, after, before, number, at, [revised], kept)
-    listing.exchanging_a_row(@sweep?.job, after, before, number, at, [revised], kept)
-    listing.exchanging_a_row(taken_back(@sweep?.job), after, before, number, at, [revised], kept)
-
-    // Without this lemma, the proof takes a long search.
-    listing.revising_a_row(@sweep?.job, after, before, row, revised, revision)
-    listing.revising_a_row(taken_back(@sweep?.job), after, before, row, revised, revision)
+    prove may_hold(old @sweep, found.number, row) and may_move(@sweep, revised)
+    coverage.exchanging_a_row(@sweep, old @sweep, @rows.pages, old @rows.pages, row, [revised])
+    listing.revising_a_row(@sweep?.job, @rows.pages, old @rows.pages, row, revised, revision)
   }
 
   Amended { before: cents_before, after: revised.line.cents }
@@ -195,26 +185,15 @@ pub fn Ledger.remove(edit self, id: LineId) {
     }
   }
 
-  number = @rows.locate(id) else fail Refusal.no_such_line(id)
-  contents = @rows.read_page(number)
-  var stored = @rows.decode_page(number, contents)
-  at = @rows.position_in(number, stored, id)
-  row = stored.remove(at)
-  if edit @sweep is some(latest) { _ = latest.settle(row) }
-  @rows.rewrite(number, stored)
+  found = @page_with(id).find(id)
+  if edit @sweep is some(latest) { _ = latest.settle(found.row) }
+  @rows.exchange(found, [])
   @rows.forget(id)
-
-  spec (after, before, kept) = (@rows.pages, old @rows.pages, page.pack(stored, capacity).1)
-  proof if (old self).is_sound() and pages_read_back() {
-    prove stored == before[number].without(at) + [] and row == before[number][at]
-    coverage.exchanging_a_row(@sweep, after, before, number, at, [], kept)
-  }
-
   proof if pages_read_back() {
-    listing.exchanging_a_row(@sweep?.job, after, before, number, at, [], kept)
-    listing.exchanging_a_row(taken_back(@sweep?.job), after, before, number, at, [], kept)
-    prove shows_removal(@sweep?.job, after, before, row)
-    prove shows_removal(taken_back(@sweep?.job), after, before, row)
+    listing.removing_a_row(@sweep?.job, @rows.pages, old @rows.pages, found.row)
+    if (old self).is_sound() {
+      coverage.exchanging_a_row(@sweep, old @sweep, @rows.pages, old @rows.pages, found.row, [])
+    }
   }
 }
 
@@ -240,8 +219,7 @@ pub fn Ledger.total(self, filter: Filter, by: GroupBy?) -> Totals {
       sums.added == matching(filter, entries_of(@sweep?.job, earlier))
     }
 
-    contents = @rows.read_page(number)
-    stored = @rows.decode_page(number, contents)
+    stored = @rows.read_page(number).rows()
     for at, row in stored {
       invariant sums.by == by
       invariant if pages_read_back() {
@@ -259,10 +237,7 @@ pub fn Ledger.total(self, filter: Filter, by: GroupBy?) -> Totals {
 }
 
 pub fn Ledger.with_line(self, id: LineId, visit: fn(Line)) {
-  number = @rows.locate(id) else fail Refusal.no_such_line(id)
-  contents = @rows.read_page(number)
-  stored = @rows.decode_page(number, contents)
-  visit(@view(stored[@rows.position_in(number, stored, id)]))
+  visit(@view(@page_with(id).find(id).row))
 }
 
 // Works out what the rule would do to the lines that readers see.
@@ -281,8 +256,7 @@ pub fn Ledger.preview(self, rule: Rule, by: Breakdown?) -> Preview {
       preview.taken == taken_by(rule, entries_of(@sweep?.job, earlier))
     }
 
-    contents = @rows.read_page(number)
-    stored = @rows.decode_page(number, contents)
+    stored = @rows.read_page(number).rows()
     for at, row in stored {
       invariant identical(preview.rule, rule) and preview.by == by
       invariant if pages_read_back() {
@@ -363,8 +337,7 @@ fn sweep_page(edit rows: Rows, edit active: Sweep) {
   spec was_covered = is_covered(active, rows.pages)
   spec before = rows.pages
   number = active.cursor
-  contents = rows.read_page(number)
-  stored = rows.decode_page(number, contents)
+  stored = rows.read_page(number).rows()
   if stored.any(row => active.job.is_pending(row)) {
     settled = active.settle_page(stored)
     rows.rewrite(number, settled)

@@ -1,7 +1,7 @@
 // What readers see of a whole table, as claims describe it. None of this is built into the program.
 import ./job { Job, LineId, Row }
 import ./line { Filter, Line, Revision }
-import ./placement { all_rows, has_gained }
+import ./placement { all_rows, has_exchanged, has_gained }
 import ./rule { Rule }
 
 pub data Entry { id: LineId, line: Line }
@@ -98,42 +98,30 @@ pub proof fn rewriting_a_page(
   )
 }
 
-// One row leaves its page, and `added` goes after the others.
-pub proof fn exchanging_a_row(
+proof fn exchanging_a_row(
   job: Job?,
   after: [List<Row>],
   before: [List<Row>],
-  number: Int,
-  at: Int,
+  removed: Row,
   added: [Row],
-  kept: Int,
 ) {
-  require 0 <= number < before.size, 0 <= at < before[number].size
+  require has_exchanged(after, before, removed, added)
+  claim shows_exchange(job, after, before, [entry_of(job, removed)], entries_of(job, added))
 
-  spec rows = before[number].without(at) + added
+  permutation_map(all_rows(after) + [removed], all_rows(before) + added, row => entry_of(job, row))
+}
 
-  require 0 <= kept <= rows.size
-  require has_gained(after, before.with_item_at(number, rows[..kept]), rows[kept..])
+pub proof fn removing_a_row(job: Job?, after: [List<Row>], before: [List<Row>], row: Row) {
+  require has_exchanged(after, before, row, [])
+  claim shows_removal(job, after, before, row)
+  claim shows_removal(taken_back(job), after, before, row)
 
-  claim shows_exchange(
-    job,
-    after,
-    before,
-    [entry_of(job, before[number][at])],
-    entries_of(job, added),
-  )
-  claim all_rows(before).has(before[number][at])
+  exchanging_a_row(job, after, before, row, [])
+  exchanging_a_row(taken_back(job), after, before, row, [])
+}
 
-  rewriting_a_page(job, after, before, number, rows, kept)
-  prove entries_of(job, rows)
-    == entries_of(job, before[number]).without(at) + entries_of(job, added)
-  leaving_out_the_rest(
-    entries_of(job, all_rows(after)),
-    entries_of(job, all_rows(before)),
-    entries_of(job, before[number]),
-    at,
-    entries_of(job, added),
-  )
+spec fn is_revised(job: Job?, revised: Row, row: Row, revision: Revision) -> Bool {
+  revised.id == row.id and entry_of(job, row).line.revised(revision) == entry_of(job, revised).line
 }
 
 pub proof fn revising_a_row(
@@ -144,23 +132,14 @@ pub proof fn revising_a_row(
   revised: Row,
   revision: Revision,
 ) {
-  spec was = entry_of(job, row)
-
-  require shows_exchange(job, after, before, [was], entries_of(job, [revised]))
-  require revised.id == row.id, was.line.revised(revision) == entry_of(job, revised).line
-
+  require has_exchanged(after, before, row, [revised])
+  require is_revised(job, revised, row, revision),
+    is_revised(taken_back(job), revised, row, revision)
   claim shows_revision(job, after, before, row, revision)
-}
+  claim shows_revision(taken_back(job), after, before, row, revision)
 
-proof fn leaving_out_the_rest(
-  after: [Entry],
-  before: [Entry],
-  page: [Entry],
-  at: Int,
-  added: [Entry],
-) {
-  require 0 <= at < page.size, is_permutation(after + page, before + (page.without(at) + added))
-  claim is_permutation(after + [page[at]], before + added)
+  exchanging_a_row(job, after, before, row, [revised])
+  exchanging_a_row(taken_back(job), after, before, row, [revised])
 }
 
 pub proof fn settling_a_page(

@@ -59,8 +59,12 @@ pub fn PageFile.new(
   }
 }
 
-pub fn PageFile.damaged(self, number: Size, problem: Str) -> Damaged {
-  Damaged { reason: "page {number} of {@name} {problem}" }
+pub fn damaged_page(file_name: Str, number: Size, problem: Str) -> Damaged {
+  Damaged { reason: "page {number} of {file_name} {problem}" }
+}
+
+fn PageFile.damaged(self, number: Size, problem: Str) -> Damaged {
+  damaged_page(@name, number, problem)
 }
 
 // The checksum covers the page's address, so a page that's written to the wrong place is noticed.

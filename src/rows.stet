@@ -2,8 +2,8 @@
 import bytes { Bytes }
 import ./job { LineId, Row }
 import ./page { page_bytes }
-import ./page_file { Contents, Damaged, capacity, pages_read_back }
-import ./placement { has_gained }
+import ./page_file { Contents, Damaged, capacity, damaged_page, pages_read_back }
+import ./placement { has_exchanged, has_gained }
 import ./store { Store }
 
 // The index has four bytes for each id, in order: its page's number plus 1, or 0 if it was removed.
@@ -80,26 +80,58 @@ fn Rows.set_location(edit self, id: LineId, location: Size?) {
 
 pub fn Rows.page_count(self) -> Size { @store.lines.page_count }
 
-pub fn Rows.read_page(self, number: Size) -> Contents {
-  claim if succeeds { number < @pages.size }
-  claim if succeeds and pages_read_back() { result == page_bytes(@pages[number]) }
+// A page as it was read. Its rows borrow their text from it, so that none is copied. A function
+// can't return both a value and what borrows it, so reading a page and getting its rows are two
+// calls.
+pub type Page { pub readonly number: Size, contents: Contents, written: ProofOnly<List<Row>> }
 
-  @store.lines.read(number)
+// Whether this is what the table's page of that number holds.
+pub spec fn Page.is_among(self, pages: [List<Row>]) -> Bool {
+  @number < pages.size and @written == pages[@number] and @contents == page_bytes(@written)
 }
 
-pub fn Rows.decode_page(self, number: Size, contents: [u8]) -> List<Row> {
-  from contents
-  claim if succeeds and number < @pages.size and contents == page_bytes(@pages[number]) {
-    result == @pages[number]
+pub fn Rows.read_page(self, number: Size) -> Page {
+  claim if succeeds { result.number == number and number < @pages.size }
+  claim if succeeds and pages_read_back() { result.is_among(@pages) }
+
+  contents = @store.lines.read(number)
+  Page { number, contents, written: proof_only(@pages[number]) }
+}
+
+fn Page.damaged(self, problem: Str) -> Damaged { damaged_page(store.lines_name, @number, problem) }
+
+pub fn Page.rows(self) -> List<Row> {
+  from self
+  claim if succeeds and @contents == page_bytes(@written) { result == @written }
+
+  proof page.every_row_takes_space(@written)
+  page.decode(@contents) else fail @damaged("has a malformed row")
+}
+
+// One row, where it is, and the other rows of its page.
+pub data Found { row: Row, number: Size, at: Size, others: List<Row> }
+
+pub spec fn Found.is_among(self, pages: [List<Row>]) -> Bool {
+  @number < pages.size
+    and pages[@number].get(@at) == @row
+    and @others == pages[@number].without(@at)
+    and page_bytes(pages[@number]).size <= capacity
+}
+
+// Finds a line in the page that the index gave for it.
+pub fn Page.find(self, id: LineId) -> Found {
+  from self
+  claim if succeeds { result.row.id == id and result.number == @number }
+  claim if succeeds {
+    every pages: List<List<Row>> {
+      if @is_among(pages) { result.is_among(pages) }
+    }
   }
 
-  proof if number < @pages.size { page.every_row_takes_space(@pages[number]) }
-  page.decode(contents) else fail @store.lines.damaged(number, "has a malformed row")
-}
-
-// Finds a line among the rows of the page that the index gave for it.
-pub fn Rows.position_in(self, number: Size, rows: [Row], id: LineId) -> Size {
-  rows.find_where(row => row.id == id) else fail @store.lines.damaged(number, "lacks line {id}")
+  var others = @rows()
+  at = others.find_where(row => row.id == id) else fail @damaged("lacks line {id}")
+  row = others.remove(at)
+  Found { row, number: @number, at, others }
 }
 
 fn Rows.page_with_room(edit self, size: Size) -> Size {
@@ -159,6 +191,22 @@ pub fn Rows.rewrite(edit self, number: Size, rows: [Row]) {
   }
 }
 
+// Takes a row out of its page, and puts `added` in its place. That goes last, so that nothing else
+// can move. The others may be pending, and one that moved behind the cursor would be missed.
+pub fn Rows.exchange(edit self, found: Found, added: [Row]) {
+  require found.number < @page_count()
+  claim if succeeds and found.is_among(old @pages) {
+    has_exchanged(@pages, old @pages, found.row, added)
+  }
+
+  rows = found.others + added
+  @rewrite(found.number, rows)
+  spec kept = page.pack(rows, capacity).1
+  proof if found.is_among(old @pages) {
+    placement.exchanging_a_row(@pages, old @pages, found.number, found.at, added, kept)
+  }
+}
+
 // Call this for a line that's been left out of its page. Its id is never used again.
 pub fn Rows.forget(edit self, id: LineId) {
   claim @pages == old @pages
@@ -194,8 +242,7 @@ pub fn Rows.each_by_id<E>(self, visit: fn(Row) fails E) {
     last = min(first + ids_per_batch - 1, @layout.last_id)
     var gathered = List<u8>()
     for number in @pages_holding(first, last) {
-      contents = @read_page(number)
-      for row in @decode_page(number, contents) {
+      for row in @read_page(number).rows() {
         if first <= row.id <= last { page.put_row(edit gathered, row) }
       }
     }
@@ -217,14 +264,14 @@ pub fn Rows.verify<E>(self, inspect: fn(Size, Row) fails E) -> Size {
   }
 
   for number in 0..@page_count() {
-    contents = @read_page(number)
-    if @layout.room[number] != room_beside(contents.size) {
-      fail @store.lines.damaged(number, "doesn't have the free space that's recorded for it")
+    stored = @read_page(number)
+    if @layout.room[number] != room_beside(stored.contents.size) {
+      fail stored.damaged("doesn't have the free space that's recorded for it")
     }
 
-    for row in @decode_page(number, contents) {
+    for row in stored.rows() {
       if row.id > @layout.last_id or index_entry(unseen, (row.id - 1) * entry_size) != number {
-        fail @store.lines.damaged(number, "has a stray copy of line {row.id}")
+        fail stored.damaged("has a stray copy of line {row.id}")
       }
 
       unseen.store_le32((row.id - 1) * entry_size, 0)

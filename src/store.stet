@@ -13,7 +13,7 @@ import ./commit_mark { JournalId }
 import ./page_file { Damaged, PageFile, Snapshot }
 
 const journal_name = "journal"
-const lines_name = "lines.pages"
+pub const lines_name = "lines.pages"
 const index_name = "index.pages"
 
 // `check` only reads, but it refuses whatever `write` would.
