@@ -71,6 +71,12 @@ spec fn Ledger.has_active_job(self) -> Bool {
   @sweep is some(latest) and latest.job.phase.is_active
 }
 
+// Readers see the same lines as they did, and so would they after a cancel, if it isn't too late.
+spec fn Ledger.reads_as(self, earlier: Ledger) -> Bool {
+  is_permutation(@shown(), earlier.shown())
+    and if @has_active_job() { is_permutation(@originals(), earlier.originals()) }
+}
+
 // This line has been added, as it was given, and a cancel would leave it alone.
 spec fn Ledger.has_added(self, earlier: Ledger, line: Line) -> Bool {
   id = @rows.layout.last_id
@@ -311,52 +317,39 @@ pub fn Ledger.start(edit self, rule: Rule) -> Started {
 }
 
 // Settles the page at the cursor, and moves the cursor past it.
-fn sweep_page(edit rows: Rows, edit active: Sweep) {
-  require active.job.phase.is_active, active.cursor < active.end
-  claim if succeeds and is_covered(old active, old rows.pages) and pages_read_back() {
-    is_covered(active, rows.pages)
-      and is_permutation(
-        entries_of(active.job, all_rows(rows.pages)),
-        entries_of(old active.job, all_rows(old rows.pages)),
-      )
-      and if active.job.phase.is_active {
-        is_permutation(
-          entries_of(taken_back(active.job), all_rows(rows.pages)),
-          entries_of(taken_back(old active.job), all_rows(old rows.pages)),
-        )
-      }
+fn Ledger.sweep_page(edit self) {
+  require @sweep is some(active) and active.job.phase.is_active and active.cursor < active.end
+  claim if succeeds and (old self).is_sound() and pages_read_back() {
+    @is_sound() and @reads_as(old self)
   }
 
-  claim if succeeds {
-    active.cursor == old active.cursor + 1
-      and active.end == old active.end
-      and active.job.number == old active.job.number
-      and active.job.phase.is_active == (active.cursor < active.end)
-  }
+  claim if succeeds and old @sweep is some(was) { @sweep is some(now) and now.has_advanced(was, 1) }
 
-  spec was_covered = is_covered(active, rows.pages)
-  spec before = rows.pages
+  spec was_sound = @is_sound()
+  spec before = @rows.pages
+  edit active = @sweep else never
+  spec first = active
   number = active.cursor
-  stored = rows.read_page(number).rows()
+  stored = @rows.read_page(number).rows()
   if stored.any(row => active.job.is_pending(row)) {
     settled = active.settle_page(stored)
-    rows.rewrite(number, settled)
+    @rows.rewrite(number, settled)
     spec kept = page.pack(settled, capacity).1
-    proof if was_covered and pages_read_back() {
-      coverage.settling_a_page(active, old active, rows.pages, before, number, settled, kept)
-      listing.settling_a_page(active.job, rows.pages, before, number, settled, kept)
+    proof if was_sound and pages_read_back() {
+      coverage.settling_a_page(active, first, @rows.pages, before, number, settled, kept)
+      listing.settling_a_page(active.job, @rows.pages, before, number, settled, kept)
     }
   }
 
-  prove if was_covered and pages_read_back() {
-    is_covered(active, rows.pages)
-      and number < rows.pages.size
-      and every row in rows.pages[number] { not active.job.is_pending(row) }
+  prove if was_sound and pages_read_back() {
+    is_covered(active, @rows.pages)
+      and number < @rows.pages.size
+      and every row in @rows.pages[number] { not active.job.is_pending(row) }
   }
 
   spec job = active.job
   active.advance()
-  proof if was_covered and pages_read_back() { listing.agreeing_jobs(active.job, job, rows.pages) }
+  proof if was_sound and pages_read_back() { listing.agreeing_jobs(active.job, job, @rows.pages) }
 }
 
 // Settles up to `max_pages` pages at the cursor. Those pages, the rows that moved out of them and
@@ -375,28 +368,16 @@ pub fn Ledger.step(edit self, max_pages: Int) -> Bool {
   }
 
   // Wherever its rows move, a step changes nothing that readers see, or would see after a cancel.
-  claim if succeeds and (old self).is_sound() and pages_read_back() {
-    is_permutation(@shown(), (old self).shown())
-      and if @has_active_job() { is_permutation(@originals(), (old self).originals()) }
-  }
+  claim if succeeds and (old self).is_sound() and pages_read_back() { @reads_as(old self) }
 
-  edit active = @sweep else return false
-  if not active.job.phase.is_active { return false }
-  spec first = active
-  for done in 0..min(max_pages, active.end - active.cursor) {
-    invariant active.end == first.end and active.cursor == first.cursor + done
-    invariant if (old self).is_sound() and pages_read_back() {
-      is_covered(active, @rows.pages)
-        and is_permutation(entries_of(active.job, all_rows(@rows.pages)), (old self).shown())
-        and if active.job.phase.is_active {
-          is_permutation(
-            entries_of(taken_back(active.job), all_rows(@rows.pages)),
-            (old self).originals(),
-          )
-        }
-    }
+  latest = @sweep else return false
+  if not latest.job.phase.is_active { return false }
+  spec first = latest
+  for done in 0..min(max_pages, latest.end - latest.cursor) {
+    invariant if first.cursor < first.end { @sweep is some(now) and now.has_advanced(first, done) }
+    invariant if (old self).is_sound() and pages_read_back() { @is_sound() and @reads_as(old self) }
 
-    sweep_page(edit @rows, edit active)
+    @sweep_page()
     if @rows.changed_page_count() / changed_pages_per_swept >= max_pages { break }
   }
 

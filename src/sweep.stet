@@ -44,6 +44,14 @@ pub spec fn Sweep.has_only_counted_since(self, earlier: Sweep) -> Bool {
     and @rewritten >= earlier.rewritten
 }
 
+// The same job is this many pages nearer to the same end, and it's over if it has reached it.
+pub spec fn Sweep.has_advanced(self, earlier: Sweep, pages: Int) -> Bool {
+  @cursor == earlier.cursor + pages
+    and @end == earlier.end
+    and @job.number == earlier.job.number
+    and @job.phase.is_active == (@cursor < @end)
+}
+
 // Counts a row that's about to be stored as settled, or removed.
 pub fn Sweep.settle(edit self, row: Row) -> Row {
   from row
