@@ -4,7 +4,8 @@ import ./coverage { is_covered, may_hold, may_move }
 import ./job { Job, JobNumber, LineId, Row }
 import ./line { Cents, Filter, Line, Revision }
 import ./listing {
-  Entry, entries_of, is_rerated, matching, shows_removal, shows_revision, taken_back, taken_by,
+  Entry, entries_of, is_rerated, lines_of, matching, shows_removal, shows_revision, taken_back,
+  taken_by,
 }
 import ./page
 import ./page_file { Damaged, capacity, pages_read_back }
@@ -14,6 +15,7 @@ import ./rows { Layout, Page, Rows }
 import ./rule { Rule }
 import ./store { Access, Store, TableFolder }
 import ./sweep { Sweep }
+import ./tally { Tally }
 import ./totals { GroupBy, Totals }
 
 const lines_per_flush = 4096
@@ -210,35 +212,40 @@ pub fn Ledger.each_line<E>(self, filter: Filter, visit: fn(LineId, Line) fails E
   })
 }
 
-// Adds up the lines that match, as readers see them. It's quicker than going through `each_line`.
-pub fn Ledger.total(self, filter: Filter, by: GroupBy?) -> Totals {
-  claim if succeeds and pages_read_back() {
-    result.by == by and result.added == matching(filter, @shown())
-  }
+// Hands over every line as readers see it, in the order that they're stored. That's quicker than
+// going through `each_line`.
+fn Ledger.scan<T: Tally>(self, edit tally: T) {
+  claim if succeeds and pages_read_back() { tally.has_counted(old tally, lines_of(@shown())) }
 
-  var sums = Totals.new(by)
   for number in 0..@rows.page_count() {
     spec earlier = all_rows(@rows.pages[..number])
 
-    invariant sums.by == by
     invariant if pages_read_back() {
-      sums.added == matching(filter, entries_of(@sweep?.job, earlier))
+      tally.has_counted(old tally, lines_of(entries_of(@sweep?.job, earlier)))
     }
 
     stored = @rows.read_page(number).rows()
     for at, row in stored {
-      invariant sums.by == by
       invariant if pages_read_back() {
-        sums.added == matching(filter, entries_of(@sweep?.job, earlier + stored[..at]))
+        tally.has_counted(old tally, lines_of(entries_of(@sweep?.job, earlier + stored[..at])))
       }
 
-      proof listing.matching_one_more(filter, @sweep?.job, earlier + stored[..at], row)
+      proof listing.showing_one_more(@sweep?.job, earlier + stored[..at], row)
       prove earlier + stored[..at + 1] == earlier + stored[..at] + [row]
-      line = @view(row)
-      if filter.matches(line) { sums.add(line) }
+      if not tally.count(@view(row)) { fail Refusal.out_of_range(row.id) }
     }
   }
+}
 
+// Adds up the lines that match, as readers see them.
+pub fn Ledger.total(self, filter: Filter, by: GroupBy?) -> Totals {
+  from filter
+  claim if succeeds and pages_read_back() {
+    result.by == by and result.added == matching(filter, @shown())
+  }
+
+  var sums = Totals.new(filter, by)
+  @scan(edit sums)
   sums
 }
 
@@ -254,27 +261,7 @@ pub fn Ledger.preview(self, rule: Rule, by: Breakdown?) -> Preview {
   }
 
   var preview = Preview.new(rule, by)
-  for number in 0..@rows.page_count() {
-    spec earlier = all_rows(@rows.pages[..number])
-
-    invariant identical(preview.rule, rule) and preview.by == by
-    invariant if pages_read_back() {
-      preview.taken == taken_by(rule, entries_of(@sweep?.job, earlier))
-    }
-
-    stored = @rows.read_page(number).rows()
-    for at, row in stored {
-      invariant identical(preview.rule, rule) and preview.by == by
-      invariant if pages_read_back() {
-        preview.taken == taken_by(rule, entries_of(@sweep?.job, earlier + stored[..at]))
-      }
-
-      proof listing.taking_one_more(rule, @sweep?.job, earlier + stored[..at], row)
-      prove earlier + stored[..at + 1] == earlier + stored[..at] + [row]
-      if not preview.add(@view(row)) { fail Refusal.out_of_range(row.id) }
-    }
-  }
-
+  @scan(edit preview)
   preview
 }
 

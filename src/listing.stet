@@ -16,12 +16,14 @@ pub spec fn entries_of(job: Job?, rows: [Row]) -> List<Entry> {
   rows.map(row => entry_of(job, row))
 }
 
+pub spec fn lines_of(entries: [Entry]) -> List<Line> { entries.map(entry => entry.line) }
+
 pub spec fn matching(filter: Filter, entries: [Entry]) -> List<Line> {
-  entries.map(entry => entry.line).filter(line => filter.matches(line))
+  lines_of(entries).filter(line => filter.matches(line))
 }
 
 pub spec fn taken_by(rule: Rule, entries: [Entry]) -> List<Line> {
-  entries.map(entry => entry.line).filter(line => rule.takes(line))
+  lines_of(entries).filter(line => rule.takes(line))
 }
 
 // The job as a cancel would leave it.
@@ -172,20 +174,7 @@ pub proof fn agreeing_jobs(first: Job?, second: Job?, pages: [List<Row>]) {
   claim entries_of(first, all_rows(pages)) == entries_of(second, all_rows(pages))
 }
 
-pub proof fn matching_one_more(filter: Filter, job: Job?, rows: [Row], row: Row) {
-  spec line = entry_of(job, row).line
-  claim matching(filter, entries_of(job, rows + [row]))
-    == matching(filter, entries_of(job, rows)) + if filter.matches(line) { [line] } else { [] }
-
-  prove entries_of(job, rows + [row]).map(entry => entry.line)
-    == entries_of(job, rows).map(entry => entry.line) + [line]
-}
-
-pub proof fn taking_one_more(rule: Rule, job: Job?, rows: [Row], row: Row) {
-  spec line = entry_of(job, row).line
-  claim taken_by(rule, entries_of(job, rows + [row]))
-    == taken_by(rule, entries_of(job, rows)) + if rule.takes(line) { [line] } else { [] }
-
-  prove entries_of(job, rows + [row]).map(entry => entry.line)
-    == entries_of(job, rows).map(entry => entry.line) + [line]
+pub proof fn showing_one_more(job: Job?, rows: [Row], row: Row) {
+  claim lines_of(entries_of(job, rows + [row]))
+    == lines_of(entries_of(job, rows)) + [entry_of(job, row).line]
 }

@@ -4,6 +4,7 @@ import ./line { Line }
 import ./money
 import ./rule { Rule }
 import ./sweep { Scope }
+import ./tally { Tally }
 
 pub type Breakdown = payee | territory | period | row
 
@@ -51,8 +52,18 @@ pub fn Preview.new(rule: Rule, by: Breakdown?) -> Preview {
   Preview { rule, by, by_rate: List.filled(rule.rate_count(), Scope {}) }
 }
 
+pub Preview is Tally {
+  fn count(edit self, line: Line) -> Bool { @add(line) }
+
+  spec fn has_counted(self, earlier: Preview, lines: [Line]) -> Bool {
+    identical(@rule, earlier.rule)
+      and @by == earlier.by
+      and @taken == earlier.taken + lines.filter(line => @rule.takes(line))
+  }
+}
+
 // Counts the line if the rule takes it. Returns false if its new amount would be too large.
-pub inline fn Preview.add(edit self, line: Line) -> Bool {
+inline fn Preview.add(edit self, line: Line) -> Bool {
   claim result == (@rule.apply(line) is not none)
   claim identical(@rule, old @rule) and @by == old @by
   claim @taken == if result and @rule.takes(line) { old @taken + [line] } else { old @taken }

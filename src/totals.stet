@@ -1,7 +1,8 @@
 // Adds up lines in whole cents.
 import csv
-import ./line { Line }
+import ./line { Filter, Line }
 import ./money
+import ./tally { Tally }
 
 pub type GroupBy = payee | territory | period
 
@@ -27,6 +28,7 @@ spec fn GroupBy.name_of(self, line: Line) -> [u8] {
 }
 
 pub type Totals {
+  pub readonly filter: read Filter,
   pub readonly by: GroupBy?,
   overall: Total = Total {},
   groups: Map<Text, Total> = Map(),
@@ -43,10 +45,27 @@ pub type Totals {
       }
   }
 
-pub fn Totals.new(by: GroupBy?) -> Totals { Totals { by } }
+pub fn Totals.new(filter: Filter, by: GroupBy?) -> Totals {
+  from filter
 
-pub fn Totals.add(edit self, line: Line) {
-  claim @added == old @added + [line] and @by == old @by
+  Totals { filter, by }
+}
+
+pub Totals is Tally {
+  fn count(edit self, line: Line) -> Bool {
+    if @filter.matches(line) { @add(line) }
+    true
+  }
+
+  spec fn has_counted(self, earlier: Totals, lines: [Line]) -> Bool {
+    identical(@filter, earlier.filter)
+      and @by == earlier.by
+      and @added == earlier.added + lines.filter(line => @filter.matches(line))
+  }
+}
+
+fn Totals.add(edit self, line: Line) {
+  claim @added == old @added + [line] and @by == old @by and identical(@filter, old @filter)
 
   match @by {
     none => @overall.add(line)
