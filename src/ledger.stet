@@ -1,6 +1,7 @@
 // The table of statement lines, as accountants see it.
 import bytes { Bytes }
 import ./coverage { is_covered, may_hold, may_move }
+import ./groups { GroupBy }
 import ./job { Job, JobNumber, LineId, Row }
 import ./line { Cents, Filter, Line, Revision }
 import ./listing {
@@ -16,7 +17,7 @@ import ./rule { Rule }
 import ./store { Access, Store, TableFolder }
 import ./sweep { Sweep }
 import ./tally { Tally }
-import ./totals { GroupBy, Totals }
+import ./totals { Totals }
 
 const lines_per_flush = 4096
 

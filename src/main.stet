@@ -4,6 +4,7 @@ import io
 import system
 import tasks
 import ./card_csv
+import ./groups { GroupBy }
 import ./input { BadInput, FileChanged, Input }
 import ./job { JobNumber, LineId }
 import ./ledger { Ledger, Refusal }
@@ -18,7 +19,6 @@ import ./rule { Rule }
 import ./spooling
 import ./store { FolderProblem, TableFolder, Unconfirmed }
 import ./sweep { Sweep }
-import ./totals { GroupBy }
 
 const exit_refused = 1
 const exit_storage_failed = 3

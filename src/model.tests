@@ -4,13 +4,13 @@ import random
 import system { FakeDisk }
 import time { YearMonth }
 import ./card { Card, Rate }
+import ./groups { GroupBy }
 import ./ledger { Amended, Ledger }
 import ./line { Filter, Line, Revision }
 import ./preview { Breakdown }
 import ./rule { Change, Rule, Terms }
 import ./store { TableFolder }
 import ./sweep { Scope }
-import ./totals { GroupBy }
 
 with Fs, Disk, FileInfo, FileControl = FakeDisk.new()
 

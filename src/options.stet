@@ -2,12 +2,12 @@
 import cli
 import system
 import time { YearMonth }
+import ./groups { GroupBy }
 import ./job { LineId }
 import ./line { Correction, Filter, Line, Revision }
 import ./money { Money }
 import ./preview { Breakdown }
 import ./rule { Change }
-import ./totals { GroupBy }
 
 // Keeps royalty statement lines in FOLDER, and re-rates them in resumable steps.
 pub data Options { folder: cli.File, command: Command }

@@ -1,22 +1,22 @@
 // Adds up what a rule would do to some lines.
 import csv
+import ./groups { GroupBy, Groups }
 import ./line { Line }
 import ./money
 import ./rule { Rule }
 import ./sweep { Scope }
 import ./tally { Tally }
 
-pub type Breakdown = payee | territory | period | row
+// A preview is split by a kind of group, or else by the rows of its card.
+pub table Breakdown | group: GroupBy? {
+  payee             | :payee
+  territory         | :territory
+  period            | :period
+  row               | none
+}
 
-spec fn Breakdown.name_of(self, line: Line) -> [u8] {
-  opaque
-
-  match self {
-    :payee => line.payee.bytes
-    :territory => line.territory.bytes
-    :period => "{line.period}".bytes
-    :row => []
-  }
+claim every by: Breakdown {
+  if by.group is some(group) { group.name == by.name } else { by is :row }
 }
 
 pub type Preview {
@@ -24,7 +24,7 @@ pub type Preview {
   pub readonly by: Breakdown?,
   pub readonly overall: Scope = Scope {},
   by_rate: List<Scope>,
-  groups: Map<Text, Scope> = Map(),
+  groups: Groups<Scope> = Groups(),
   pub readonly taken: ProofOnly<List<Line>> = proof_only([]),
 }
   claim @overall.describes(@rule, @taken)
@@ -33,18 +33,9 @@ pub type Preview {
   claim every at, scope in @by_rate {
     scope.describes(@rule, @taken.filter(line => @rule.first_rate(line) == at))
   }
-  claim if @by is some(by) and by is not :row { are_groups(@groups, by, @rule, @taken) }
-
-// Each line is in its own group and in no other, and no group is empty.
-spec fn are_groups(groups: Map<Text, Scope>, by: Breakdown, rule: Rule, lines: [Line]) -> Bool {
-  (every line in lines {
-    any name, _ in groups { name.bytes == by.name_of(line) }
-  })
-    and every name, scope in groups {
-      scope.lines > 0
-        and scope.describes(rule, lines.filter(line => by.name_of(line) == name.bytes))
-    }
-}
+  claim if @by?.group is some(by) {
+    @groups.describe(by, @taken, (scope, lines) => scope.describes(@rule, lines))
+  }
 
 pub fn Preview.new(rule: Rule, by: Breakdown?) -> Preview {
   from rule
@@ -73,56 +64,20 @@ inline fn Preview.add(edit self, line: Line) -> Bool {
   prove changed == @rule.exact(line) and rate == @rule.first_rate(line)
   @overall.add(line.cents, changed)
   @by_rate[rate].add(line.cents, changed)
-  if @by is some(by) and by is not :row {
-    period = if by is :period { "{line.period}" } else { "" }
-    name: Str = if by is :payee {
-      line.payee
-    } else if by is :territory {
-      line.territory
-    } else {
-      period
-    }
-
-    spec earlier = @groups
-    @groups.get_or_insert(name, Scope {}).add(line.cents, changed)
-    proof joining_a_group(@groups, earlier, by, @rule, @taken, line, name)
+  if @by?.group is some(by) {
+    @groups.add(by, line, Scope {}, (edit scope) => scope.add(line.cents, changed))
+    proof groups.joining_a_group(
+      @groups,
+      old @groups,
+      by,
+      @taken,
+      line,
+      (scope, lines) => scope.describes(@rule, lines),
+    )
   }
 
   @taken = proof_only(@taken + [line])
   true
-}
-
-proof fn joining_a_group(
-  after: Map<Text, Scope>,
-  before: Map<Text, Scope>,
-  by: Breakdown,
-  rule: Rule,
-  lines: [Line],
-  line: Line,
-  name: Text,
-) {
-  spec was = before.get(name) else Scope {}
-
-  require are_groups(before, by, rule, lines), name.bytes == by.name_of(line)
-  require every other: Text { other == name or after.get(other) == before.get(other) }
-  require after.get(name) is some(now)
-    and now.lines == was.lines + 1
-    and now.cents_before == was.cents_before + line.cents
-    and now.cents_after == was.cents_after + rule.exact(line)
-
-  claim are_groups(after, by, rule, lines + [line])
-
-  spec others = lines.filter(each => by.name_of(each) == name.bytes)
-
-  prove after[name].describes(rule, others + [line])
-  prove every key, _ in after {
-    (lines + [line]).filter(each => by.name_of(each) == key.bytes)
-      == if key == name {
-        others + [line]
-      } else {
-        lines.filter(each => by.name_of(each) == key.bytes)
-      }
-  }
 }
 
 // Returns how many of the rule's rates have taken no line.
@@ -170,7 +125,7 @@ pub fn Preview.report(self) -> Text {
   claim if @by is some(by) and by is not :row {
     result
       == "{by.name},lines,before,after,change\n".bytes
-        + @groups.keys().sorted().flat_map(name => row_bytes(name, @groups.get(name) else Scope {}))
+        + @groups.rows((name, scope) => row_bytes(name, scope))
   }
 
   by = @by else return "{columns}\n{cells_of(@overall).join(",")}\n"
@@ -178,7 +133,7 @@ pub fn Preview.report(self) -> Text {
   if by is :row {
     for at, scope in @by_rate { add_row(edit text, "{at + 1}", scope) }
   } else {
-    for name in @groups.keys().sorted() { add_row(edit text, name, @groups[name]) }
+    @groups.each_sorted((name, scope) => add_row(edit text, name, scope))
   }
 
   text
