@@ -28,9 +28,8 @@ changes to a CSV file that can't be noticed (9), and files that are swapped sing
 ## Other rules that a user would notice
 ### Jobs
 - A line qualifies by what it held when the job started, and later lines are left alone.
-- Each line goes to the nearest cent, and a half goes away from zero.
-- There's one job at a time, and a canceled one has to be run to its end before the next starts. A
-  finished job can't be canceled.
+- Half a cent is rounded away from zero.
+- There's one job at a time, and a canceled one has to be run to its end before the next starts.
 - A `run` that's under way follows a cancel, but stops if another job has started. Running or
   canceling again does no harm.
 - `start` refuses a rule or a whole card that takes no line, since that's usually a typo. A row that
@@ -44,7 +43,7 @@ changes to a CSV file that can't be noticed (9), and files that are swapped sing
 
 ### Cards and previews
 - A card's rows are numbered from 1, without the header and blank lines. A mistake is reported by
-  its line in the file, and a card with no rows by its header's line. The job keeps its own copy.
+  its line in the file, and a card with no rows by its header's line.
 - Only the row that takes a line can make its amount too large. Later rows that it meets don't
   count.
 - A filter on a read or a preview during a job sees the amounts after the change, and so do the
@@ -70,13 +69,12 @@ changes to a CSV file that can't be noticed (9), and files that are swapped sing
   prints only once it has read the whole listing, and `load` reads a pipe to its end before it takes
   its turn. Past 1 MB, both need that much room in $TMPDIR or /tmp. A card is read into memory
   before its command takes its turn.
-- A command finds its table as it begins, before it waits for a pipe or for its turn. The folder may
-  be a symbolic link, but the three files in it may not.
+- The folder may be a symbolic link, but the three files in it may not.
 - The files never shrink. `load` adds at the end of the table, while `add` and moves fill gaps. A
   saved amount stays in its row after the job has finished, until the row is next amended or
   re-rated.
 - Back up and restore the folder's three files together, while nothing is changing them. Every
   command refuses a mix of files from different copies, and leaves them as they are. All three from
-  an earlier moment are a restored backup, and are read.
-- A table from an earlier release gains that check with its next change. Once this release has
-  changed a table, earlier ones may not open it.
+  an earlier moment are a restored backup, and are read. A table in layout 1 or 2 only gains that
+  check with its next change.
+- Once this release has changed a table, earlier ones may not open it.

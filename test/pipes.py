@@ -1,33 +1,14 @@
 #!/usr/bin/env python3
 """Joins the built program to itself with real pipes, which the simulated machine doesn't have."""
 import os
-import signal
 import subprocess
 import time
 
-from support import PATIENCE, PROGRAM, write
+from support import PROGRAM, shell, write
 
 LINES = 40_000
 LINES_START = b"payee,territory,period,amount\nBo,US,2026-11,1\n"
 CARD_START = b"payee,add\nBo,1\n"
-
-
-def shell(script):
-    """Runs a script in which `rerate` is the program, and returns what it printed."""
-    with subprocess.Popen(
-        ["sh", "-ec", 'rerate() { "$PROGRAM" "$@"; }\n' + script],
-        stdout=subprocess.PIPE,
-        text=True,
-        start_new_session=True,
-    ) as process:
-        try:
-            printed = process.communicate(timeout=PATIENCE)[0]
-        except subprocess.TimeoutExpired:
-            os.killpg(process.pid, signal.SIGKILL)
-            raise SystemExit(f"stuck: {script}")
-    assert process.returncode == 0, script
-    return printed
-
 
 write("lines.csv", "payee,territory,period,amount\n" + "Ada Lovelace,US,2026-11,1\n" * LINES)
 write("card.csv", "payee,add\nBo,1\n")
@@ -38,6 +19,10 @@ copy_month = "rerate db list | sed s/2026-11/2026-12/ | rerate db load -"
 assert shell(copy_month) == f"loaded {LINES:,} lines\n"
 shell("rerate db list | { read header; rerate db amend 1 --amount 2; cat > /dev/null; }")
 assert shell("rerate db total") == f"lines,amount\n{2 * LINES},{2 * LINES + 1}.00\n"
+
+# A listing that's loaded into a new table lists the same.
+shell("rerate twin init; rerate db list | rerate twin load -")
+assert shell("rerate twin list") == shell("rerate db list")
 
 # A listing that meets damage near its end doesn't pass on the part before it as a whole table.
 shell("cp -R db damaged; rerate copy init")

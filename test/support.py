@@ -1,5 +1,6 @@
 """What the scripts in this folder share."""
 import os
+import signal
 import subprocess
 import time
 
@@ -18,6 +19,23 @@ def timed(*arguments):
     began = time.monotonic()
     printed = rerate(*arguments, patience=CARD_PATIENCE)
     print(f"{time.monotonic() - began:5.1f} s  {' '.join(arguments)}")
+    return printed
+
+
+def shell(script):
+    """Runs a script in which `rerate` is the program, and returns what it printed."""
+    with subprocess.Popen(
+        ["sh", "-ec", 'rerate() { "$PROGRAM" "$@"; }\n' + script],
+        stdout=subprocess.PIPE,
+        text=True,
+        start_new_session=True,
+    ) as process:
+        try:
+            printed = process.communicate(timeout=PATIENCE)[0]
+        except subprocess.TimeoutExpired:
+            os.killpg(process.pid, signal.SIGKILL)
+            raise SystemExit(f"stuck: {script}")
+    assert process.returncode == 0, script
     return printed
 
 
