@@ -109,8 +109,6 @@ proof fn exchanging_a_row(
 ) {
   require has_exchanged(after, before, removed, added)
   claim shows_exchange(job, after, before, [entry_of(job, removed)], entries_of(job, added))
-
-  permutation_map(all_rows(after) + [removed], all_rows(before) + added, row => entry_of(job, row))
 }
 
 pub proof fn removing_a_row(job: Job?, after: [List<Row>], before: [List<Row>], row: Row) {
@@ -118,6 +116,7 @@ pub proof fn removing_a_row(job: Job?, after: [List<Row>], before: [List<Row>], 
   claim shows_removal(job, after, before, row)
   claim shows_removal(taken_back(job), after, before, row)
 
+  // It's the same exchange, whether it's seen now or after a cancel.
   exchanging_a_row(job, after, before, row, [])
   exchanging_a_row(taken_back(job), after, before, row, [])
 }
@@ -140,6 +139,7 @@ pub proof fn revising_a_row(
   claim shows_revision(job, after, before, row, revision)
   claim shows_revision(taken_back(job), after, before, row, revision)
 
+  // It's the same exchange, whether it's seen now or after a cancel.
   exchanging_a_row(job, after, before, row, [revised])
   exchanging_a_row(taken_back(job), after, before, row, [revised])
 }

@@ -86,7 +86,6 @@ pub proof fn exchanging_a_row(
   prove has_moved_only(after, before, added)
 
   replacing_a_page(before, number, rows[..kept])
-  prove is_permutation(all_rows(after) + before[number], all_rows(before) + rows)
   leaving_out_the_rest(all_rows(after), all_rows(before), before[number], at, added)
 }
 
